@@ -1,0 +1,67 @@
+// Works out how large a sample can be, and how many records each cell gives to it.
+
+// How many records of each group are in a cell.
+pub data Counts { reference: Size, pool: Size }
+
+// Whether a cell's pool holds its exact share of a sample of this size.
+pub spec fn can_supply(cell: Counts, size: Int, reference_total: Int) -> Bool {
+  size * cell.reference <= cell.pool * reference_total
+}
+
+// Whether a count is less than one record away from a cell's exact share of a sample.
+pub spec fn is_proportional(count: Int, reference: Int, size: Int, reference_total: Int) -> Bool {
+  (count - 1) * reference_total < size * reference < (count + 1) * reference_total
+}
+
+// Returns the size of the largest sample whose share this cell can supply.
+pub fn capacity(cell: Counts, reference_total: Size) -> Int {
+  require cell.reference > 0
+  claim result >= 0
+  claim can_supply(cell, result, reference_total)
+  claim not can_supply(cell, result + 1, reference_total)
+
+  cell.pool * reference_total / cell.reference
+}
+
+// Returns the size of the largest sample whose share every cell can supply.
+pub fn largest_size(cells: [Counts], reference_total: Size) -> Int {
+  require not cells.is_empty(), cells.all(cell => cell.reference > 0)
+  claim result >= 0
+  claim every cell in cells { can_supply(cell, result, reference_total) }
+  claim any cell in cells { not can_supply(cell, result + 1, reference_total) }
+
+  var size = capacity(cells[0], reference_total)
+  for cell in cells { size = min(size, capacity(cell, reference_total)) }
+  size
+}
+
+// Shares a sample among the cells. Each share is rounded down, and its fraction is carried to the
+// next cell, beginning with `start / reference_total` of a record.
+//
+// With a random start, each cell gets exactly its share on average. Rounding up the largest
+// fractions instead would shut out the same rare cells in every draw.
+pub fn apportion(cells: [Counts], size: Int, reference_total: Size, start: Int) -> List<Int> {
+  require size >= 0, 0 <= start < reference_total
+  require reference_total == cells.sum(cell => cell.reference)
+  claim result.size == cells.size and result.sum() == size
+  claim every at, cell in cells {
+    result[at] >= 0 and is_proportional(result[at], cell.reference, size, reference_total)
+  }
+
+  claim every at, cell in cells {
+    if can_supply(cell, size, reference_total) { result[at] <= cell.pool }
+  }
+
+  var quotas = List<Int>(), carry = start
+  for at, cell in cells {
+    invariant 0 <= carry < reference_total
+    invariant quotas.sum() * reference_total + carry
+      == start + size * cells[..at].sum(done => done.reference)
+
+    due = size * cell.reference + carry
+    quotas.push(due / reference_total)
+    carry = due % reference_total
+  }
+
+  quotas
+}
