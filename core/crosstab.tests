@@ -1,0 +1,18 @@
+fn letter(record: Text, at: Size) -> Text { record[at..at + 1] }
+
+test "both groups are counted under the same combinations" {
+  traits = [
+    Trait<Text> { name: "first", bin_of: letter(_, 0) },
+    Trait<Text> { name: "second", bin_of: letter(_, 1) },
+  ]
+
+  crosstab = tabulate<Text>(["bx", "ay", "bx"], ["ax", "bx"], traits)
+  expect crosstab.axes.map(axis => axis.labels) == [["a", "b"], ["x", "y"]]
+  expect crosstab.reference_tallies == [0, 1, 0] and crosstab.pool_tallies == [2, 0]
+  expect crosstab.labels(1) == ["a", "y"]
+  expect crosstab.tallies == [
+    Tally { bins: [1, 0], counts: Counts { reference: 2, pool: 1 } },
+    Tally { bins: [0, 1], counts: Counts { reference: 1, pool: 0 } },
+    Tally { bins: [0, 0], counts: Counts { reference: 0, pool: 1 } },
+  ]
+}
