@@ -1,0 +1,149 @@
+// Draws a sample from the final cells. The claims on Sample are the package's main promises.
+
+import random
+import ./cells { Block }
+import ./crosstab { Crosstab }
+import ./lottery
+import ./quota { Counts, can_supply, is_proportional }
+
+// A final cell, and how many records of each group are in it.
+pub data Cell {
+  // For each trait, the bins that the cell covers. There are several where bins were merged.
+  bins: List<List<Text>>,
+  reference: Size,
+  pool: Size,
+  drawn: Int,
+  // The size of the largest sample whose share this cell's pool could supply.
+  capacity: Int,
+}
+
+// A reference record with no counterpart in the pool, and its bin for each trait.
+pub data Unmatched { position: Size, bins: List<Text> }
+
+pub type Sample {
+  // The positions in the pool of the records that were drawn, in rising order.
+  pub readonly drawn: List<Size>,
+  pub readonly cells: List<Cell>,
+  // The reference records that the sample doesn't stand for, in their own order.
+  pub readonly unmatched: List<Unmatched>,
+  // For each record of a group, the position of its cell in `cells`, if it's in one.
+  pub readonly reference_cells: List<Size?>,
+  pub readonly pool_cells: List<Size?>,
+}
+  // No record is drawn twice, and each comes from a cell.
+  claim every later in 0..@drawn.size {
+    every earlier in 0..later { @drawn[earlier] < @drawn[later] }
+  }
+  claim every position in @drawn {
+    position < @pool_cells.size and @pool_cells[position] is not none
+  }
+  // A cell's counts are those of its records.
+  claim every at, cell in @cells {
+    cell.reference == @reference_cells.count(place => place == at)
+      and cell.pool == @pool_cells.count(place => place == at)
+      and cell.drawn == @drawn.count(position => @pool_cells.get(position) == some(some(at)))
+  }
+  // Each cell gets its proportional count to within one record.
+  claim every cell in @cells {
+    is_proportional(cell.drawn, cell.reference, @drawn.size, matched_total(@cells))
+  }
+  // Each cell's capacity is exact, and the sample is as large as the smallest of them.
+  claim every cell in @cells {
+    can_supply(cell.counts(), cell.capacity, matched_total(@cells))
+      and not can_supply(cell.counts(), cell.capacity + 1, matched_total(@cells))
+  }
+  claim every cell in @cells { @drawn.size <= cell.capacity }
+  claim any cell in @cells { @drawn.size == cell.capacity }
+  // Each reference record is either in a cell or listed.
+  claim every position, place in @reference_cells {
+    if place is some(at) {
+      at < @cells.size
+    } else {
+      @unmatched.any(record => record.position == position)
+    }
+  }
+  claim every record in @unmatched {
+    record.position < @reference_cells.size and @reference_cells[record.position] is none
+  }
+
+spec fn matched_total(cells: [Cell]) -> Int { cells.sum(cell => cell.reference) }
+
+fn Cell.counts(self) -> Counts { Counts { reference: @reference, pool: @pool } }
+
+// Draws from these final cells.
+pub fn from_blocks(crosstab: Crosstab, blocks: [Block], seed: Int) -> Sample {
+  require not blocks.is_empty()
+  claim result.reference_cells.size == crosstab.reference_tallies.size
+  claim result.pool_cells.size == crosstab.pool_tallies.size
+
+  reference_cells = place(crosstab.reference_tallies, crosstab, blocks)
+  pool_cells = place(crosstab.pool_tallies, crosstab, blocks)
+  in_reference = lottery.count_by_cell(reference_cells, blocks.size)
+  in_pool = lottery.count_by_cell(pool_cells, blocks.size)
+  counts =
+    List.filled_by(blocks.size, at => Counts { reference: in_reference[at], pool: in_pool[at] })
+  total: Size = counts.sum(cell => cell.reference)
+
+  var rng = random.new(seed)
+  size = quota.largest_size(counts, total)
+  quotas = quota.apportion(counts, size, total, rng.below(total))
+  drawn = lottery.pick(pool_cells, quotas, edit rng)
+
+  cells = List.filled_by(blocks.size, at => Cell {
+    bins: blocks[at].bins,
+    reference: counts[at].reference,
+    pool: counts[at].pool,
+    drawn: quotas[at],
+    capacity: quota.capacity(counts[at], total),
+  })
+
+  unmatched = list_unmatched(crosstab, reference_cells)
+  Sample { drawn, cells, unmatched, reference_cells, pool_cells }
+}
+
+// Returns the cell of each record, given its tally.
+fn place(record_tallies: [Size], crosstab: Crosstab, blocks: [Block]) -> List<Size?> {
+  claim result.size == record_tallies.size
+  claim every cell in result {
+    if cell is some(at) { at < blocks.size }
+  }
+
+  var cell_of_tally = List<Size?>.filled(crosstab.tallies.size, none)
+  for at, block in blocks {
+    for tally in block.tallies { cell_of_tally[tally] = at }
+  }
+
+  record_tallies.map(tally => cell_of_tally[tally])
+}
+
+// Lists the reference records that are in no cell.
+pub fn list_unmatched(crosstab: Crosstab, reference_cells: [Size?]) -> List<Unmatched> {
+  claim every position, cell in reference_cells {
+    if cell is none { result.any(record => record.position == position) }
+  }
+
+  claim every record in result {
+    record.position < reference_cells.size and reference_cells[record.position] is none
+  }
+
+  var unmatched = List<Unmatched>()
+  for position, cell in reference_cells {
+    if cell is none {
+      unmatched.push(Unmatched {
+        position,
+        bins: crosstab.labels(crosstab.reference_tallies[position]),
+      })
+    }
+  }
+
+  unmatched
+}
+
+// Returns the cells that keep the sample from being larger. There's always at least one.
+pub fn Sample.bottlenecks(self) -> List<Cell> {
+  claim not result.is_empty()
+  claim result
+    == @cells.filter(cell => not can_supply(cell.counts(), @drawn.size + 1, matched_total(@cells)))
+
+  @cells.filter(cell => cell.capacity == @drawn.size)
+}

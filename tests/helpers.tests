@@ -1,0 +1,27 @@
+// A record in these tests is a text with one letter for each trait, such as "ax".
+
+import subsample { Sample, Trait }
+
+fn letter(record: Text, at: Size) -> Text { record[at..at + 1] }
+
+pub fn letter_trait(at: Size) -> Trait<Text> {
+  Trait<Text> { name: "letter {at + 1}", bin_of: letter(_, at) }
+}
+
+// Makes a group from a description such as "ax*3 by".
+pub fn group(description: Str) -> List<Text> {
+  var records = List<Text>()
+  for word in description.words() {
+    (record, times) = word.cut('*')
+    records.grow_by((times else "1").to_int() else panic("a count follows each *"), record)
+  }
+
+  records
+}
+
+// Describes each cell as in "ab,x 3/8": its bins for each trait, and its reference and pool counts.
+pub fn outline(sample: Sample) -> List<Text> {
+  sample.cells.map(cell => {
+    "{cell.bins.map(bins => bins.join("")).join(",")} {cell.reference}/{cell.pool}"
+  })
+}
