@@ -2,16 +2,24 @@
 
 pub module
 
+import ./core/axis
 import ./core/cells
 import ./core/crosstab
+import ./core/quota { Counts }
 import ./core/sample
 
 pub type Trait<Record> = crosstab.Trait<Record>
+pub type Merge = axis.Merge
 pub type Sample = sample.Sample
 pub type Cell = sample.Cell
 pub type Unmatched = sample.Unmatched
 
+pub type Minimum = Size where it >= 1
+
 pub data Options {
+  // A cell is sparse, and is merged if that's permitted, when it has fewer records than either.
+  min_pool: Minimum = 5,
+  min_reference: Minimum = 1,
   // Whether to draw even if some reference records have no counterpart in the pool. The sample then
   // has the mix of the others, and lists those that it left out.
   leave_out_unmatched: Bool = false,
@@ -19,6 +27,8 @@ pub data Options {
 
 pub type Problem =
   | empty_reference
+  // A trait's merges list a bin twice. This has the trait's name, and then the bin's.
+  | repeated_bin(Text, Text)
   // No reference record has a counterpart in the pool, so there's nothing to draw.
   | nothing_matches(List<Unmatched>)
   // These reference records have no counterpart, and the options don't say to leave them out.
@@ -28,6 +38,7 @@ Problem is Shown {
   fn text(self) -> Text {
     match self {
       :empty_reference => "the reference group is empty"
+      :repeated_bin(name, bin) => "the merges for {name} list the bin {bin} twice"
       :nothing_matches(_) => "no reference record has a counterpart in the pool"
       :unmatched(records) => {
         counted = records.size.with_noun("reference record", "reference records")
@@ -55,8 +66,11 @@ pub fn draw<Record>(
   }
 
   if reference.is_empty() { fail :empty_reference }
-  counted = crosstab.tabulate(reference, pool, traits)
-  blocks = cells.form(counted)
+  counted = crosstab.tabulate(reference, pool, traits) catch repeated {
+    fail :repeated_bin(repeated.trait_name, repeated.bin)
+  }
+
+  blocks = cells.form(counted, Counts { reference: options.min_reference, pool: options.min_pool })
   if blocks.is_empty() {
     fail :nothing_matches(sample.list_unmatched(counted, List.filled(reference.size, none)))
   }

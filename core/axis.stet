@@ -1,24 +1,57 @@
-// Numbers the bins of one trait.
+// Numbers the bins of one trait, and knows which of them may merge.
+
+// Permission to merge some of a trait's bins.
+pub type Merge =
+  // These bins are in order, and any unbroken run of them may merge.
+  | neighbors(List<Text>)
+
+// A bin that's listed twice has no one place among the others, so it isn't clear what may merge.
+pub data RepeatedBin { trait_name: Text, bin: Text }
+
+// A bin's family is the bins that it may merge with, which is named by the number of the first.
+pub data Bin { label: Text, family: Size }
 
 pub type Axis {
   pub readonly name: Text,
   // A bin's number is its position here.
-  pub readonly labels: List<Text>,
+  pub readonly bins: List<Bin>,
   numbers: Map<Text, Size>,
 }
 
-// The bins are sorted, so that their numbers don't depend on the order of the records.
-pub fn Axis.new(name: Str, seen: Set<Text>) -> Axis {
-  var axis = Axis { name, labels: [], numbers: Map() }
-  for label in seen.keys().sorted() { axis.add(label) }
+// The bins that may merge come first, as they were listed. The others are sorted, so that their
+// numbers don't depend on the order of the records.
+pub fn Axis.new(name: Str, merges: [Merge], seen: Set<Text>) -> Axis {
+  var axis = Axis { name, bins: [], numbers: Map() }
+  for merge in merges {
+    family = axis.bins.size
+    :neighbors(labels) = merge
+    for label in labels {
+      if axis.numbers.has(label) { fail RepeatedBin { trait_name: name, bin: label } }
+      axis.add(Bin { label, family })
+    }
+  }
+
+  for label in seen.keys().sorted() {
+    if not axis.numbers.has(label) { axis.add(Bin { label, family: axis.bins.size }) }
+  }
+
   axis
 }
 
-fn Axis.add(edit self, label: Str) {
-  @numbers[label] = @labels.size
-  @labels.push(label)
+fn Axis.add(edit self, take bin: Bin) {
+  @numbers[bin.label] = @bins.size
+  @bins.push(bin)
 }
 
 pub fn Axis.number(self, label: Str) -> Size {
   @numbers.get(label) else panic("an axis has every label that was seen")
+}
+
+// Returns the labels of what these bins merge into. A run includes the empty bins inside it.
+pub fn Axis.merged_labels(self, numbers: [Size]) -> List<Text> {
+  // Every final cell passes through here, so none can hold a merge that wasn't permitted.
+  require numbers.all(number => @bins[number].family == @bins[numbers[0]].family)
+
+  sorted = numbers.sorted()
+  @bins[sorted[0]..=sorted[sorted.size - 1]].map(bin => bin.label)
 }

@@ -1,18 +1,79 @@
 // Decides which tallies make up each final cell.
+//
+// It starts from the widest cells that the permitted merges allow, and divides them for as long as
+// no part would be sparse. Working downward keeps each cell a whole block of the table, with some
+// bins of each trait, and it merges bins only in the corner of the table that needs it.
 
 import ./crosstab { Crosstab }
+import ./cuts { Slab }
+import ./quota { Counts }
 
 // The tallies of one final cell, and the names of its bins for each trait.
 pub data Block { tallies: List<Size>, bins: List<List<Text>> }
 
 // Returns the final cells, in the order of their bins. Each has records of both groups.
-pub fn form(crosstab: Crosstab) -> List<Block> {
-  var blocks = List<Block>()
-  for at, tally in crosstab.tallies {
-    if tally.counts.reference > 0 and tally.counts.pool > 0 {
-      blocks.push(Block { tallies: [at], bins: crosstab.labels(at).map(label => [label]) })
+pub fn form(crosstab: Crosstab, minimum: Counts) -> List<Block> {
+  var in_order = List<Size>.filled_by(crosstab.tallies.size, at => at)
+  in_order.sort_by(at => crosstab.tallies[at].bins[..])
+
+  var finished = List<List<Size>>()
+  for _, widest in in_order.group_by(at => crosstab.families(at)) {
+    available = crosstab.counts(widest)
+    if available.reference == 0 or available.pool == 0 { continue }
+
+    // Where even the widest cell is sparse, bins that add nothing to it are still left out.
+    reachable = Counts {
+      reference: min(minimum.reference, available.reference),
+      pool: min(minimum.pool, available.pool),
+    }
+
+    finished.append(refine(crosstab, widest, reachable))
+  }
+
+  finished.sort_by(tallies => crosstab.tallies[tallies[0]].bins[..])
+  finished.map(tallies => Block { tallies, bins: labels(crosstab, tallies) })
+}
+
+// Divides a cell as far as it can, and returns the parts that have reference records.
+fn refine(crosstab: Crosstab, widest: [Size], minimum: Counts) -> List<List<Size>> {
+  var finished = List<List<Size>>(), pending: List<List<Size>> = [copy widest]
+  while pending.pop() is some(cell) {
+    if crosstab.counts(cell).reference == 0 { continue }
+    if divide(crosstab, cell, minimum) is some(parts) {
+      pending.append(parts)
+    } else {
+      finished.push(cell)
     }
   }
 
-  blocks.sorted_by(block => crosstab.tallies[block.tallies[0]].bins)
+  finished
+}
+
+// Divides a cell along the first trait that allows it, so earlier traits are kept finer.
+fn divide(crosstab: Crosstab, cell: [Size], minimum: Counts) -> List<List<Size>>? {
+  for axis in 0..crosstab.axes.size {
+    first_bin = crosstab.bin(cell[0], axis)
+    if cell.all(at => crosstab.bin(at, axis) == first_bin) { continue }
+
+    slabs = slice(crosstab, cell, axis)
+    if cuts.best_cut(slabs, minimum) is some(cut) {
+      return cell.group_by(at => crosstab.bin(at, axis) < slabs[cut].bin).values()
+    }
+  }
+
+  none
+}
+
+// Counts a cell's records by their bin of one trait, in the order of the bins.
+fn slice(crosstab: Crosstab, cell: [Size], axis: Size) -> List<Slab> {
+  by_bin = cell.group_by(at => crosstab.bin(at, axis))
+  by_bin
+    .map((bin, tallies) => Slab { bin, counts: crosstab.counts(tallies) })
+    .sorted_by(slab => slab.bin)
+}
+
+fn labels(crosstab: Crosstab, cell: [Size]) -> List<List<Text>> {
+  List.filled_by(crosstab.axes.size, axis => {
+    crosstab.axes[axis].merged_labels(cell.map(at => crosstab.bin(at, axis)))
+  })
 }

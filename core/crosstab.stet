@@ -1,11 +1,16 @@
 // Counts the records of both groups by their combination of bins.
 
-import ./axis { Axis }
+import ./axis { Axis, Merge }
 import ./quota { Counts }
 
-// Something to match on. `bin_of` names the bin that a record is in, and names are compared
-// exactly.
-pub data Trait<Record> { name: Text, bin_of: fn(Record) -> Text }
+// Something to match on.
+pub data Trait<Record> {
+  name: Text,
+  // Names the bin that a record is in. Names are compared exactly.
+  bin_of: fn(Record) -> Text,
+  // The ways in which bins may merge. A bin that none of them lists is never merged.
+  merges: List<Merge> = [],
+}
 
 // A combination of bins that some record has. `bins` has a bin's number for each axis.
 pub data Tally { bins: List<Size>, counts: Counts }
@@ -19,7 +24,9 @@ pub data Crosstab {
 }
 
 pub fn tabulate<Record>(reference: [Record], pool: [Record], traits: [Trait<Record>]) -> Crosstab {
-  claim result.reference_tallies.size == reference.size and result.pool_tallies.size == pool.size
+  claim if succeeds {
+    result.reference_tallies.size == reference.size and result.pool_tallies.size == pool.size
+  }
 
   var combinations = Map<List<Text>, Size>()
   reference_tallies = classify(reference, traits, edit combinations)
@@ -27,7 +34,8 @@ pub fn tabulate<Record>(reference: [Record], pool: [Record], traits: [Trait<Reco
 
   var axes = List<Axis>()
   for at, matched in traits {
-    axes.push(Axis.new(matched.name, Set.of(combinations.map((labels, _) => labels[at]))))
+    seen = Set.of(combinations.map((labels, _) => labels[at]))
+    axes.push(Axis.new(matched.name, matched.merges, seen))
   }
 
   var tallies = combinations.map((labels, _) => Tally {
@@ -57,5 +65,19 @@ fn classify<Record>(
 
 // Returns the names of a tally's bins, one for each trait.
 pub fn Crosstab.labels(self, tally: Size) -> List<Text> {
-  List.filled_by(@axes.size, at => @axes[at].labels[@tallies[tally].bins[at]])
+  List.filled_by(@axes.size, axis => @axes[axis].bins[@bin(tally, axis)].label)
+}
+
+// Returns the families of a tally's bins. Two tallies may share a cell only if theirs are the same.
+pub fn Crosstab.families(self, tally: Size) -> List<Size> {
+  List.filled_by(@axes.size, axis => @axes[axis].bins[@bin(tally, axis)].family)
+}
+
+pub fn Crosstab.bin(self, tally: Size, axis: Size) -> Size { @tallies[tally].bins[axis] }
+
+pub fn Crosstab.counts(self, tallies: [Size]) -> Counts {
+  Counts {
+    reference: tallies.sum(at => @tallies[at].counts.reference),
+    pool: tallies.sum(at => @tallies[at].counts.pool),
+  }
 }

@@ -7,7 +7,7 @@ test "both groups are counted under the same combinations" {
   ]
 
   crosstab = tabulate<Text>(["bx", "ay", "bx"], ["ax", "bx"], traits)
-  expect crosstab.axes.map(axis => axis.labels) == [["a", "b"], ["x", "y"]]
+  expect crosstab.axes.map(axis => axis.bins.map(bin => bin.label)) == [["a", "b"], ["x", "y"]]
   expect crosstab.reference_tallies == [0, 1, 0] and crosstab.pool_tallies == [2, 0]
   expect crosstab.labels(1) == ["a", "y"]
   expect crosstab.tallies == [

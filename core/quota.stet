@@ -3,6 +3,14 @@
 // How many records of each group are in a cell.
 pub data Counts { reference: Size, pool: Size }
 
+pub fn Counts.plus(self, other: Counts) -> Counts {
+  Counts { reference: @reference + other.reference, pool: @pool + other.pool }
+}
+
+pub fn Counts.minus(self, part: Counts) -> Counts {
+  Counts { reference: @reference - part.reference, pool: @pool - part.pool }
+}
+
 // Whether a cell's pool holds its exact share of a sample of this size.
 pub spec fn can_supply(cell: Counts, size: Int, reference_total: Int) -> Bool {
   size * cell.reference <= cell.pool * reference_total

@@ -1,12 +1,16 @@
 // A record in these tests is a text with one letter for each trait, such as "ax".
 
-import subsample { Sample, Trait }
+import subsample { Merge, Sample, Trait }
 
 fn letter(record: Text, at: Size) -> Text { record[at..at + 1] }
 
-pub fn letter_trait(at: Size) -> Trait<Text> {
-  Trait<Text> { name: "letter {at + 1}", bin_of: letter(_, at) }
+pub fn letter_trait(at: Size, take merges: List<Merge> = []) -> Trait<Text> {
+  Trait<Text> { name: "letter {at + 1}", bin_of: letter(_, at), merges }
 }
+
+pub fn letters(word: Str) -> List<Text> { word.char_list().map(c => "{c}") }
+
+pub fn neighbors(word: Str) -> Merge { :neighbors(letters(word)) }
 
 // Makes a group from a description such as "ax*3 by".
 pub fn group(description: Str) -> List<Text> {

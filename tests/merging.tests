@@ -1,0 +1,70 @@
+import subsample { Merge, Options, Unmatched, draw }
+import ./helpers { group, letter_trait, neighbors, outline }
+
+// The cells that two groups make when they're matched on one trait.
+fn cells(
+  reference: Str,
+  pool: Str,
+  take merges: List<Merge>,
+  options: Options = Options {},
+) -> List<Text> {
+  outline(draw(group(reference), group(pool), [letter_trait(0, merges)], 1, options))
+}
+
+test "a bin merges with a neighbor only when it's below the minimum" {
+  expect cells("a*9 b*3 c*4", "a*50 b*5 c*50", [neighbors("abc")]) == ["a 9/50", "b 3/5", "c 4/50"]
+  expect cells("a*9 b*3 c*4", "a*50 b*4 c*50", [neighbors("abc")]) == ["a 9/50", "bc 7/54"]
+}
+
+test "a bin with too few reference records merges too, if the options say so" {
+  expect cells("a*9 b*2 c*3", "a*9 b*9 c*9", [neighbors("abc")], Options { min_reference: 3 })
+    == ["a 9/9", "bc 5/18"]
+}
+
+test "a run includes the bins between its ends, in the order that they were listed" {
+  expect cells("z", "a*5", [neighbors("yzmab")]) == ["zma 1/5"]
+}
+
+test "a merge never crosses from one list to another, or reaches a bin that isn't listed" {
+  expect cells("a b c d e", "a*9 b c d*9 e", [neighbors("ab"), neighbors("cd")])
+    == ["ab 2/10", "cd 2/10", "e 1/1"]
+}
+
+test "a bin that the reference group lacks is drawn from only to help a sparse one" {
+  expect cells("b", "a*9 b*9 c*9", [neighbors("abc")]) == ["b 1/9"]
+  expect cells("a", "b*9 c*9", [neighbors("abc")]) == ["ab 1/9"]
+}
+
+test "a cell that has to stay sparse takes no bins that don't help it" {
+  expect cells("a", "a*9 b*9", [neighbors("ab")], Options { min_reference: 3 }) == ["a 1/9"]
+}
+
+test "bins merge only in the part of the table that's sparse" {
+  traits = [letter_trait(0, [neighbors("ab")]), letter_trait(1)]
+  sample = draw(group("ax bx ay by"), group("ax*9 bx*9 ay*9"), traits, 1)
+  expect outline(sample) == ["a,x 1/9", "ab,y 2/9", "b,x 1/9"]
+}
+
+test "where either trait could merge, the earlier one is kept apart" {
+  first = letter_trait(0, [neighbors("ab")])
+  second = letter_trait(1, [neighbors("xy")])
+  (reference, pool) = (group("ax bx ay by"), group("ax*9 bx*9 ay*9"))
+  expect outline(draw(reference, pool, [first, second], 1)) == ["a,x 1/9", "a,y 1/9", "b,xy 2/9"]
+  expect outline(draw(reference, pool, [second, first], 1)) == ["x,a 1/9", "x,b 1/9", "y,ab 2/9"]
+}
+
+test "a cell merges along two traits if one isn't enough" {
+  traits = [letter_trait(0, [neighbors("ab")]), letter_trait(1, [neighbors("xy")])]
+  expect outline(draw(group("ax"), group("by*9"), traits, 1)) == ["ab,xy 1/9"]
+}
+
+test "a record is unmatched if no permitted merge reaches the pool" {
+  expect cells("a c", "b*9 e*9", [neighbors("ab"), neighbors("cd")]) fails :unmatched([
+    Unmatched { position: 1, bins: ["c"] },
+  ])
+}
+
+test "a bin can't be listed twice" {
+  expect cells("a", "a", [neighbors("aba")]) fails :repeated_bin("letter 1", "a")
+  expect cells("a", "a", [neighbors("ab"), neighbors("bc")]) fails :repeated_bin("letter 1", "b")
+}
