@@ -4,12 +4,14 @@
 pub type Merge =
   // These bins are in order, and any unbroken run of them may merge.
   | neighbors(List<Text>)
+  // Any of these bins may merge with any of the others.
+  | any_of(List<Text>)
 
 // A bin that's listed twice has no one place among the others, so it isn't clear what may merge.
 pub data RepeatedBin { trait_name: Text, bin: Text }
 
 // A bin's family is the bins that it may merge with, which is named by the number of the first.
-pub data Bin { label: Text, family: Size }
+pub data Bin { label: Text, family: Size, is_ordered: Bool = false }
 
 pub type Axis {
   pub readonly name: Text,
@@ -24,10 +26,13 @@ pub fn Axis.new(name: Str, merges: [Merge], seen: Set<Text>) -> Axis {
   var axis = Axis { name, bins: [], numbers: Map() }
   for merge in merges {
     family = axis.bins.size
-    :neighbors(labels) = merge
+    labels = match merge {
+      :neighbors(listed) | :any_of(listed) => listed
+    }
+
     for label in labels {
       if axis.numbers.has(label) { fail RepeatedBin { trait_name: name, bin: label } }
-      axis.add(Bin { label, family })
+      axis.add(Bin { label, family, is_ordered: merge is :neighbors(_) })
     }
   }
 
@@ -52,6 +57,7 @@ pub fn Axis.merged_labels(self, numbers: [Size]) -> List<Text> {
   // Every final cell passes through here, so none can hold a merge that wasn't permitted.
   require numbers.all(number => @bins[number].family == @bins[numbers[0]].family)
 
-  sorted = numbers.sorted()
+  sorted = Set.of(numbers).keys().sorted()
+  if not @bins[sorted[0]].is_ordered { return sorted.map(number => @bins[number].label) }
   @bins[sorted[0]..=sorted[sorted.size - 1]].map(bin => bin.label)
 }

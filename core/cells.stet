@@ -56,6 +56,19 @@ fn divide(crosstab: Crosstab, cell: [Size], minimum: Counts) -> List<List<Size>>
     if cell.all(at => crosstab.bin(at, axis) == first_bin) { continue }
 
     slabs = slice(crosstab, cell, axis)
+    if not crosstab.axes[axis].bins[first_bin].is_ordered {
+      peeled = cuts.peel(slabs, minimum)
+      if not peeled.is_empty() {
+        return cell
+          .group_by(at => {
+            bin = crosstab.bin(at, axis)
+            if peeled.has(bin) { some(bin) } else { none }
+          })
+          .values()
+      }
+    }
+
+    // Bins in no order are cut too, since a heap of sparse ones may be enough for several cells.
     if cuts.best_cut(slabs, minimum) is some(cut) {
       return cell.group_by(at => crosstab.bin(at, axis) < slabs[cut].bin).values()
     }

@@ -53,3 +53,17 @@ pub fn best_cut(slabs: [Slab], minimum: Counts) -> Size? {
 }
 
 fn width(slabs: [Slab]) -> Int { slabs[slabs.size - 1].bin - slabs[0].bin }
+
+// For bins in no order, returns those that can each leave the cell, without being sparse or making
+// the rest so. The largest leave first, so a sparse bin is left with the smallest that's enough.
+pub fn peel(slabs: [Slab], minimum: Counts) -> Set<Size> {
+  var peeled = Set<Size>(), rest = total(slabs)
+  for slab in slabs.sorted_by(slab => (-slab.counts.pool, -slab.counts.reference)) {
+    if not is_sparse(slab.counts, minimum) and not is_sparse(rest.minus(slab.counts), minimum) {
+      peeled.add(slab.bin)
+      rest = rest.minus(slab.counts)
+    }
+  }
+
+  peeled
+}

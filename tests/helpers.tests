@@ -29,3 +29,5 @@ pub fn outline(sample: Sample) -> List<Text> {
     "{cell.bins.map(bins => bins.join("")).join(",")} {cell.reference}/{cell.pool}"
   })
 }
+
+pub fn any_of(word: Str) -> Merge { :any_of(letters(word)) }

@@ -1,5 +1,5 @@
 import subsample { Merge, Options, Unmatched, draw }
-import ./helpers { group, letter_trait, neighbors, outline }
+import ./helpers { any_of, group, letter_trait, neighbors, outline }
 
 // The cells that two groups make when they're matched on one trait.
 fn cells(
@@ -66,5 +66,17 @@ test "a record is unmatched if no permitted merge reaches the pool" {
 
 test "a bin can't be listed twice" {
   expect cells("a", "a", [neighbors("aba")]) fails :repeated_bin("letter 1", "a")
-  expect cells("a", "a", [neighbors("ab"), neighbors("bc")]) fails :repeated_bin("letter 1", "b")
+  expect cells("a", "a", [neighbors("ab"), any_of("bc")]) fails :repeated_bin("letter 1", "b")
+}
+
+test "in a list with no order, a sparse bin joins the smallest bin that's enough" {
+  expect cells("a b c d", "a b*50 c*2 d*9", [any_of("abd")]) == ["ad 2/10", "b 1/50", "c 1/2"]
+}
+
+test "sparse bins join each other before they disturb one that isn't" {
+  expect cells("a b c", "a*3 b*9 c*3", [any_of("abc")]) == ["ac 2/6", "b 1/9"]
+}
+
+test "many sparse bins make several cells" {
+  expect cells("a b c d", "a*3 b*3 c*3 d*3", [any_of("abcd")]) == ["ab 2/6", "cd 2/6"]
 }
