@@ -12,12 +12,13 @@ pub fn letters(word: Str) -> List<Text> { word.char_list().map(c => "{c}") }
 
 pub fn neighbors(word: Str) -> Merge { :neighbors(letters(word)) }
 
-// Makes a group from a description such as "ax*3 by".
+// Makes a group from a description such as "ax*3 by". A count is at most 255.
 pub fn group(description: Str) -> List<Text> {
   var records = List<Text>()
   for word in description.words() {
     (record, times) = word.cut('*')
-    records.grow_by((times else "1").to_int() else panic("a count follows each *"), record)
+    count = (times else "1").to_int() else panic("a count follows each *")
+    records.grow_by(u8(count), record)
   }
 
   records

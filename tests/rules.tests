@@ -1,0 +1,167 @@
+// Checks draws from random studies against the rules, by plain searches of the records themselves.
+
+import random
+import subsample { Cell, Merge, Options, Sample, Unmatched, draw }
+import ./helpers { letter_trait, letters }
+
+data Study { reference: List<Text>, pool: List<Text>, merges: List<List<Merge>>, options: Options }
+
+fn random_study(seed: Int) -> Study {
+  var rng = random.new(seed), merges = List<List<Merge>>()
+  for _ in 0..rng.between(1, 3) { merges.push(random_merges(edit rng)) }
+  Study {
+    reference: random_group(edit rng, rng.between(1, 30), merges.size),
+    pool: random_group(edit rng, rng.between(0, 90), merges.size),
+    merges,
+    options: Options {
+      min_pool: rng.between(1, 6),
+      min_reference: rng.between(1, 3),
+      leave_out_unmatched: true,
+    },
+  }
+}
+
+// Deals the bins into two lists and a rest that's in neither, any of which may be empty.
+fn random_merges(edit rng: random.Rng) -> List<Merge> {
+  var bins = letters("abcde"), merges = List<Merge>()
+  rng.shuffle(edit bins)
+  for _ in 0..2 {
+    listed = bins.split_off(rng.between(0, bins.size))
+    merges.push(if rng.chance(0.5) { :neighbors(listed) } else { :any_of(listed) })
+  }
+
+  merges
+}
+
+// Early letters are commoner, so that full, sparse and empty cells all come up.
+fn random_group(edit rng: random.Rng, size: Int, trait_count: Size) -> List<Text> {
+  bins = letters("abcde")
+  List.filled_by(size, _ => {
+    List.filled_by(trait_count, _ => bins[min(rng.below(5), rng.below(5))]).join("")
+  })
+}
+
+fn Study.run(self) -> Sample {
+  traits = List.filled_by(@merges.size, at => letter_trait(at, @merges[at]))
+  draw(@reference, @pool, traits, 7, @options)
+}
+
+fn is_permitted(bins: [Text], merges: [Merge]) -> Bool {
+  bins.size == 1 or merges.any(merge => match merge {
+    :any_of(listed) => bins.all(bin => listed.has(bin))
+    :neighbors(listed) => any at in 0..listed.size { listed[at..].first_items(bins.size) == bins }
+  })
+}
+
+// Whether permitted merges could put these two records in one cell.
+fn Study.could_pair(self, a: Str, b: Str) -> Bool {
+  every at in 0..@merges.size {
+    a[at] == b[at] or @merges[at].any(merge => match merge {
+      :any_of(listed) | :neighbors(listed) =>
+        listed.has(a[at..at + 1]) and listed.has(b[at..at + 1])
+    })
+  }
+}
+
+fn covers(bins: [List<Text>], record: Str) -> Bool {
+  every at in 0..bins.size { bins[at].has(record[at..at + 1]) }
+}
+
+// Whether a block of the table is short of records that merges could have given it.
+fn Study.is_short(self, bins: [List<Text>]) -> Bool {
+  member = @reference.first_where(record => covers(bins, record)) else return false
+  [(@reference, @options.min_reference), (@pool, @options.min_pool)].any(((records, minimum)) => {
+    in_reach = records.count(record => @could_pair(record, member))
+    records.count(record => covers(bins, record)) < min(minimum, in_reach)
+  })
+}
+
+fn Study.check_merges(self, cell: Cell) {
+  expect cell.reference > 0 and cell.pool > 0 and not @is_short(cell.bins)
+  for at, bins in cell.bins {
+    expect is_permitted(bins, @merges[at])
+
+    // The cell couldn't have been cut in two, or have done without one of its unordered bins.
+    for cut in 1..bins.size { expect @would_be_short(cell, at, bins[..cut]) }
+    if bins.size > 1
+        and @merges[at].any(merge => merge is :any_of(listed) and listed.has(bins[0])) {
+      for bin in bins { expect @would_be_short(cell, at, [bin]) }
+    }
+  }
+}
+
+// Whether taking these bins of one trait out of a cell would leave either part short.
+fn Study.would_be_short(self, cell: Cell, at: Size, taken: [Text]) -> Bool {
+  var part = copy cell.bins, rest = copy cell.bins
+  part[at] = copy taken
+  rest[at].retain(bin => not taken.has(bin))
+  @is_short(part) or @is_short(rest)
+}
+
+fn Study.check_counts(self, sample: Sample) {
+  size = sample.drawn.size
+  matched = @reference.size - sample.unmatched.size
+  expect size > 0 and Set.of(sample.drawn).size == size
+  expect size == sample.cells.sum(cell => cell.drawn)
+  for cell in sample.cells {
+    expect cell.reference == @reference.count(record => covers(cell.bins, record))
+    expect cell.pool == @pool.count(record => covers(cell.bins, record))
+    expect cell.drawn == sample.drawn.count(at => covers(cell.bins, @pool[at]))
+    expect (cell.drawn * matched - size * cell.reference).abs() < matched
+    expect size * cell.reference <= cell.pool * matched
+  }
+
+  expect sample.bottlenecks()
+    == sample.cells.filter(cell => (size + 1) * cell.reference > cell.pool * matched)
+}
+
+// Each record is placed in the one cell that covers it, if any does.
+fn check_places(records: [Text], places: [Size?], cells: [Cell]) {
+  for at, record in records {
+    expect cells.count(cell => covers(cell.bins, record)) <= 1
+    expect places[at] == cells.find_where(cell => covers(cell.bins, record))
+  }
+}
+
+// Returns the study's sample, if it has one.
+fn Study.check(self) -> Sample? {
+  var unmatched = List<Unmatched>()
+  for position, record in @reference {
+    if not @pool.any(other => @could_pair(record, other)) {
+      unmatched.push(Unmatched { position, bins: letters(record) })
+    }
+  }
+
+  if unmatched.size == @reference.size {
+    expect @run() fails :nothing_matches(unmatched)
+    return none
+  }
+
+  sample = @run()
+  expect sample.unmatched == unmatched
+  check_places(@reference, sample.reference_cells, sample.cells)
+  check_places(@pool, sample.pool_cells, sample.cells)
+  for cell in sample.cells { @check_merges(cell) }
+  @check_counts(sample)
+  sample
+}
+
+test "any study keeps the rules" (seed: Int) { _ = random_study(seed).check() }
+
+test "studies with every kind of outcome keep the rules" {
+  samples = List.filled_by(300, seed => random_study(seed)).filter_map(study => study.check())
+  expect 200 < samples.size < 300
+  expect samples.count(sample => not sample.unmatched.is_empty()) > 30
+  expect samples.count(sample => {
+    sample.cells.any(cell => cell.bins.count(bins => bins.size > 1) > 1)
+  }) > 30
+}
+
+test "the cells don't depend on the order of the records" (seed: Int) {
+  var study = random_study(seed), rng = random.new(seed)
+  study.pool.push(study.reference[0])  // So that there's always a sample.
+  cells = study.run().cells
+  rng.shuffle(edit study.reference)
+  rng.shuffle(edit study.pool)
+  expect study.run().cells == cells
+}
