@@ -3,6 +3,7 @@
 pub module
 
 import ./core/axis
+import ./core/balance
 import ./core/cells
 import ./core/crosstab
 import ./core/quota { Counts }
@@ -12,6 +13,8 @@ pub type Trait<Record> = crosstab.Trait<Record>
 pub type Merge = axis.Merge
 pub type Sample = sample.Sample
 pub type Cell = sample.Cell
+pub type Balance = balance.Balance
+pub type BinCounts = balance.BinCounts
 pub type Unmatched = sample.Unmatched
 
 pub type Minimum = Size where it >= 1

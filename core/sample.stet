@@ -1,6 +1,7 @@
 // Draws a sample from the final cells. The claims on Sample are the package's main promises.
 
 import random
+import ./balance as balances { Balance }
 import ./cells { Block }
 import ./crosstab { Crosstab }
 import ./lottery
@@ -24,6 +25,8 @@ pub type Sample {
   // The positions in the pool of the records that were drawn, in rising order.
   pub readonly drawn: List<Size>,
   pub readonly cells: List<Cell>,
+  // For each trait, how close the pool and the sample are to the reference group.
+  pub readonly balance: List<Balance>,
   // The reference records that the sample doesn't stand for, in their own order.
   pub readonly unmatched: List<Unmatched>,
   // For each record of a group, the position of its cell in `cells`, if it's in one.
@@ -98,7 +101,8 @@ pub fn from_blocks(crosstab: Crosstab, blocks: [Block], seed: Int) -> Sample {
   })
 
   unmatched = list_unmatched(crosstab, reference_cells)
-  Sample { drawn, cells, unmatched, reference_cells, pool_cells }
+  balance = List.filled_by(crosstab.axes.size, axis => balances.measure(crosstab, axis, drawn))
+  Sample { drawn, cells, balance, unmatched, reference_cells, pool_cells }
 }
 
 // Returns the cell of each record, given its tally.

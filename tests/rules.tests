@@ -115,6 +115,29 @@ fn Study.check_counts(self, sample: Sample) {
     == sample.cells.filter(cell => (size + 1) * cell.reference > cell.pool * matched)
 }
 
+fn Study.check_balance(self, sample: Sample) {
+  drawn = sample.drawn.map(at => @pool[at])
+  expect sample.balance.size == @merges.size
+  for at, balance in sample.balance {
+    expect (balance.gap_before - excess(@pool, @reference, at)).abs() < 1e-12
+    expect (balance.gap_after - excess(drawn, @reference, at)).abs() < 1e-12
+  }
+}
+
+// The share of the records that are surplus in their bin of one trait.
+fn excess(records: [Text], reference: [Text], at: Size) -> F64 {
+  var total = 0.0
+  for bin in "abcde".bytes {
+    total += max(0.0, share(records, at, bin) - share(reference, at, bin))
+  }
+
+  total
+}
+
+fn share(records: [Text], at: Size, bin: u8) -> F64 {
+  F64(records.count(record => record[at] == bin)) / F64(records.size)
+}
+
 // Each record is placed in the one cell that covers it, if any does.
 fn check_places(records: [Text], places: [Size?], cells: [Cell]) {
   for at, record in records {
@@ -143,6 +166,7 @@ fn Study.check(self) -> Sample? {
   check_places(@pool, sample.pool_cells, sample.cells)
   for cell in sample.cells { @check_merges(cell) }
   @check_counts(sample)
+  @check_balance(sample)
   sample
 }
 
