@@ -4,6 +4,7 @@ pub module
 
 import ./core/axis
 import ./core/balance
+import ./core/bands
 import ./core/cells
 import ./core/crosstab
 import ./core/quota { Counts }
@@ -11,6 +12,7 @@ import ./core/sample
 
 pub type Trait<Record> = crosstab.Trait<Record>
 pub type Merge = axis.Merge
+pub type Bands = bands.Bands
 pub type Sample = sample.Sample
 pub type Cell = sample.Cell
 pub type Balance = balance.Balance

@@ -1,0 +1,20 @@
+fn age_band(age: F64) -> Text { Bands.new([30.0, 45.5]).label(age) }
+
+test age_band {
+  -F64.infinity() => "under 30"
+  29.99           => "under 30"
+  30.0            => "30 to under 45.5"
+  45.5            => "45.5 and over"
+  F64.infinity()  => "45.5 and over"
+  0.0 / 0.0       => "missing"
+}
+
+test "edges can be in any order, and can repeat" {
+  expect Bands.new([9.0, 0.0, 9.0, -0.0]).labels == ["under 0", "0 to under 9", "9 and over"]
+}
+
+test "with no edges there's one band" { expect Bands.new([]).label(5.0) == "any" }
+
+test "edges that are very close still name different bands" {
+  expect Set.of(Bands.new([1.0, 1.0 + F64.epsilon(), 1.0 + 2.0 * F64.epsilon()]).labels).size == 4
+}
