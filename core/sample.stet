@@ -6,6 +6,7 @@ import ./cells { Block }
 import ./crosstab { Crosstab }
 import ./lottery
 import ./quota { Counts, can_supply, is_proportional }
+import ./report
 
 // A final cell, and how many records of each group are in it.
 pub data Cell {
@@ -151,3 +152,6 @@ pub fn Sample.bottlenecks(self) -> List<Cell> {
 
   @cells.filter(cell => cell.capacity == @drawn.size)
 }
+
+// Describes the cells, the bottlenecks, the balance and the unmatched records in plain text.
+pub fn Sample.report(self) -> Text { report.describe(self) }

@@ -1,0 +1,63 @@
+// Describes a sample in plain text, for a person to read.
+
+import unicode { Align }
+import ./balance { Balance }
+import ./sample { Sample }
+
+pub fn describe(sample: Sample) -> Text {
+  var sections: List<Text> = [summary(sample), cell_table(sample)]
+  for balance in sample.balance { sections.push(balance_table(sample, balance)) }
+  if not sample.unmatched.is_empty() { sections.push(unmatched_table(sample)) }
+  sections.join("\n")
+}
+
+fn summary(sample: Sample) -> Text {
+  all = sample.reference_cells.size
+  "Drew {sample.drawn.size} of {sample.pool_cells.size} pool records, "
+    + "to match {all - sample.unmatched.size} of {all} reference records.\n"
+}
+
+fn cell_table(sample: Sample) -> Text {
+  var rows: List<List<Text>> = [trait_names(sample) + ["reference", "pool", "drawn", "capacity"]]
+  for cell in sample.cells.sorted_by(cell => cell.capacity) {
+    var row = cell.bins.map(bins => bins.join(" + "))
+    row.append(["{cell.reference}", "{cell.pool}", "{cell.drawn}", "{cell.capacity}"])
+    if cell.capacity == sample.drawn.size { row.push("bottleneck") }
+    rows.push(row)
+  }
+
+  "Cells, by the largest sample that each could supply:\n" + layout(rows, sample.balance.size, 4)
+}
+
+fn balance_table(sample: Sample, balance: Balance) -> Text {
+  var rows: List<List<Text>> = [[balance.name, "reference", "pool", "sample"]]
+  for counts in balance.bins {
+    rows.push([
+      counts.bin,
+      percent(F64(counts.reference) / F64(sample.reference_cells.size)),
+      percent(F64(counts.pool) / F64(sample.pool_cells.size)),
+      percent(F64(counts.drawn) / F64(sample.drawn.size)),
+    ])
+  }
+
+  rows.push(["(gap)", "", percent(balance.gap_before), percent(balance.gap_after)])
+  layout(rows, 1, 3)
+}
+
+fn unmatched_table(sample: Sample) -> Text {
+  var rows: List<List<Text>> = [trait_names(sample) + ["positions"]]
+  for bins, records in sample.unmatched.group_by(record => record.bins) {
+    rows.push(bins + [records.map(record => "{record.position}").join(", ")])
+  }
+
+  "Reference records left out, with no counterpart in the pool:\n" + unicode.format_table(rows, [])
+}
+
+fn trait_names(sample: Sample) -> List<Text> { sample.balance.map(balance => balance.name) }
+
+fn percent(share: F64) -> Text { "{(share * 100.0).to_fixed(1)}%" }
+
+// Lines up some columns of names, and then some of numbers.
+fn layout(rows: [List<Text>], names: Size, numbers: Size) -> Text {
+  unicode.format_table(rows, List.filled(names, Align.left) + List.filled(numbers, Align.right))
+}

@@ -1,0 +1,45 @@
+import subsample { Options, Problem, Unmatched, draw }
+import ./helpers { any_of, group, letter_trait }
+
+test "the report shows the bottlenecks, the balance and who was left out" {
+  traits = [letter_trait(0, [any_of("ab")]), letter_trait(1)]
+  options = Options { leave_out_unmatched: true }
+  sample = draw(group("ax*4 cx ay bx*2 cx cy"), group("ax*12 ay*8"), traits, 1, options)
+  expect sample.report() == """
+    Drew 14 of 20 pool records, to match 7 of 10 reference records.
+
+    Cells, by the largest sample that each could supply:
+    letter 1  letter 2  reference  pool  drawn  capacity
+    a + b     x                 6    12     12        14  bottleneck
+    a         y                 1     8      2        56
+
+    letter 1  reference    pool  sample
+    a             50.0%  100.0%  100.0%
+    b             20.0%    0.0%    0.0%
+    c             30.0%    0.0%    0.0%
+    (gap)                 50.0%   50.0%
+
+    letter 2  reference   pool  sample
+    x             80.0%  60.0%   85.7%
+    y             20.0%  40.0%   14.3%
+    (gap)                20.0%    5.7%
+
+    Reference records left out, with no counterpart in the pool:
+    letter 1  letter 2  positions
+    c         x         4, 8
+    c         y         9
+
+    """
+}
+
+fn message(problem: Problem) -> Text { "{problem}" }
+
+test "a problem says what's wrong" {
+  listed: List<Unmatched> = [Unmatched { position: 3, bins: ["a"] }]
+  expect message(:empty_reference) == "the reference group is empty"
+  expect message(:repeated_bin("age", "old")) == "the merges for age list the bin old twice"
+  expect message(:nothing_matches(listed)) == "no reference record has a counterpart in the pool"
+  expect message(:unmatched(listed))
+    == "the pool has no counterpart for 1 reference record: "
+      + "permit more merges, or set leave_out_unmatched"
+}
