@@ -1,0 +1,48 @@
+// Draws from a million records, in tables of several shapes, and checks each sample's counts.
+
+import random
+import subsample { Merge, Options, Trait }
+
+type Record = [Int; 4]
+
+data Wrong { shape: Text }
+
+fn bin(record: Record, at: Size) -> Text { "{record[at]}" }
+
+fn labels(count: Size) -> List<Text> { List.filled_by(count, number => "{number}") }
+
+fn check(shape: Str, bin_counts: [Size], merge: fn(List<Text>) -> Merge) {
+  var rng = random.new(1), reference = List<Record>(), pool = List<Record>()
+  for made in 0..1_200_000 {
+    var record = [0; 4]
+    for at, count in bin_counts { record[at] = min(rng.below(count), rng.below(count)) }
+    if made < 200_000 { reference.push(record) } else { pool.push(record) }
+  }
+
+  traits = List.filled_by(bin_counts.size, at => Trait<Record> {
+    name: "trait {at}",
+    bin_of: bin(_, at),
+    merges: [merge(labels(bin_counts[at]))],
+  })
+
+  start = Clock.monotonic()
+  sample = subsample.draw(reference, pool, traits, 1, Options { min_pool: 20 })
+  size = sample.drawn.size
+  Console.print(
+    "{shape}: drew {size} from {sample.cells.size} cells in {Clock.monotonic() - start}"
+  )
+
+  is_right = Set.of(sample.drawn).size == size and sample.cells.all(cell => {
+    cell.pool >= 20 and (cell.drawn * reference.size - size * cell.reference).abs() < reference.size
+  })
+
+  if not is_right { fail Wrong { shape } }
+}
+
+fn main() {
+  check("a few full cells", [8, 12, 2], listed => :neighbors(listed))
+  check("mostly sparse, in order", [100, 50, 20, 10], listed => :neighbors(listed))
+  check("mostly sparse, in no order", [100, 50, 20, 10], listed => :any_of(listed))
+  check("one trait of many bins, in order", [200_000], listed => :neighbors(listed))
+  check("one trait of many bins, in no order", [200_000], listed => :any_of(listed))
+}
