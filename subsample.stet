@@ -25,6 +25,9 @@ pub data Options {
   // A cell is sparse, and is merged if that's permitted, when it has fewer records than either.
   min_pool: Minimum = 5,
   min_reference: Minimum = 1,
+  // A cell is also sparse when it can't supply its share of a sample of this size. The sample may
+  // come out larger. If the permitted merges can't reach this, it's as large as they can make it.
+  target_size: Size = 0,
   // Whether to draw even if some reference records have no counterpart in the pool. The sample then
   // has the mix of the others, and lists those that it left out.
   leave_out_unmatched: Bool = false,
@@ -75,7 +78,8 @@ pub fn draw<Record>(
     fail :repeated_bin(repeated.trait_name, repeated.bin)
   }
 
-  blocks = cells.form(counted, Counts { reference: options.min_reference, pool: options.min_pool })
+  minimum = Counts { reference: options.min_reference, pool: options.min_pool }
+  blocks = cells.form(counted, minimum, options.target_size)
   if blocks.is_empty() {
     fail :nothing_matches(sample.list_unmatched(counted, List.filled(reference.size, none)))
   }

@@ -5,16 +5,35 @@ import ./quota { Counts }
 // The records of a cell that are in one bin of the trait.
 pub data Slab { bin: Size, counts: Counts }
 
+// What a cell needs in order not to be sparse: so many records of each group, and enough in the
+// pool for its share of a sample of this size.
+pub data Needs { reference: Size, pool: Size, sample_size: Size, reference_total: Size }
+
 // A part with no reference records is never sparse, since nothing is drawn from it.
-fn is_sparse(counts: Counts, minimum: Counts) -> Bool {
-  counts.reference > 0 and (counts.reference < minimum.reference or counts.pool < minimum.pool)
+fn is_sparse(counts: Counts, needs: Needs) -> Bool {
+  if counts.reference == 0 { return false }
+  counts.reference < needs.reference
+    or counts.pool < needs.pool
+    or counts.pool * needs.reference_total < needs.sample_size * counts.reference
 }
 
 // Whether these slabs together aren't sparse.
-spec fn can_stand(slabs: [Slab], minimum: Counts) -> Bool {
+spec fn can_stand(slabs: [Slab], needs: Needs) -> Bool {
   reference = slabs.sum(slab => slab.counts.reference)
+  pool = slabs.sum(slab => slab.counts.pool)
   reference == 0
-    or (reference >= minimum.reference and slabs.sum(slab => slab.counts.pool) >= minimum.pool)
+    or (reference >= needs.reference
+      and pool >= needs.pool
+      and pool * needs.reference_total >= needs.sample_size * reference)
+}
+
+spec fn can_cut(slabs: [Slab], at: Int, needs: Needs) -> Bool {
+  0 < at < slabs.size and can_stand(slabs[..at], needs) and can_stand(slabs[at..], needs)
+}
+
+spec fn adds_up_to(slabs: [Slab], counts: Counts) -> Bool {
+  counts.reference == slabs.sum(slab => slab.counts.reference)
+    and counts.pool == slabs.sum(slab => slab.counts.pool)
 }
 
 fn total(slabs: [Slab]) -> Counts {
@@ -29,21 +48,30 @@ fn total(slabs: [Slab]) -> Counts {
 //
 // It prefers the cut that spreads the fewest reference records over the fewest bins. So a sparse
 // bin tends to stay with its nearer and smaller neighbor, and a long run is cut near its middle.
-pub fn best_cut(slabs: [Slab], minimum: Counts) -> Size? {
+pub fn best_cut(slabs: [Slab], needs: Needs) -> Size? {
   claim if result is some(at) {
-    0 < at < slabs.size and can_stand(slabs[..at], minimum) and can_stand(slabs[at..], minimum)
+    can_cut(slabs, at, needs)
   } else {
-    every at in 1..slabs.size {
-      not (can_stand(slabs[..at], minimum) and can_stand(slabs[at..], minimum))
-    }
+    every at in 1..slabs.size { not can_cut(slabs, at, needs) }
   }
 
   var left = Counts { reference: 0, pool: 0 }, right = total(slabs)
   var best: Size? = none, least_spread = 0
   for at in 1..slabs.size {
+    invariant slabs.is_empty()
+      or (adds_up_to(slabs[..at - 1], left) and adds_up_to(slabs[at - 1..], right))
+    invariant if best is some(cut) {
+      can_cut(slabs, cut, needs)
+    } else {
+      every cut in 1..at { not can_cut(slabs, cut, needs) }
+    }
+
     left = left.plus(slabs[at - 1].counts)
     right = right.minus(slabs[at - 1].counts)
-    if is_sparse(left, minimum) or is_sparse(right, minimum) { continue }
+    prove adds_up_to(slabs[..at], left) and adds_up_to(slabs[at..], right)
+    prove can_stand(slabs[..at], needs) != is_sparse(left, needs)
+    prove can_stand(slabs[at..], needs) != is_sparse(right, needs)
+    if is_sparse(left, needs) or is_sparse(right, needs) { continue }
 
     spread = left.reference * width(slabs[..at]) + right.reference * width(slabs[at..])
     if best is none or spread < least_spread { (best, least_spread) = (at, spread) }
@@ -56,10 +84,10 @@ fn width(slabs: [Slab]) -> Int { slabs[slabs.size - 1].bin - slabs[0].bin }
 
 // For bins in no order, returns those that can each leave the cell, without being sparse or making
 // the rest so. The largest leave first, so a sparse bin is left with the smallest that's enough.
-pub fn peel(slabs: [Slab], minimum: Counts) -> Set<Size> {
+pub fn peel(slabs: [Slab], needs: Needs) -> Set<Size> {
   var peeled = Set<Size>(), rest = total(slabs)
   for slab in slabs.sorted_by(slab => (-slab.counts.pool, -slab.counts.reference)) {
-    if not is_sparse(slab.counts, minimum) and not is_sparse(rest.minus(slab.counts), minimum) {
+    if not is_sparse(slab.counts, needs) and not is_sparse(rest.minus(slab.counts), needs) {
       peeled.add(slab.bin)
       rest = rest.minus(slab.counts)
     }

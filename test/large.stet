@@ -25,18 +25,23 @@ fn check(shape: Str, bin_counts: [Size], merge: fn(List<Text>) -> Merge) {
     merges: [merge(labels(bin_counts[at]))],
   })
 
-  start = Clock.monotonic()
-  sample = subsample.draw(reference, pool, traits, 1, Options { min_pool: 20 })
-  size = sample.drawn.size
-  Console.print(
-    "{shape}: drew {size} from {sample.cells.size} cells in {Clock.monotonic() - start}"
-  )
+  for target_size in [Size(0), 500_000] {
+    start = Clock.monotonic()
+    sample = subsample.draw(reference, pool, traits, 1, Options { min_pool: 20, target_size })
+    size = sample.drawn.size
+    Console.print(
+      "{shape}: drew {size} from {sample.cells.size} cells in {Clock.monotonic() - start}"
+    )
 
-  is_right = Set.of(sample.drawn).size == size and sample.cells.all(cell => {
-    cell.pool >= 20 and (cell.drawn * reference.size - size * cell.reference).abs() < reference.size
-  })
+    is_right = size >= target_size
+      and Set.of(sample.drawn).size == size
+      and sample.cells.all(cell => {
+        cell.pool >= 20
+          and (cell.drawn * reference.size - size * cell.reference).abs() < reference.size
+      })
 
-  if not is_right { fail Wrong { shape } }
+    if not is_right { fail Wrong { shape } }
+  }
 }
 
 fn main() {

@@ -80,3 +80,18 @@ test "sparse bins join each other before they disturb one that isn't" {
 test "many sparse bins make several cells" {
   expect cells("a b c d", "a*3 b*3 c*3 d*3", [any_of("abcd")]) == ["ab 2/6", "cd 2/6"]
 }
+
+test "a target size merges away a bottleneck" {
+  (reference, pool) = ("a*5 b*3 c*2", "a*10 b*200 c*30")
+  merges = [neighbors("abc")]
+  expect cells(reference, pool, merges, Options { target_size: 20 })
+    == ["a 5/10", "b 3/200", "c 2/30"]
+  expect cells(reference, pool, merges, Options { target_size: 21 }) == ["ab 8/210", "c 2/30"]
+  expect cells(reference, pool, merges, Options { target_size: 151 }) == ["abc 10/240"]
+}
+
+test "a target that's out of reach merges no more than the largest sample needs" {
+  options = Options { target_size: 1 << 56 }
+  expect cells("a b c d", "a*5 b*90 c*20 d*10", [any_of("abc")], options)
+    == ["ac 2/25", "b 1/90", "d 1/10"]
+}

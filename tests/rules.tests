@@ -16,6 +16,7 @@ fn random_study(seed: Int) -> Study {
     options: Options {
       min_pool: rng.between(1, 6),
       min_reference: rng.between(1, 3),
+      target_size: if rng.chance(0.5) { 0 } else { rng.between(1, 60) },
       leave_out_unmatched: true,
     },
   }
@@ -67,35 +68,56 @@ fn covers(bins: [List<Text>], record: Str) -> Bool {
   every at in 0..bins.size { bins[at].has(record[at..at + 1]) }
 }
 
-// Whether a block of the table is short of records that merges could have given it.
-fn Study.is_short(self, bins: [List<Text>]) -> Bool {
-  member = @reference.first_where(record => covers(bins, record)) else return false
-  [(@reference, @options.min_reference), (@pool, @options.min_pool)].any(((records, minimum)) => {
-    in_reach = records.count(record => @could_pair(record, member))
-    records.count(record => covers(bins, record)) < min(minimum, in_reach)
-  })
+fn Study.in_reach(self, records: [Text], member: Str) -> Int {
+  records.count(record => @could_pair(record, member))
 }
 
-fn Study.check_merges(self, cell: Cell) {
-  expect cell.reference > 0 and cell.pool > 0 and not @is_short(cell.bins)
+// The target size, or the most that the pool could supply with every permitted merge, if that's
+// less.
+fn Study.reachable_size(self, matched: Int) -> Int {
+  var size: Int = @options.target_size
+  for member in @reference {
+    supply = @in_reach(@pool, member)
+    if supply > 0 {
+      size = min(size, supply * matched / @in_reach(@reference, member))
+    }
+  }
+
+  size
+}
+
+data Goal { size: Int, matched: Int }
+
+// Whether a block of the table is short of records that merges could have given it.
+fn Study.is_short(self, bins: [List<Text>], goal: Goal) -> Bool {
+  member = @reference.first_where(record => covers(bins, record)) else return false
+  reference = @reference.count(record => covers(bins, record))
+  pool = @pool.count(record => covers(bins, record))
+  reference < min(@options.min_reference, @in_reach(@reference, member))
+    or pool < min(@options.min_pool, @in_reach(@pool, member))
+    or pool * goal.matched / reference < goal.size
+}
+
+fn Study.check_merges(self, cell: Cell, goal: Goal) {
+  expect cell.reference > 0 and cell.pool > 0 and not @is_short(cell.bins, goal)
   for at, bins in cell.bins {
     expect is_permitted(bins, @merges[at])
 
     // The cell couldn't have been cut in two, or have done without one of its unordered bins.
-    for cut in 1..bins.size { expect @would_be_short(cell, at, bins[..cut]) }
+    for cut in 1..bins.size { expect @would_be_short(cell, at, bins[..cut], goal) }
     if bins.size > 1
         and @merges[at].any(merge => merge is :any_of(listed) and listed.has(bins[0])) {
-      for bin in bins { expect @would_be_short(cell, at, [bin]) }
+      for bin in bins { expect @would_be_short(cell, at, [bin], goal) }
     }
   }
 }
 
 // Whether taking these bins of one trait out of a cell would leave either part short.
-fn Study.would_be_short(self, cell: Cell, at: Size, taken: [Text]) -> Bool {
+fn Study.would_be_short(self, cell: Cell, at: Size, taken: [Text], goal: Goal) -> Bool {
   var part = copy cell.bins, rest = copy cell.bins
   part[at] = copy taken
   rest[at].retain(bin => not taken.has(bin))
-  @is_short(part) or @is_short(rest)
+  @is_short(part, goal) or @is_short(rest, goal)
 }
 
 fn Study.check_counts(self, sample: Sample) {
@@ -164,7 +186,11 @@ fn Study.check(self) -> Sample? {
   expect sample.unmatched == unmatched
   check_places(@reference, sample.reference_cells, sample.cells)
   check_places(@pool, sample.pool_cells, sample.cells)
-  for cell in sample.cells { @check_merges(cell) }
+
+  matched = @reference.size - unmatched.size
+  goal = Goal { size: @reachable_size(matched), matched }
+  expect sample.drawn.size >= goal.size
+  for cell in sample.cells { @check_merges(cell, goal) }
   @check_counts(sample)
   @check_balance(sample)
   sample
