@@ -39,7 +39,7 @@ pub type Sample {
     every earlier in 0..later { @drawn[earlier] < @drawn[later] }
   }
   claim every position in @drawn {
-    position < @pool_cells.size and @pool_cells[position] is not none
+    position < @pool_cells.size and @pool_cells[position] is some(at) and at < @cells.size
   }
   // A cell's counts are those of its records.
   claim every at, cell in @cells {
