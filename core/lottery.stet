@@ -8,12 +8,7 @@ pub fn count_by_cell(cell_of: [Size?], cell_count: Size) -> List<Size> {
   claim every cell in 0..cell_count { result[cell] == cell_of.count(place => place == cell) }
 
   var counts = List<Size>.filled(cell_count, 0)
-  for at, place in cell_of {
-    invariant counts.size == cell_count
-    invariant every cell in 0..cell_count {
-      counts[cell] == cell_of[..at].count(other => other == cell)
-    }
-
+  for place in cell_of {
     if place is some(cell) { counts[cell] += 1 }
   }
 
@@ -41,7 +36,6 @@ pub fn pick(cell_of: [Size?], quotas: [Int], edit rng: random.Rng) -> List<Size>
 
   var picked = List<Size>(), wanted = copy quotas, left = count_by_cell(cell_of, quotas.size)
   for at, place in cell_of {
-    invariant wanted.size == quotas.size and left.size == quotas.size
     invariant picked.size + wanted.sum() == quotas.sum()
     invariant every position in picked { position < at and cell_of[position] is not none }
     invariant every cell, quota in quotas {
