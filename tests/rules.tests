@@ -177,13 +177,21 @@ fn Study.check(self) -> Sample? {
     }
   }
 
+  strict = Study { ..self, options: Options { ..@options, leave_out_unmatched: false } }
   if unmatched.size == @reference.size {
     expect @run() fails :nothing_matches(unmatched)
+    expect strict.run() fails :nothing_matches(unmatched)
     return none
   }
 
   sample = @run()
   expect sample.unmatched == unmatched
+  if unmatched.is_empty() {
+    expect strict.run().drawn == sample.drawn
+  } else {
+    expect strict.run() fails :unmatched(unmatched)
+  }
+
   check_places(@reference, sample.reference_cells, sample.cells)
   check_places(@pool, sample.pool_cells, sample.cells)
 
