@@ -1,5 +1,9 @@
 // Numbers the bins of one trait, and knows which of them may merge.
 
+import ./rules { is_permitted, listed_in, may_merge, permits, times_listed }
+
+part proofs/axis
+
 // Permission to merge some of a trait's bins.
 pub type Merge =
   // These bins are in order, and any unbroken run of them may merge.
@@ -18,46 +22,176 @@ pub type Axis {
   // A bin's number is its position here.
   pub readonly bins: List<Bin>,
   numbers: Map<Text, Size>,
+  // The caller's own lists.
+  pub readonly merges: ProofOnly<List<Merge>>,
+}
+  claim is_index(@numbers, @bins)
+  // The families are the caller's lists, and each other bin is alone.
+  claim has_lists(@bins, @merges)
+  claim every number in 0..@bins.size { is_alone_or_listed(@bins, number, @merges) }
+
+spec fn is_index(numbers: Map<Text, Size>, bins: [Bin]) -> Bool {
+  (every number, bin in bins { numbers.get(bin.label) == number })
+    and every label, number in numbers { number < bins.size and bins[number].label == label }
+}
+
+// Whether the bins from `first` on are those of this list, in its order, as one family.
+spec fn is_family(bins: [Bin], first: Int, merge: Merge) -> Bool {
+  listed = listed_in(merge)
+  0 <= first <= bins.size - listed.size and every number in first..first + listed.size {
+    bins[number].label == listed[number - first]
+      and bins[number].family == first
+      and bins[number].is_ordered == (merge is :neighbors(_))
+  }
+}
+
+spec fn has_lists(bins: [Bin], merges: [Merge]) -> Bool {
+  every merge in merges {
+    any first in 0..=bins.size { is_family(bins, first, merge) }
+  }
+}
+
+spec fn is_alone_or_listed(bins: [Bin], number: Int, merges: [Merge]) -> Bool {
+  require 0 <= number < bins.size
+
+  first = bins[number].family
+  first == number or any merge in merges {
+    is_family(bins, first, merge) and first <= number < first + listed_in(merge).size
+  }
 }
 
 // The bins that may merge come first, as they were listed. The others are sorted, so that their
 // numbers don't depend on the order of the records.
 pub fn Axis.new(name: Str, merges: [Merge], seen: Set<Text>) -> Axis {
-  var axis = Axis { name, bins: [], numbers: Map() }
-  for merge in merges {
-    family = axis.bins.size
-    labels = match merge {
-      :neighbors(listed) | :any_of(listed) => listed
+  claim if succeeds { result.merges == merges and result.name == name }
+  claim if fails RepeatedBin { trait_name, bin } {
+    trait_name == name and times_listed(bin, merges) > 1
+  }
+
+  claim if succeeds {
+    every bin: Text { times_listed(bin, merges) <= 1 }
+  }
+
+  var bins = List<Bin>(), numbers = Map<Text, Size>()
+  for at, merge in merges {
+    invariant is_index(numbers, bins) and has_lists(bins, merges[..at])
+    invariant every number in 0..bins.size { is_alone_or_listed(bins, number, merges) }
+    invariant every bin: Text { times_listed(bin, merges[..at]) == Int(numbers.has(bin)) }
+
+    prove every bin: Text {
+      times_listed(bin, merges) >= Int(numbers.has(bin)) + listed_in(merge).count_of(bin)
+    } by {
+      prove times_listed(bin, merges)
+        == times_listed(bin, merges[..at + 1]) + times_listed(bin, merges[at + 1..])
     }
 
-    for label in labels {
-      if axis.numbers.has(label) { fail RepeatedBin { trait_name: name, bin: label } }
-      axis.add(Bin { label, family, is_ordered: merge is :neighbors(_) })
-    }
+    spec before = bins
+    add_family(edit bins, edit numbers, name, merge)
+    proof families_stay(before, bins, merges[..at], merges)
+    prove is_family(bins, before.size, merge)
   }
 
   for label in seen.keys().sorted() {
-    if not axis.numbers.has(label) { axis.add(Bin { label, family: axis.bins.size }) }
+    invariant is_index(numbers, bins) and has_lists(bins, merges)
+    invariant every number in 0..bins.size { is_alone_or_listed(bins, number, merges) }
+
+    spec before = bins
+    if not numbers.has(label) {
+      add(edit bins, edit numbers, Bin { label, family: bins.size })
+    }
+
+    proof families_stay(before, bins, merges, merges)
   }
 
-  axis
+  Axis { name, bins, numbers, merges: proof_only(merges) }
 }
 
-fn Axis.add(edit self, take bin: Bin) {
-  @numbers[bin.label] = @bins.size
-  @bins.push(bin)
+fn add_family(edit bins: List<Bin>, edit numbers: Map<Text, Size>, name: Str, merge: Merge) {
+  proved require is_index(numbers, bins)
+  claim is_index(numbers, bins) and (old bins).is_prefix_of(bins)
+  claim if succeeds {
+    is_family(bins, old bins.size, merge) and bins.size == old bins.size + listed_in(merge).size
+  }
+
+  claim if succeeds {
+    every bin: Text {
+      Int(numbers.has(bin)) == Int((old numbers).has(bin)) + listed_in(merge).count_of(bin)
+    }
+  }
+
+  claim if fails RepeatedBin { trait_name, bin } {
+    trait_name == name and Int((old numbers).has(bin)) + listed_in(merge).count_of(bin) > 1
+  }
+
+  family = bins.size
+  labels = match merge {
+    :neighbors(listed) | :any_of(listed) => listed
+  }
+
+  for at, label in labels {
+    invariant is_index(numbers, bins)
+    invariant every bin: Text {
+      Int(numbers.has(bin)) == Int((old numbers).has(bin)) + labels[..at].count_of(bin)
+    }
+
+    if numbers.has(label) { fail RepeatedBin { trait_name: name, bin: label } }
+    add(edit bins, edit numbers, Bin { label, family, is_ordered: merge is :neighbors(_) })
+  }
+}
+
+fn add(edit bins: List<Bin>, edit numbers: Map<Text, Size>, take bin: Bin) {
+  numbers[bin.label] = bins.size
+  bins.push(bin)
 }
 
 pub fn Axis.number(self, label: Str) -> Size {
+  claim result < @bins.size and @bins[result].label == label
+
   @numbers.get(label) else panic("an axis has every label that was seen")
+}
+
+// Whether a bin is part of what these bins merge into.
+pub spec fn Axis.spans(self, numbers: [Size], number: Int) -> Bool {
+  require 0 <= number < @bins.size
+
+  if @bins[number].is_ordered {
+    (any low in numbers { low <= number }) and any high in numbers { number <= high }
+  } else {
+    any member in numbers { member == number }
+  }
+}
+
+// Whether these labels have each of these bins, and no bin beyond what they span.
+pub spec fn Axis.names_span(self, labels: [Text], numbers: [Size]) -> Bool {
+  every number, bin in @bins {
+    if labels.has(bin.label) {
+      @spans(numbers, number)
+    } else {
+      every member in numbers { member != number }
+    }
+  }
 }
 
 // Returns the labels of what these bins merge into. A run includes the empty bins inside it.
 pub fn Axis.merged_labels(self, numbers: [Size]) -> List<Text> {
-  // Every final cell passes through here, so none can hold a merge that wasn't permitted.
+  require numbers.size > 0, numbers.all(number => number < @bins.size)
   require numbers.all(number => @bins[number].family == @bins[numbers[0]].family)
+  claim is_permitted(result, @merges)
+  claim @names_span(result, numbers)
 
   sorted = Set.of(numbers).keys().sorted()
-  if not @bins[sorted[0]].is_ordered { return sorted.map(number => @bins[number].label) }
-  @bins[sorted[0]..=sorted[sorted.size - 1]].map(bin => bin.label)
+  prove every number: Size { sorted.has(number) == numbers.has(number) }
+  prove sorted.strictly_sorted((a, b) => a < b)
+  (low, high) = (sorted[0], sorted[sorted.size - 1])
+  prove numbers.has(low) and numbers.has(high)
+  prove every number in numbers { low <= number <= high }
+  if not @bins[low].is_ordered {
+    proof heap_is_permitted(self, sorted)
+    proof heap_has_members(self, numbers, sorted)
+    return sorted.map(number => @bins[number].label)
+  }
+
+  proof run_is_permitted(self, low, high)
+  proof run_has_members(self, numbers, low, high)
+  @bins[low..=high].map(bin => bin.label)
 }

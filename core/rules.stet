@@ -1,0 +1,33 @@
+// The package's rules in the caller's own terms: records, traits, and the names of bins. Claims use
+// these, and the code never does, so one slip can't change both.
+
+import ./axis { Merge }
+
+pub spec fn listed_in(merge: Merge) -> [Text] {
+  match merge {
+    :neighbors(listed) | :any_of(listed) => listed
+  }
+}
+
+pub spec fn times_listed(bin: Text, merges: [Merge]) -> Int {
+  merges.sum(merge => listed_in(merge).count_of(bin))
+}
+
+// Whether one cell may hold just these bins of a trait.
+pub spec fn is_permitted(bins: [Text], merges: [Merge]) -> Bool {
+  bins.size == 1 or any merge in merges { permits(merge, bins) }
+}
+
+pub spec fn permits(merge: Merge, bins: [Text]) -> Bool {
+  match merge {
+    :any_of(listed) => every bin in bins { listed.has(bin) }
+    :neighbors(listed) => any start in 0..=listed.size - bins.size {
+      listed[start..start + bins.size] == bins
+    }
+  }
+}
+
+// Whether some permitted cell could hold both of these bins.
+pub spec fn may_merge(a: Text, b: Text, merges: [Merge]) -> Bool {
+  a == b or any merge in merges { listed_in(merge).has(a) and listed_in(merge).has(b) }
+}
