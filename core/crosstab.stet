@@ -1,7 +1,8 @@
 // Counts the records of both groups by their combination of bins.
 
-import ./axis { Axis, Merge }
+import ./axis { Axis, Merge, RepeatedBin }
 import ./quota { Counts }
+import ./rules { bins_of, times_listed }
 
 // Something to match on.
 pub data Trait<Record> {
@@ -15,17 +16,66 @@ pub data Trait<Record> {
 // A combination of bins that some record has. `bins` has a bin's number for each axis.
 pub data Tally { bins: List<Size>, counts: Counts }
 
-pub data Crosstab {
-  axes: List<Axis>,
-  tallies: List<Tally>,
+pub type Crosstab {
+  pub readonly axes: List<Axis>,
+  pub readonly tallies: List<Tally>,
   // For each record, the position of its tally.
-  reference_tallies: List<Size>,
-  pool_tallies: List<Size>,
+  pub readonly reference_tallies: List<Size>,
+  pub readonly pool_tallies: List<Size>,
+}
+  claim every tally in @tallies {
+    tally.bins.size == @axes.size and every at, axis in @axes { tally.bins[at] < axis.bins.size }
+  }
+  claim every at in @reference_tallies { at < @tallies.size }
+  claim every at in @pool_tallies { at < @tallies.size }
+  claim every at, tally in @tallies {
+    tally.counts.reference == @reference_tallies.count_of(at)
+      and tally.counts.pool == @pool_tallies.count_of(at)
+  }
+
+// The names of a tally's bins, one for each trait.
+pub spec fn Crosstab.names(self, tally: Int) -> [Text] {
+  require 0 <= tally < @tallies.size
+  claim result.size == @axes.size
+  claim every at, axis in @axes { result[at] == axis.bins[@tallies[tally].bins[at]].label }
+
+  range_list(0, @axes.size).map(at => @axes[at].bins[@tallies[tally].bins[at]].label)
+}
+
+// Whether there's an axis for each trait, with its merges.
+pub spec fn Crosstab.has_traits<Record>(self, traits: [Trait<Record>]) -> Bool {
+  @axes.size == traits.size and every at, matched in traits { @axes[at].merges == matched.merges }
+}
+
+// Whether each record's tally has exactly the names that the traits give that record.
+pub spec fn Crosstab.has_records<Record>(
+  self,
+  tallies: [Size],
+  records: [Record],
+  traits: [Trait<Record>],
+) -> Bool {
+  tallies.size == records.size and every position, record in records {
+    tallies[position] < @tallies.size and @names(tallies[position]) == bins_of(record, traits)
+  }
 }
 
 pub fn tabulate<Record>(reference: [Record], pool: [Record], traits: [Trait<Record>]) -> Crosstab {
   claim if succeeds {
-    result.reference_tallies.size == reference.size and result.pool_tallies.size == pool.size
+    result.has_traits(traits)
+      and result.has_records(result.reference_tallies, reference, traits)
+      and result.has_records(result.pool_tallies, pool, traits)
+  }
+
+  claim if succeeds {
+    every matched in traits {
+      every bin: Text { times_listed(bin, matched.merges) <= 1 }
+    }
+  }
+
+  claim if fails RepeatedBin { trait_name, bin } {
+    any matched in traits {
+      matched.name == trait_name and times_listed(bin, matched.merges) > 1
+    }
   }
 
   var combinations = Map<List<Text>, Size>()
@@ -34,18 +84,79 @@ pub fn tabulate<Record>(reference: [Record], pool: [Record], traits: [Trait<Reco
 
   var axes = List<Axis>()
   for at, matched in traits {
+    invariant axes.size == at and every done in 0..at { axes[done].merges == traits[done].merges }
+    invariant every done in traits[..at] {
+      every bin: Text { times_listed(bin, done.merges) <= 1 }
+    }
+
     seen = Set.of(combinations.map((labels, _) => labels[at]))
     axes.push(Axis.new(matched.name, matched.merges, seen))
   }
 
   var tallies = combinations.map((labels, _) => Tally {
-    bins: List.filled_by(axes.size, at => axes[at].number(labels[at])),
+    bins: number_bins(axes, labels),
     counts: Counts { reference: 0, pool: 0 },
   })
 
-  for at in reference_tallies { tallies[at].counts.reference += 1 }
-  for at in pool_tallies { tallies[at].counts.pool += 1 }
-  Crosstab { axes, tallies, reference_tallies, pool_tallies }
+  count_records(edit tallies, reference_tallies, pool_tallies)
+  prove every at, entry in combinations.entry_list() {
+    are_numbers(tallies[at].bins, entry.key, axes)
+  }
+
+  crosstab = Crosstab { axes, tallies, reference_tallies, pool_tallies }
+  prove every at, entry in combinations.entry_list() {
+    if entry.key.size == traits.size { crosstab.names(at) == entry.key }
+  }
+
+  crosstab
+}
+
+spec fn are_numbers(bins: [Size], labels: [Text], axes: [Axis]) -> Bool {
+  bins.size == axes.size and every at, axis in axes {
+    bins[at] < axis.bins.size and at < labels.size and axis.bins[bins[at]].label == labels[at]
+  }
+}
+
+fn number_bins(axes: [Axis], labels: [Text]) -> List<Size> {
+  claim are_numbers(result, labels, axes)
+
+  List.filled_by(axes.size, at => axes[at].number(labels[at]))
+}
+
+fn count_records(edit tallies: [Tally], reference_tallies: [Size], pool_tallies: [Size]) {
+  claim every at, before in old tallies {
+    tallies[at].bins == before.bins
+      and tallies[at].counts.reference == before.counts.reference + reference_tallies.count_of(at)
+      and tallies[at].counts.pool == before.counts.pool + pool_tallies.count_of(at)
+  }
+
+  for done, at in reference_tallies {
+    invariant every number, before in old tallies {
+      tallies[number].bins == before.bins
+        and tallies[number].counts.reference
+          == before.counts.reference + reference_tallies[..done].count_of(number)
+        and tallies[number].counts.pool == before.counts.pool
+    }
+
+    tallies[at].counts.reference += 1
+  }
+
+  for done, at in pool_tallies {
+    invariant every number, before in old tallies {
+      tallies[number].bins == before.bins
+        and tallies[number].counts.reference
+          == before.counts.reference + reference_tallies.count_of(number)
+        and tallies[number].counts.pool
+          == before.counts.pool + pool_tallies[..done].count_of(number)
+    }
+
+    tallies[at].counts.pool += 1
+  }
+}
+
+// Whether each combination's number is its position in the map.
+spec fn is_numbered(combinations: Map<List<Text>, Size>) -> Bool {
+  every at, entry in combinations.entry_list() { entry.value == at }
 }
 
 // Returns the number of each record's combination of bins, and adds the combinations that are new.
@@ -54,17 +165,34 @@ fn classify<Record>(
   traits: [Trait<Record>],
   edit combinations: Map<List<Text>, Size>,
 ) -> List<Size> {
+  proved require is_numbered(combinations)
+  claim is_numbered(combinations)
+  claim (old combinations).entry_list().is_prefix_of(combinations.entry_list())
+  claim result.size == records.size
+  claim every position, record in records {
+    result[position] < combinations.size
+      and combinations.entry_list()[result[position]].key == bins_of(record, traits)
+  }
+
   var numbers = List<Size>()
   for record in records {
     next = combinations.size
-    numbers.push(combinations.get_or_insert(traits.map(matched => matched.bin_of(record)), next))
+    numbers.push(combinations.get_or_insert(name_bins(record, traits), next))
   }
 
   numbers
 }
 
+fn name_bins<Record>(record: Record, traits: [Trait<Record>]) -> List<Text> {
+  claim result == bins_of(record, traits)
+
+  traits.map(matched => matched.bin_of(record))
+}
+
 // Returns the names of a tally's bins, one for each trait.
 pub fn Crosstab.labels(self, tally: Size) -> List<Text> {
+  claim if tally < @tallies.size { result == @names(tally) }
+
   List.filled_by(@axes.size, axis => @axes[axis].bins[@bin(tally, axis)].label)
 }
 

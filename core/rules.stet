@@ -2,6 +2,12 @@
 // these, and the code never does, so one slip can't change both.
 
 import ./axis { Merge }
+import ./crosstab { Trait }
+
+// A record's bin for each trait, exactly as the caller's functions name it.
+pub spec fn bins_of<Record>(record: Record, traits: [Trait<Record>]) -> [Text] {
+  traits.map(matched => matched.bin_of(record))
+}
 
 pub spec fn listed_in(merge: Merge) -> [Text] {
   match merge {
