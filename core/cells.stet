@@ -4,9 +4,13 @@
 // no part would be sparse. Working downward keeps each cell a whole block of the table, with some
 // bins of each trait, and it merges bins only in the corner of the table that needs it.
 
+import ./axis { family_is_unbroken }
 import ./crosstab { Crosstab }
 import ./cuts { Needs, Slab }
 import ./quota { Counts }
+import ./rules { covers, is_permitted }
+
+part proofs/cells
 
 // The tallies of one final cell, and the names of its bins for each trait.
 pub data Block { tallies: List<Size>, bins: List<List<Text>> }
@@ -39,18 +43,94 @@ pub fn form(crosstab: Crosstab, minimum: Counts, target_size: Size) -> List<Bloc
 
 // Makes every permitted merge, and returns the cells that then have records of both groups.
 fn widest_cells(crosstab: Crosstab) -> List<List<Size>> {
+  claim every cell in result { is_block(crosstab, cell) }
+  claim every tally: Size {
+    is_placed_rightly(crosstab, tally, placements(result, tally))
+  }
+
+  groups = group_related(crosstab)
+  kept = groups.filter(cell => has_both_groups(crosstab, cell))
+  prove kept == groups.filter(cell => is_usable(crosstab, cell))
+  prove every cell in groups { is_block(crosstab, cell) } by { relatives_are_block(crosstab, cell) }
+  prove every tally: Size { is_placed_rightly(crosstab, tally, placements(kept, tally)) } by {
+    usable_are_placed_rightly(crosstab, groups, tally)
+  }
+
+  kept
+}
+
+// Groups the tallies that may share a cell, in the order of their bins.
+fn group_related(crosstab: Crosstab) -> List<List<Size>> {
+  claim every cell in result { are_all_relatives(crosstab, cell) }
+  claim every tally: Size {
+    placements(result, tally) == Int(tally < crosstab.tallies.size)
+  }
+
   var in_order = List<Size>.filled_by(crosstab.tallies.size, at => at)
+  prove every tally: Size {
+    in_order.count_of(tally) == Int(tally < crosstab.tallies.size)
+  } by {
+    each_once(in_order, tally)
+  }
+
   in_order.sort_by(at => crosstab.tallies[at].bins[..])
-  in_order.group_by(at => crosstab.families(at)).values().filter(cell => {
-    counts = crosstab.counts(cell)
-    counts.reference > 0 and counts.pool > 0
-  })
+  prove every tally: Size {
+    in_order.count_of(tally) == Int(tally < crosstab.tallies.size)
+  }
+
+  prove every tally: Size { in_order.has(tally) == (tally < crosstab.tallies.size) }
+
+  var groups = Map<List<Size>, List<Size>>()
+  for done, at in in_order {
+    invariant every tally in in_order[..done] { groups.has(crosstab.family_key(tally)) }
+    invariant every key, group in groups {
+      group.size > 0 and every tally: Size {
+        group.has(tally) == (in_order[..done].has(tally) and crosstab.family_key(tally) == key)
+      }
+    }
+
+    invariant every tally: Size {
+      placements(groups.values(), tally) == in_order[..done].count_of(tally)
+    }
+
+    groups.get_or_insert(crosstab.families(at), []).push(at)
+  }
+
+  prove every key, group in groups { are_all_relatives(crosstab, group) } by {
+    same_key_are_relatives(crosstab, group, key)
+  }
+
+  groups.values()
+}
+
+fn has_both_groups(crosstab: Crosstab, cell: [Size]) -> Bool {
+  claim result == is_usable(crosstab, cell)
+
+  counts = crosstab.counts(cell)
+  counts.reference > 0 and counts.pool > 0
 }
 
 // Divides a cell as far as it can, and returns the parts that have reference records.
 fn refine(crosstab: Crosstab, widest: [Size], needs: Needs) -> List<List<Size>> {
+  proved require is_block(crosstab, widest)
+  claim every cell in result { is_block(crosstab, cell) }
+  claim every tally: Size {
+    keeps(crosstab, tally, widest.count_of(tally), placements(result, tally))
+  }
+
   var finished = List<List<Size>>(), pending: List<List<Size>> = [copy widest]
   while pending.pop() is some(cell) {
+    invariant every done in finished { is_block(crosstab, done) }
+    invariant every waiting in pending { is_block(crosstab, waiting) }
+    invariant every tally: Size {
+      keeps(
+        crosstab,
+        tally,
+        widest.count_of(tally),
+        placements(finished, tally) + placements(pending, tally),
+      )
+    }
+
     if crosstab.counts(cell).reference == 0 { continue }
     if divide(crosstab, cell, needs) is some(parts) {
       pending.append(parts)
@@ -64,6 +144,9 @@ fn refine(crosstab: Crosstab, widest: [Size], needs: Needs) -> List<List<Size>> 
 
 // Divides a cell along the first trait that allows it, so earlier traits are kept finer.
 fn divide(crosstab: Crosstab, cell: [Size], needs: Needs) -> List<List<Size>>? {
+  proved require is_block(crosstab, cell)
+  claim if result is some(parts) { divides_into(crosstab, cell, parts) }
+
   for axis in 0..crosstab.axes.size {
     first_bin = crosstab.bin(cell[0], axis)
     if cell.all(at => crosstab.bin(at, axis) == first_bin) { continue }
@@ -71,23 +154,83 @@ fn divide(crosstab: Crosstab, cell: [Size], needs: Needs) -> List<List<Size>>? {
     slabs = slice(crosstab, cell, axis)
     if not crosstab.axes[axis].bins[first_bin].is_ordered {
       peeled = cuts.peel(slabs, needs)
-      if not peeled.is_empty() {
-        return cell
-          .group_by(at => {
-            bin = crosstab.bin(at, axis)
-            if peeled.has(bin) { some(bin) } else { none }
-          })
-          .values()
-      }
+      if not peeled.is_empty() { return split_off(crosstab, cell, axis, peeled) }
     }
 
     // Bins in no order are cut too, since a heap of sparse ones may be enough for several cells.
     if cuts.best_cut(slabs, needs) is some(cut) {
-      return cell.group_by(at => crosstab.bin(at, axis) < slabs[cut].bin).values()
+      return split_at(crosstab, cell, axis, slabs[cut].bin)
     }
   }
 
   none
+}
+
+// Makes a part for each of these bins, and one for the rest.
+fn split_off(crosstab: Crosstab, cell: [Size], axis: Size, peeled: Set<Size>) -> List<List<Size>> {
+  proved require is_block(crosstab, cell), axis < crosstab.axes.size
+
+  // This would break a run of neighbors.
+  proved require every at in cell { not is_ordered(crosstab, at, axis) }
+  claim divides_into(crosstab, cell, result)
+
+  groups = cell.group_by(at => {
+    bin = crosstab.bin(at, axis)
+    if peeled.has(bin) { some(bin) } else { none }
+  })
+
+  prove every at in cell {
+    at < crosstab.tallies.size and groups.has(peeled_key(crosstab, at, axis, peeled))
+  }
+
+  prove every key, group in groups {
+    identical(group, cell.filter(at => peeled_key(crosstab, at, axis, peeled) == key))
+  }
+
+  prove every key, group in groups { is_block(crosstab, group) } by {
+    prove every tally: Size {
+      group.has(tally) == (cell.has(tally) and peeled_key(crosstab, tally, axis, peeled) == key)
+    }
+
+    part_is_block(crosstab, cell, group, axis)
+  }
+
+  prove every tally: Size { placements(groups.values(), tally) == cell.count_of(tally) } by {
+    sum_by_groups(
+      cell,
+      at => peeled_key(crosstab, at, axis, peeled),
+      groups,
+      at => Int(at == tally),
+    )
+  }
+
+  groups.values()
+}
+
+spec fn peeled_key(crosstab: Crosstab, tally: Size, axis: Size, peeled: Set<Size>) -> Size? {
+  bin = crosstab.number(tally, axis)
+  if peeled.has(bin) { some(bin) } else { none }
+}
+
+// Makes one part of the bins before this one, and another of the rest.
+fn split_at(crosstab: Crosstab, cell: [Size], axis: Size, first_bin: Size) -> List<List<Size>> {
+  proved require is_block(crosstab, cell), axis < crosstab.axes.size
+  claim divides_into(crosstab, cell, result)
+
+  groups = cell.group_by(at => crosstab.bin(at, axis) < first_bin)
+  prove every key, group in groups { is_block(crosstab, group) } by {
+    prove every tally: Size {
+      group.has(tally) == (cell.has(tally) and (crosstab.number(tally, axis) < first_bin) == key)
+    }
+
+    part_is_block(crosstab, cell, group, axis)
+  }
+
+  prove every tally: Size { placements(groups.values(), tally) == cell.count_of(tally) } by {
+    sum_by_groups(cell, at => crosstab.number(at, axis) < first_bin, groups, at => Int(at == tally))
+  }
+
+  groups.values()
 }
 
 // Counts a cell's records by their bin of one trait, in the order of the bins.

@@ -42,6 +42,42 @@ pub spec fn Crosstab.names(self, tally: Int) -> [Text] {
   range_list(0, @axes.size).map(at => @axes[at].bins[@tallies[tally].bins[at]].label)
 }
 
+// The number of a tally's bin on one axis.
+pub spec fn Crosstab.number(self, tally: Int, axis: Int) -> Size {
+  if 0 <= tally < @tallies.size and 0 <= axis < @axes.size { @tallies[tally].bins[axis] } else { 0 }
+}
+
+// Whether two tallies' bins are in the same family on every axis.
+pub spec fn Crosstab.are_related(self, a: Int, b: Int) -> Bool {
+  0 <= a < @tallies.size and 0 <= b < @tallies.size and every at, axis in @axes {
+    axis.bins[@number(a, at)].family == axis.bins[@number(b, at)].family
+  }
+}
+
+pub spec fn Crosstab.family_key(self, tally: Int) -> [Size] {
+  claim result.size == @axes.size
+  claim if 0 <= tally < @tallies.size {
+    every at, axis in @axes { result[at] == axis.bins[@number(tally, at)].family }
+  }
+
+  range_list(0, @axes.size).map(at => @family(tally, at))
+}
+
+pub spec fn Crosstab.family(self, tally: Int, axis: Int) -> Size {
+  if 0 <= tally < @tallies.size and 0 <= axis < @axes.size {
+    @axes[axis].bins[@number(tally, axis)].family
+  } else {
+    0
+  }
+}
+
+// Whether a tally is related to one that has pool records.
+pub spec fn Crosstab.reaches_pool(self, tally: Int) -> Bool {
+  any other in 0..@tallies.size {
+    @tallies[other].counts.pool > 0 and @are_related(tally, other)
+  }
+}
+
 // Whether there's an axis for each trait, with its merges.
 pub spec fn Crosstab.has_traits<Record>(self, traits: [Trait<Record>]) -> Bool {
   @axes.size == traits.size and every at, matched in traits { @axes[at].merges == matched.merges }
@@ -198,6 +234,8 @@ pub fn Crosstab.labels(self, tally: Size) -> List<Text> {
 
 // Returns the families of a tally's bins. Two tallies may share a cell only if theirs are the same.
 pub fn Crosstab.families(self, tally: Size) -> List<Size> {
+  claim if tally < @tallies.size { result == @family_key(tally) }
+
   List.filled_by(@axes.size, axis => @axes[axis].bins[@bin(tally, axis)].family)
 }
 

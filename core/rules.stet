@@ -37,3 +37,8 @@ pub spec fn permits(merge: Merge, bins: [Text]) -> Bool {
 pub spec fn may_merge(a: Text, b: Text, merges: [Merge]) -> Bool {
   a == b or any merge in merges { listed_in(merge).has(a) and listed_in(merge).has(b) }
 }
+
+// Whether a cell with these bins for each trait holds a record with these names.
+pub spec fn covers(bins: [List<Text>], names: [Text]) -> Bool {
+  bins.size == names.size and every at, name in names { bins[at].has(name) }
+}

@@ -1,0 +1,189 @@
+// What it takes for a list of tallies to be a cell, and why dividing a cell keeps that true.
+
+part of cells
+
+// How many times a tally appears in these cells.
+spec fn placements(cells: [List<Size>], tally: Size) -> Int {
+  claim result >= 0
+
+  cells.sum(cell => cell.count_of(tally))
+}
+
+// Whether a tally wasn't copied, and wasn't lost unless it has no reference records.
+spec fn keeps(crosstab: Crosstab, tally: Size, before: Int, after: Int) -> Bool {
+  if tally < crosstab.tallies.size and crosstab.tallies[tally].counts.reference > 0 {
+    after == before
+  } else {
+    after <= before
+  }
+}
+
+spec fn is_ordered(crosstab: Crosstab, tally: Int, axis: Int) -> Bool {
+  0 <= tally < crosstab.tallies.size
+    and 0 <= axis < crosstab.axes.size
+    and crosstab.axes[axis].bins[crosstab.number(tally, axis)].is_ordered
+}
+
+// Whether a tally's bin on one axis is among the cell's, or inside its run.
+spec fn spans(crosstab: Crosstab, cell: [Size], tally: Int, axis: Int) -> Bool {
+  bin = crosstab.number(tally, axis)
+  if is_ordered(crosstab, tally, axis) {
+    (any low in cell { crosstab.number(low, axis) <= bin })
+      and any high in cell { bin <= crosstab.number(high, axis) }
+  } else {
+    any member in cell { crosstab.number(member, axis) == bin }
+  }
+}
+
+spec fn encloses(crosstab: Crosstab, cell: [Size], tally: Int) -> Bool {
+  every axis in 0..crosstab.axes.size { spans(crosstab, cell, tally, axis) }
+}
+
+// Whether these tallies may all merge, and are a whole block of the table, with no holes.
+spec fn is_block(crosstab: Crosstab, cell: [Size]) -> Bool {
+  opaque
+  cell.size > 0
+    and (every tally in cell { tally < crosstab.tallies.size })
+    and (every a in cell {
+      every b in cell { crosstab.are_related(a, b) }
+    })
+    and every tally in 0..crosstab.tallies.size {
+      if encloses(crosstab, cell, tally) { cell.has(tally) }
+    }
+}
+
+spec fn divides_into(crosstab: Crosstab, cell: [Size], parts: [List<Size>]) -> Bool {
+  (every part in parts { is_block(crosstab, part) })
+    and every tally: Size { placements(parts, tally) == cell.count_of(tally) }
+}
+
+proof fn part_is_block(crosstab: Crosstab, cell: [Size], part: [Size], axis: Int) {
+  require is_block(crosstab, cell), 0 <= axis < crosstab.axes.size
+  require part.size > 0, every tally in part { cell.has(tally) }
+  require every tally in cell {
+    if spans(crosstab, part, tally, axis) { part.has(tally) }
+  }
+
+  claim is_block(crosstab, part)
+
+  prove every tally in 0..crosstab.tallies.size {
+    if encloses(crosstab, part, tally) {
+      encloses(crosstab, cell, tally) and spans(crosstab, part, tally, axis)
+    }
+  }
+}
+
+// Whether a tally is in one cell at most, and if it has reference records, is in one exactly when a
+// permitted merge reaches the pool.
+spec fn is_placed_rightly(crosstab: Crosstab, tally: Size, times: Int) -> Bool {
+  if tally < crosstab.tallies.size and crosstab.tallies[tally].counts.reference > 0 {
+    times == Int(crosstab.reaches_pool(tally))
+  } else {
+    times <= 1
+  }
+}
+
+// Whether these are all the tallies that are related to any one of them.
+spec fn are_all_relatives(crosstab: Crosstab, cell: [Size]) -> Bool {
+  cell.size > 0 and every member in cell {
+    member < crosstab.tallies.size
+      and every tally: Size { cell.has(tally) == crosstab.are_related(member, tally) }
+  }
+}
+
+spec fn is_usable(crosstab: Crosstab, cell: [Size]) -> Bool {
+  (any tally in cell {
+    tally < crosstab.tallies.size and crosstab.tallies[tally].counts.reference > 0
+  })
+    and any tally in cell {
+      tally < crosstab.tallies.size and crosstab.tallies[tally].counts.pool > 0
+    }
+}
+
+proof fn each_once(numbers: [Size], tally: Size) {
+  require every at, number in numbers { number == at }
+  claim numbers.count_of(tally) == Int(tally < numbers.size)
+
+  if numbers.size > 0 { each_once(numbers[..numbers.size - 1], tally) }
+}
+
+proof fn same_key_are_relatives(crosstab: Crosstab, cell: [Size], key: [Size]) {
+  require cell.size > 0
+  require every tally: Size {
+    cell.has(tally) == (tally < crosstab.tallies.size and crosstab.family_key(tally) == key)
+  }
+
+  claim are_all_relatives(crosstab, cell)
+
+  prove every a in 0..crosstab.tallies.size {
+    every b in 0..crosstab.tallies.size {
+      (crosstab.family_key(a) == crosstab.family_key(b)) == crosstab.are_related(a, b)
+    }
+  }
+}
+
+proof fn relatives_are_block(crosstab: Crosstab, cell: [Size]) {
+  require are_all_relatives(crosstab, cell)
+  claim is_block(crosstab, cell)
+
+  prove every a in cell {
+    every b in cell { crosstab.are_related(a, b) }
+  }
+
+  prove every tally in 0..crosstab.tallies.size {
+    if encloses(crosstab, cell, tally) { crosstab.are_related(cell[0], tally) }
+  } by {
+    prove every at, axis in crosstab.axes {
+      axis.bins[crosstab.number(cell[0], at)].family == axis.bins[crosstab.number(tally, at)].family
+    } by {
+      span_is_in_family(crosstab, cell, tally, at)
+    }
+  }
+}
+
+proof fn span_is_in_family(crosstab: Crosstab, cell: [Size], tally: Int, at: Int) {
+  require 0 <= tally < crosstab.tallies.size, 0 <= at < crosstab.axes.size, cell.size > 0
+  require every member in cell { crosstab.are_related(cell[0], member) }
+  require spans(crosstab, cell, tally, at)
+
+  spec axis = crosstab.axes[at]
+  spec bin = crosstab.number(tally, at)
+  claim axis.bins[crosstab.number(cell[0], at)].family == axis.bins[bin].family
+
+  if is_ordered(crosstab, tally, at) {
+    if cell.first_where(member => crosstab.number(member, at) <= bin) is some(low)
+        and cell.first_where(member => bin <= crosstab.number(member, at)) is some(high) {
+      family_is_unbroken(axis, crosstab.number(low, at), bin, crosstab.number(high, at))
+    }
+  }
+}
+
+proof fn usable_are_placed_rightly(crosstab: Crosstab, groups: [List<Size>], tally: Size) {
+  require every cell in groups { are_all_relatives(crosstab, cell) }
+  require placements(groups, tally) == Int(tally < crosstab.tallies.size)
+
+  spec kept = groups.filter(cell => is_usable(crosstab, cell))
+  claim is_placed_rightly(crosstab, tally, placements(kept, tally))
+
+  if tally < crosstab.tallies.size and crosstab.tallies[tally].counts.reference > 0 {
+    prove every cell in groups {
+      if cell.has(tally) { is_usable(crosstab, cell) == crosstab.reaches_pool(tally) }
+    }
+  }
+
+  placements_of_filter(groups, cell => is_usable(crosstab, cell), tally)
+}
+
+proof fn placements_of_filter(cells: [List<Size>], is_kept: fn(List<Size>) -> Bool, tally: Size) {
+  spec kept = placements(cells.filter(is_kept), tally)
+  claim kept <= placements(cells, tally)
+  claim if cells.all(cell => is_kept(cell) or not cell.has(tally)) {
+    kept == placements(cells, tally)
+  }
+
+  claim if not cells.any(cell => is_kept(cell) and cell.has(tally)) { kept == 0 }
+
+  if cells.size > 0 {
+    placements_of_filter(cells[..cells.size - 1], is_kept, tally)
+  }
+}
