@@ -174,8 +174,8 @@ pub spec fn Axis.names_span(self, labels: [Text], numbers: [Size]) -> Bool {
 
 // Returns the labels of what these bins merge into. A run includes the empty bins inside it.
 pub fn Axis.merged_labels(self, numbers: [Size]) -> List<Text> {
-  require numbers.size > 0, numbers.all(number => number < @bins.size)
-  require numbers.all(number => @bins[number].family == @bins[numbers[0]].family)
+  proved require numbers.size > 0, every number in numbers { number < @bins.size }
+  proved require every number in numbers { @bins[number].family == @bins[numbers[0]].family }
   claim is_permitted(result, @merges)
   claim @names_span(result, numbers)
 

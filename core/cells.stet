@@ -15,8 +15,58 @@ part proofs/cells
 // The tallies of one final cell, and the names of its bins for each trait.
 pub data Block { tallies: List<Size>, bins: List<List<Text>> }
 
+// Whether a block's bins are a permitted merge, and cover its own tallies and no others.
+pub spec fn is_named_rightly(crosstab: Crosstab, tallies: [Size], bins: [List<Text>]) -> Bool {
+  bins.size == crosstab.axes.size
+    and (every at, axis in crosstab.axes { is_permitted(bins[at], axis.merges) })
+    and every tally in 0..crosstab.tallies.size {
+      covers(bins, crosstab.names(tally)) == tallies.has(tally)
+    }
+}
+
+pub spec fn are_apart(blocks: [Block]) -> Bool {
+  every first, block in blocks {
+    every second, other in blocks {
+      first == second or every tally in block.tallies { not other.tallies.has(tally) }
+    }
+  }
+}
+
 // Returns the final cells, in the order of their bins. Each has records of both groups.
 pub fn form(crosstab: Crosstab, minimum: Counts, target_size: Size) -> List<Block> {
+  claim every block in result { is_named_rightly(crosstab, block.tallies, block.bins) }
+  claim are_apart(result)
+  claim every at, tally in crosstab.tallies {
+    if tally.counts.reference > 0 {
+      (any block in result { block.tallies.has(at) }) == crosstab.reaches_pool(at)
+    }
+  }
+
+  var finished = final_cells(crosstab, minimum, target_size)
+  spec unsorted = finished
+  finished.sort_by(tallies => crosstab.tallies[tallies[0]].bins[..])
+  prove every cell in finished { is_block(crosstab, cell) }
+  prove every tally: Size { placements(finished, tally) == placements(unsorted, tally) }
+
+  var blocks = List<Block>()
+  for at, tallies in finished {
+    invariant blocks.size == at and every done, block in blocks {
+      block.tallies == finished[done] and is_named_rightly(crosstab, block.tallies, block.bins)
+    }
+
+    blocks.push(Block { tallies, bins: labels(crosstab, tallies) })
+  }
+
+  proof placed_once_are_apart(crosstab, finished, blocks)
+  blocks
+}
+
+fn final_cells(crosstab: Crosstab, minimum: Counts, target_size: Size) -> List<List<Size>> {
+  claim every cell in result { is_block(crosstab, cell) }
+  claim every tally: Size {
+    is_placed_rightly(crosstab, tally, placements(result, tally))
+  }
+
   widest = widest_cells(crosstab)
   if widest.is_empty() { return [] }
 
@@ -27,6 +77,11 @@ pub fn form(crosstab: Crosstab, minimum: Counts, target_size: Size) -> List<Bloc
 
   var finished = List<List<Size>>()
   for at, cell in widest {
+    invariant every done in finished { is_block(crosstab, done) }
+    invariant every tally: Size {
+      keeps(crosstab, tally, placements(widest[..at], tally), placements(finished, tally))
+    }
+
     needs = Needs {
       reference: min(minimum.reference, available[at].reference),
       pool: min(minimum.pool, available[at].pool),
@@ -37,8 +92,7 @@ pub fn form(crosstab: Crosstab, minimum: Counts, target_size: Size) -> List<Bloc
     finished.append(refine(crosstab, cell, needs))
   }
 
-  finished.sort_by(tallies => crosstab.tallies[tallies[0]].bins[..])
-  finished.map(tallies => Block { tallies, bins: labels(crosstab, tallies) })
+  finished
 }
 
 // Makes every permitted merge, and returns the cells that then have records of both groups.
@@ -242,7 +296,28 @@ fn slice(crosstab: Crosstab, cell: [Size], axis: Size) -> List<Slab> {
 }
 
 fn labels(crosstab: Crosstab, cell: [Size]) -> List<List<Text>> {
-  List.filled_by(crosstab.axes.size, axis => {
-    crosstab.axes[axis].merged_labels(cell.map(at => crosstab.bin(at, axis)))
-  })
+  proved require is_block(crosstab, cell)
+  claim is_named_rightly(crosstab, cell, result)
+
+  var bins = List<List<Text>>()
+  for axis in 0..crosstab.axes.size {
+    invariant bins.size == axis
+      and every done, names in bins { names_axis(crosstab, cell, done, names) }
+
+    bins.push(axis_labels(crosstab, cell, axis))
+  }
+
+  proof axes_name_block(crosstab, cell, bins)
+  bins
+}
+
+fn axis_labels(crosstab: Crosstab, cell: [Size], axis: Size) -> List<Text> {
+  proved require is_block(crosstab, cell), axis < crosstab.axes.size
+  claim names_axis(crosstab, cell, axis, result)
+
+  numbers = cell.map(at => crosstab.bin(at, axis))
+  prove every at, tally in cell { numbers[at] == crosstab.number(tally, axis) }
+  names = crosstab.axes[axis].merged_labels(numbers)
+  proof spans_agree(crosstab, cell, axis, numbers, names)
+  names
 }

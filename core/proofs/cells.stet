@@ -187,3 +187,75 @@ proof fn placements_of_filter(cells: [List<Size>], is_kept: fn(List<Size>) -> Bo
     placements_of_filter(cells[..cells.size - 1], is_kept, tally)
   }
 }
+
+// Whether these names are a permitted merge of one axis, which has the cell's bins and no more than
+// they span.
+spec fn names_axis(crosstab: Crosstab, cell: [Size], axis: Int, names: [Text]) -> Bool {
+  0 <= axis < crosstab.axes.size
+    and is_permitted(names, crosstab.axes[axis].merges)
+    and every tally in 0..crosstab.tallies.size {
+      if names.has(crosstab.names(tally)[axis]) {
+        spans(crosstab, cell, tally, axis)
+      } else {
+        not cell.has(tally)
+      }
+    }
+}
+
+proof fn spans_agree(crosstab: Crosstab, cell: [Size], axis: Int, numbers: [Size], names: [Text]) {
+  require 0 <= axis < crosstab.axes.size, numbers.size == cell.size
+  require every at, tally in cell { numbers[at] == crosstab.number(tally, axis) }
+  require crosstab.axes[axis].names_span(names, numbers),
+    is_permitted(names, crosstab.axes[axis].merges)
+  claim names_axis(crosstab, cell, axis, names)
+}
+
+proof fn axes_name_block(crosstab: Crosstab, cell: [Size], bins: [List<Text>]) {
+  require is_block(crosstab, cell), bins.size == crosstab.axes.size
+  require every axis, names in bins { names_axis(crosstab, cell, axis, names) }
+  claim is_named_rightly(crosstab, cell, bins)
+
+  prove every tally in 0..crosstab.tallies.size {
+    if covers(bins, crosstab.names(tally)) { encloses(crosstab, cell, tally) }
+  }
+
+  prove every tally in 0..crosstab.tallies.size {
+    if cell.has(tally) { covers(bins, crosstab.names(tally)) }
+  }
+}
+
+proof fn placed_once_are_apart(crosstab: Crosstab, cells: [List<Size>], blocks: [Block]) {
+  require every tally: Size { is_placed_rightly(crosstab, tally, placements(cells, tally)) }
+  require blocks.size == cells.size, every at, block in blocks { block.tallies == cells[at] }
+  claim are_apart(blocks)
+  claim every at, tally in crosstab.tallies {
+    if tally.counts.reference > 0 {
+      (any block in blocks { block.tallies.has(at) }) == crosstab.reaches_pool(at)
+    }
+  }
+
+  prove every tally: Size {
+    (placements(cells, tally) > 0) == any cell in cells { cell.has(tally) }
+  } by {
+    count_placements(cells, tally)
+  }
+
+  prove every tally: Size {
+    every later in 0..cells.size {
+      every earlier in 0..later { not (cells[earlier].has(tally) and cells[later].has(tally)) }
+    }
+  } by {
+    count_placements(cells, tally)
+  }
+}
+
+proof fn count_placements(cells: [List<Size>], tally: Size) {
+  claim (placements(cells, tally) > 0) == any cell in cells { cell.has(tally) }
+  claim if placements(cells, tally) <= 1 {
+    every later in 0..cells.size {
+      every earlier in 0..later { not (cells[earlier].has(tally) and cells[later].has(tally)) }
+    }
+  }
+
+  if cells.size > 0 { count_placements(cells[..cells.size - 1], tally) }
+}
