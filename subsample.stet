@@ -8,6 +8,7 @@ import ./core/bands
 import ./core/cells
 import ./core/crosstab
 import ./core/quota { Counts }
+import ./core/rules { are_placed, is_permitted }
 import ./core/sample
 
 pub type Trait<Record> = crosstab.Trait<Record>
@@ -65,9 +66,20 @@ pub fn draw<Record>(
   seed: Int,
   options: Options = Options {},
 ) -> Sample fails Problem {
+  // Bins merge only in the ways that the caller permitted.
   claim if succeeds {
-    result.reference_cells.size == reference.size and result.pool_cells.size == pool.size
+    every cell in result.cells {
+      cell.bins.size == traits.size
+        and every at, matched in traits { is_permitted(cell.bins[at], matched.merges) }
+    }
   }
+
+  // A record is in a cell exactly if that cell covers the record's bins.
+  claim if succeeds {
+    are_placed(reference, result.reference_cells, result.cells, traits)
+  }
+
+  claim if succeeds { are_placed(pool, result.pool_cells, result.cells, traits) }
 
   claim if succeeds and not options.leave_out_unmatched {
     every cell in result.reference_cells { cell is not none }

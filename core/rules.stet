@@ -3,6 +3,7 @@
 
 import ./axis { Merge }
 import ./crosstab { Trait }
+import ./sample { Cell }
 
 // A record's bin for each trait, exactly as the caller's functions name it.
 pub spec fn bins_of<Record>(record: Record, traits: [Trait<Record>]) -> [Text] {
@@ -41,4 +42,19 @@ pub spec fn may_merge(a: Text, b: Text, merges: [Merge]) -> Bool {
 // Whether a cell with these bins for each trait holds a record with these names.
 pub spec fn covers(bins: [List<Text>], names: [Text]) -> Bool {
   bins.size == names.size and every at, name in names { bins[at].has(name) }
+}
+
+// Whether each record is placed in every cell that covers it, and in no other. A record has one
+// place, so no two cells cover it.
+pub spec fn are_placed<Record>(
+  records: [Record],
+  places: [Size?],
+  cells: [Cell],
+  traits: [Trait<Record>],
+) -> Bool {
+  places.size == records.size and every position, record in records {
+    every at, cell in cells {
+      (places[position] == at) == covers(cell.bins, bins_of(record, traits))
+    }
+  }
 }

@@ -2,7 +2,7 @@
 
 import random
 import ./balance as balances { Balance }
-import ./cells { Block }
+import ./cells { Block, are_apart }
 import ./crosstab { Crosstab }
 import ./lottery
 import ./quota { Counts, can_supply, is_proportional }
@@ -74,11 +74,21 @@ spec fn matched_total(cells: [Cell]) -> Int { cells.sum(cell => cell.reference) 
 
 fn Cell.counts(self) -> Counts { Counts { reference: @reference, pool: @pool } }
 
+// Whether each record's place is the block that has its tally, or none if no block has.
+pub spec fn are_in_blocks(record_tallies: [Size], places: [Size?], blocks: [Block]) -> Bool {
+  places.size == record_tallies.size and every position, tally in record_tallies {
+    every at, block in blocks { (places[position] == at) == block.tallies.has(tally) }
+  }
+}
+
 // Draws from these final cells.
 pub fn from_blocks(crosstab: Crosstab, blocks: [Block], seed: Int) -> Sample {
   require not blocks.is_empty()
-  claim result.reference_cells.size == crosstab.reference_tallies.size
-  claim result.pool_cells.size == crosstab.pool_tallies.size
+  proved require are_apart(blocks)
+  claim result.cells.size == blocks.size
+    and every at, block in blocks { result.cells[at].bins == block.bins }
+  claim are_in_blocks(crosstab.reference_tallies, result.reference_cells, blocks)
+  claim are_in_blocks(crosstab.pool_tallies, result.pool_cells, blocks)
 
   reference_cells = place(crosstab.reference_tallies, crosstab, blocks)
   pool_cells = place(crosstab.pool_tallies, crosstab, blocks)
@@ -108,14 +118,27 @@ pub fn from_blocks(crosstab: Crosstab, blocks: [Block], seed: Int) -> Sample {
 
 // Returns the cell of each record, given its tally.
 fn place(record_tallies: [Size], crosstab: Crosstab, blocks: [Block]) -> List<Size?> {
-  claim result.size == record_tallies.size
+  proved require are_apart(blocks)
+  claim are_in_blocks(record_tallies, result, blocks)
   claim every cell in result {
     if cell is some(at) { at < blocks.size }
   }
 
   var cell_of_tally = List<Size?>.filled(crosstab.tallies.size, none)
   for at, block in blocks {
-    for tally in block.tallies { cell_of_tally[tally] = at }
+    invariant every tally, cell in cell_of_tally {
+      (if cell is some(done) { done < at } else { true })
+        and every done in 0..at { (cell == done) == blocks[done].tallies.has(tally) }
+    }
+
+    spec before = cell_of_tally
+    for done, member in block.tallies {
+      invariant cell_of_tally.size == before.size and every tally, cell in cell_of_tally {
+        if block.tallies[..done].has(tally) { cell == at } else { cell == before[tally] }
+      }
+
+      cell_of_tally[member] = at
+    }
   }
 
   record_tallies.map(tally => cell_of_tally[tally])
