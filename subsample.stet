@@ -8,7 +8,7 @@ import ./core/bands
 import ./core/cells
 import ./core/crosstab
 import ./core/quota { Counts }
-import ./core/rules { are_placed, is_permitted }
+import ./core/rules { are_placed, has_counterpart, is_permitted, lists_unmatched, times_listed }
 import ./core/sample
 
 pub type Trait<Record> = crosstab.Trait<Record>
@@ -81,6 +81,10 @@ pub fn draw<Record>(
 
   claim if succeeds { are_placed(pool, result.pool_cells, result.cells, traits) }
 
+  // A reference record is listed exactly if it has no counterpart, wherever the list appears.
+  claim if succeeds { lists_unmatched(result.unmatched, reference, pool, traits) }
+  claim if fails :unmatched(listed) { lists_unmatched(listed, reference, pool, traits) }
+  claim if fails :nothing_matches(listed) { lists_unmatched(listed, reference, pool, traits) }
   claim if succeeds and not options.leave_out_unmatched {
     every cell in result.reference_cells { cell is not none }
   }
@@ -90,6 +94,9 @@ pub fn draw<Record>(
     fail :repeated_bin(repeated.trait_name, repeated.bin)
   }
 
+  proof crosstab.reaching_is_having_counterpart(counted, reference, pool, traits)
+  prove every at in counted.reference_tallies { counted.tallies[at].counts.reference > 0 }
+
   minimum = Counts { reference: options.min_reference, pool: options.min_pool }
   blocks = cells.form(counted, minimum, options.target_size)
   if blocks.is_empty() {
@@ -97,6 +104,11 @@ pub fn draw<Record>(
   }
 
   drawn = sample.from_blocks(counted, blocks, seed)
+  prove every position, record in reference {
+    (drawn.reference_cells[position] is not none) == has_counterpart(record, pool, traits)
+  }
+
+  prove lists_unmatched(drawn.unmatched, reference, pool, traits)
   if not drawn.unmatched.is_empty() and not options.leave_out_unmatched {
     fail :unmatched(drawn.unmatched)
   }

@@ -1,8 +1,10 @@
 // Counts the records of both groups by their combination of bins.
 
-import ./axis { Axis, Merge, RepeatedBin }
+import ./axis { Axis, Merge, RepeatedBin, families_are_lists }
 import ./quota { Counts }
-import ./rules { bins_of, times_listed }
+import ./rules { bins_of, has_counterpart, may_pair, times_listed }
+
+part proofs/crosstab
 
 // Something to match on.
 pub data Trait<Record> {

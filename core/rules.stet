@@ -3,7 +3,7 @@
 
 import ./axis { Merge }
 import ./crosstab { Trait }
-import ./sample { Cell }
+import ./sample { Cell, Unmatched }
 
 // A record's bin for each trait, exactly as the caller's functions name it.
 pub spec fn bins_of<Record>(record: Record, traits: [Trait<Record>]) -> [Text] {
@@ -52,9 +52,47 @@ pub spec fn are_placed<Record>(
   cells: [Cell],
   traits: [Trait<Record>],
 ) -> Bool {
-  places.size == records.size and every position, record in records {
-    every at, cell in cells {
-      (places[position] == at) == covers(cell.bins, bins_of(record, traits))
+  places.size == records.size
+    and (every place in places {
+      if place is some(at) { at < cells.size }
+    })
+    and every position, record in records {
+      every at, cell in cells {
+        (places[position] == at) == covers(cell.bins, bins_of(record, traits))
+      }
     }
+}
+
+// Whether permitted merges could put two records with these names in one cell.
+pub spec fn may_pair<Record>(a: [Text], b: [Text], traits: [Trait<Record>]) -> Bool {
+  a.size == traits.size
+    and b.size == traits.size
+    and every at, matched in traits { may_merge(a[at], b[at], matched.merges) }
+}
+
+pub spec fn has_counterpart<Record>(
+  record: Record,
+  pool: [Record],
+  traits: [Trait<Record>],
+) -> Bool {
+  any other in pool {
+    may_pair(bins_of(record, traits), bins_of(other, traits), traits)
   }
+}
+
+// Whether a list has the reference records with no counterpart and no others: each of them once, in
+// order, and with its own bins.
+pub spec fn lists_unmatched<Record>(
+  listed: [Unmatched],
+  reference: [Record],
+  pool: [Record],
+  traits: [Trait<Record>],
+) -> Bool {
+  (every position, record in reference {
+    listed.any(entry => entry.position == position) != has_counterpart(record, pool, traits)
+  })
+    and (every entry in listed {
+      entry.position < reference.size and entry.bins == bins_of(reference[entry.position], traits)
+    })
+    and every at in 1..listed.size { listed[at - 1].position < listed[at].position }
 }

@@ -76,9 +76,14 @@ fn Cell.counts(self) -> Counts { Counts { reference: @reference, pool: @pool } }
 
 // Whether each record's place is the block that has its tally, or none if no block has.
 pub spec fn are_in_blocks(record_tallies: [Size], places: [Size?], blocks: [Block]) -> Bool {
-  places.size == record_tallies.size and every position, tally in record_tallies {
-    every at, block in blocks { (places[position] == at) == block.tallies.has(tally) }
-  }
+  places.size == record_tallies.size
+    and (every place in places {
+      if place is some(at) { at < blocks.size }
+    })
+    and every position, tally in record_tallies {
+      (every at, block in blocks { (places[position] == at) == block.tallies.has(tally) })
+        and (places[position] is not none) == any block in blocks { block.tallies.has(tally) }
+    }
 }
 
 // Draws from these final cells.
@@ -89,6 +94,7 @@ pub fn from_blocks(crosstab: Crosstab, blocks: [Block], seed: Int) -> Sample {
     and every at, block in blocks { result.cells[at].bins == block.bins }
   claim are_in_blocks(crosstab.reference_tallies, result.reference_cells, blocks)
   claim are_in_blocks(crosstab.pool_tallies, result.pool_cells, blocks)
+  claim lists_unplaced(crosstab, result.reference_cells, result.unmatched)
 
   reference_cells = place(crosstab.reference_tallies, crosstab, blocks)
   pool_cells = place(crosstab.pool_tallies, crosstab, blocks)
@@ -144,18 +150,28 @@ fn place(record_tallies: [Size], crosstab: Crosstab, blocks: [Block]) -> List<Si
   record_tallies.map(tally => cell_of_tally[tally])
 }
 
+// Whether a list has just the reference records that are in no cell, in order and with their names.
+pub spec fn lists_unplaced(crosstab: Crosstab, places: [Size?], listed: [Unmatched]) -> Bool {
+  (every position, cell in places {
+    if cell is none { listed.any(record => record.position == position) }
+  })
+    and (every record in listed {
+      record.position < places.size
+        and places[record.position] is none
+        and record.position < crosstab.reference_tallies.size
+        and record.bins == crosstab.names(crosstab.reference_tallies[record.position])
+    })
+    and every at in 1..listed.size { listed[at - 1].position < listed[at].position }
+}
+
 // Lists the reference records that are in no cell.
 pub fn list_unmatched(crosstab: Crosstab, reference_cells: [Size?]) -> List<Unmatched> {
-  claim every position, cell in reference_cells {
-    if cell is none { result.any(record => record.position == position) }
-  }
-
-  claim every record in result {
-    record.position < reference_cells.size and reference_cells[record.position] is none
-  }
+  claim lists_unplaced(crosstab, reference_cells, result)
 
   var unmatched = List<Unmatched>()
   for position, cell in reference_cells {
+    invariant lists_unplaced(crosstab, reference_cells[..position], unmatched)
+
     if cell is none {
       unmatched.push(Unmatched {
         position,

@@ -1,0 +1,59 @@
+// Lemmas that lead from tallies and families back to the caller's records and lists.
+
+part of crosstab
+
+// A reference record's tally reaches the pool exactly if the record has a counterpart.
+pub proof fn reaching_is_having_counterpart<Record>(
+  crosstab: Crosstab,
+  reference: [Record],
+  pool: [Record],
+  traits: [Trait<Record>],
+) {
+  require crosstab.has_traits(traits)
+  require crosstab.has_records(crosstab.reference_tallies, reference, traits)
+  require crosstab.has_records(crosstab.pool_tallies, pool, traits)
+  claim every position, record in reference {
+    crosstab.reaches_pool(crosstab.reference_tallies[position])
+      == has_counterpart(record, pool, traits)
+  } by {
+    one_record_reaches(crosstab, crosstab.reference_tallies[position], record, pool, traits)
+  }
+}
+
+proof fn one_record_reaches<Record>(
+  crosstab: Crosstab,
+  tally: Size,
+  record: Record,
+  pool: [Record],
+  traits: [Trait<Record>],
+) {
+  require crosstab.has_traits(traits), crosstab.has_records(crosstab.pool_tallies, pool, traits)
+  require tally < crosstab.tallies.size, crosstab.names(tally) == bins_of(record, traits)
+  claim crosstab.reaches_pool(tally) == has_counterpart(record, pool, traits)
+
+  prove every position, other in pool {
+    crosstab.are_related(tally, crosstab.pool_tallies[position])
+      == may_pair(bins_of(record, traits), bins_of(other, traits), traits)
+  } by {
+    relatives_may_pair(crosstab, tally, crosstab.pool_tallies[position], traits)
+  }
+
+  prove every at, other in crosstab.tallies {
+    (other.counts.pool > 0) == crosstab.pool_tallies.has(at)
+  }
+
+  prove crosstab.reaches_pool(tally)
+    == any other in crosstab.pool_tallies { crosstab.are_related(tally, other) }
+}
+
+proof fn relatives_may_pair<Record>(crosstab: Crosstab, a: Size, b: Size, traits: [Trait<Record>]) {
+  require crosstab.has_traits(traits), a < crosstab.tallies.size, b < crosstab.tallies.size
+  claim crosstab.are_related(a, b) == may_pair(crosstab.names(a), crosstab.names(b), traits)
+
+  prove every at, axis in crosstab.axes {
+    (axis.bins[crosstab.number(a, at)].family == axis.bins[crosstab.number(b, at)].family)
+      == rules.may_merge(crosstab.names(a)[at], crosstab.names(b)[at], traits[at].merges)
+  } by {
+    families_are_lists(axis, crosstab.number(a, at), crosstab.number(b, at))
+  }
+}
