@@ -89,6 +89,30 @@ pub fn draw<Record>(
     every cell in result.reference_cells { cell is not none }
   }
 
+  // It fails only for the reason that it gives, so any other study gets its sample.
+  claim (fails :empty_reference) == reference.is_empty()
+  claim if fails :repeated_bin(name, bin) {
+    any matched in traits {
+      matched.name == name and times_listed(bin, matched.merges) > 1
+    }
+  }
+
+  claim if succeeds {
+    every matched in traits {
+      every bin: Text { times_listed(bin, matched.merges) <= 1 }
+    }
+  }
+
+  claim if fails :nothing_matches(_) {
+    every record in reference { not has_counterpart(record, pool, traits) }
+  }
+
+  claim if fails :unmatched(listed) {
+    not options.leave_out_unmatched
+      and not listed.is_empty()
+      and any record in reference { has_counterpart(record, pool, traits) }
+  }
+
   if reference.is_empty() { fail :empty_reference }
   counted = crosstab.tabulate(reference, pool, traits) catch repeated {
     fail :repeated_bin(repeated.trait_name, repeated.bin)
