@@ -89,6 +89,12 @@ pub fn draw<Record>(
     every cell in result.reference_cells { cell is not none }
   }
 
+  // Every cell has pool records to stand for its reference records, so no sample is empty.
+  claim if succeeds {
+    not result.drawn.is_empty()
+      and every cell in result.cells { cell.reference > 0 and cell.pool > 0 }
+  }
+
   // It fails only for the reason that it gives, so any other study gets its sample.
   claim (fails :empty_reference) == reference.is_empty()
   claim if fails :repeated_bin(name, bin) {

@@ -6,7 +6,7 @@
 
 import ./axis { family_is_unbroken }
 import ./crosstab { Crosstab }
-import ./cuts { Needs, Slab }
+import ./cuts { Needs, Slab, can_stand, unpeeled }
 import ./quota { Counts }
 import ./rules { covers, is_permitted }
 
@@ -32,10 +32,20 @@ pub spec fn are_apart(blocks: [Block]) -> Bool {
   }
 }
 
+pub spec fn has_pool(crosstab: Crosstab, cell: [Size]) -> Bool {
+  any tally in cell {
+    tally < crosstab.tallies.size and crosstab.tallies[tally].counts.pool > 0
+  }
+}
+
 // Returns the final cells, in the order of their bins. Each has records of both groups.
 pub fn form(crosstab: Crosstab, minimum: Counts, target_size: Size) -> List<Block> {
   claim every block in result { is_named_rightly(crosstab, block.tallies, block.bins) }
   claim are_apart(result)
+  claim if minimum.pool > 0 {
+    every block in result { has_pool(crosstab, block.tallies) }
+  }
+
   claim every at, tally in crosstab.tallies {
     if tally.counts.reference > 0 {
       (any block in result { block.tallies.has(at) }) == crosstab.reaches_pool(at)
@@ -46,6 +56,10 @@ pub fn form(crosstab: Crosstab, minimum: Counts, target_size: Size) -> List<Bloc
   spec unsorted = finished
   finished.sort_by(tallies => crosstab.tallies[tallies[0]].bins[..])
   prove every cell in finished { is_block(crosstab, cell) }
+  prove if minimum.pool > 0 {
+    every cell in finished { has_pool(crosstab, cell) }
+  }
+
   prove every tally: Size { placements(finished, tally) == placements(unsorted, tally) }
 
   var blocks = List<Block>()
@@ -62,6 +76,10 @@ pub fn form(crosstab: Crosstab, minimum: Counts, target_size: Size) -> List<Bloc
 }
 
 fn final_cells(crosstab: Crosstab, minimum: Counts, target_size: Size) -> List<List<Size>> {
+  claim if minimum.pool > 0 {
+    every cell in result { has_pool(crosstab, cell) }
+  }
+
   claim every cell in result { is_block(crosstab, cell) }
   claim every tally: Size {
     is_placed_rightly(crosstab, tally, placements(result, tally))
@@ -77,6 +95,10 @@ fn final_cells(crosstab: Crosstab, minimum: Counts, target_size: Size) -> List<L
 
   var finished = List<List<Size>>()
   for at, cell in widest {
+    invariant if minimum.pool > 0 {
+      every done in finished { has_pool(crosstab, done) }
+    }
+
     invariant every done in finished { is_block(crosstab, done) }
     invariant every tally: Size {
       keeps(crosstab, tally, placements(widest[..at], tally), placements(finished, tally))
@@ -89,6 +111,7 @@ fn final_cells(crosstab: Crosstab, minimum: Counts, target_size: Size) -> List<L
       reference_total,
     }
 
+    prove available[at].pool > 0
     finished.append(refine(crosstab, cell, needs))
   }
 
@@ -97,7 +120,7 @@ fn final_cells(crosstab: Crosstab, minimum: Counts, target_size: Size) -> List<L
 
 // Makes every permitted merge, and returns the cells that then have records of both groups.
 fn widest_cells(crosstab: Crosstab) -> List<List<Size>> {
-  claim every cell in result { is_block(crosstab, cell) }
+  claim every cell in result { is_block(crosstab, cell) and is_usable(crosstab, cell) }
   claim every tally: Size {
     is_placed_rightly(crosstab, tally, placements(result, tally))
   }
@@ -166,7 +189,11 @@ fn has_both_groups(crosstab: Crosstab, cell: [Size]) -> Bool {
 
 // Divides a cell as far as it can, and returns the parts that have reference records.
 fn refine(crosstab: Crosstab, widest: [Size], needs: Needs) -> List<List<Size>> {
-  proved require is_block(crosstab, widest)
+  proved require is_block(crosstab, widest), has_pool(crosstab, widest)
+  claim if needs.pool > 0 {
+    every cell in result { has_pool(crosstab, cell) }
+  }
+
   claim every cell in result { is_block(crosstab, cell) }
   claim every tally: Size {
     keeps(crosstab, tally, widest.count_of(tally), placements(result, tally))
@@ -174,6 +201,11 @@ fn refine(crosstab: Crosstab, widest: [Size], needs: Needs) -> List<List<Size>> 
 
   var finished = List<List<Size>>(), pending: List<List<Size>> = [copy widest]
   while pending.pop() is some(cell) {
+    invariant if needs.pool > 0 {
+      (every done in finished { has_pool(crosstab, done) })
+        and every waiting in pending { is_supplied(crosstab, waiting) }
+    }
+
     invariant every done in finished { is_block(crosstab, done) }
     invariant every waiting in pending { is_block(crosstab, waiting) }
     invariant every tally: Size {
@@ -200,6 +232,9 @@ fn refine(crosstab: Crosstab, widest: [Size], needs: Needs) -> List<List<Size>> 
 fn divide(crosstab: Crosstab, cell: [Size], needs: Needs) -> List<List<Size>>? {
   proved require is_block(crosstab, cell)
   claim if result is some(parts) { divides_into(crosstab, cell, parts) }
+  claim if result is some(parts) and needs.pool > 0 {
+    every part in parts { is_supplied(crosstab, part) }
+  }
 
   for axis in 0..crosstab.axes.size {
     first_bin = crosstab.bin(cell[0], axis)
@@ -208,12 +243,18 @@ fn divide(crosstab: Crosstab, cell: [Size], needs: Needs) -> List<List<Size>>? {
     slabs = slice(crosstab, cell, axis)
     if not crosstab.axes[axis].bins[first_bin].is_ordered {
       peeled = cuts.peel(slabs, needs)
-      if not peeled.is_empty() { return split_off(crosstab, cell, axis, peeled) }
+      if not peeled.is_empty() {
+        parts = split_off(crosstab, cell, axis, peeled)
+        proof peeled_are_supplied(crosstab, cell, axis, slabs, peeled, parts, needs)
+        return parts
+      }
     }
 
     // Bins in no order are cut too, since a heap of sparse ones may be enough for several cells.
     if cuts.best_cut(slabs, needs) is some(cut) {
-      return split_at(crosstab, cell, axis, slabs[cut].bin)
+      parts = split_at(crosstab, cell, axis, slabs[cut].bin)
+      proof halves_are_supplied(crosstab, cell, axis, slabs, cut, parts, needs)
+      return parts
     }
   }
 
@@ -227,6 +268,7 @@ fn split_off(crosstab: Crosstab, cell: [Size], axis: Size, peeled: Set<Size>) ->
   // This would break a run of neighbors.
   proved require every at in cell { not is_ordered(crosstab, at, axis) }
   claim divides_into(crosstab, cell, result)
+  claim every part in result { is_peeled_part(crosstab, cell, axis, peeled, part) }
 
   groups = cell.group_by(at => {
     bin = crosstab.bin(at, axis)
@@ -241,7 +283,9 @@ fn split_off(crosstab: Crosstab, cell: [Size], axis: Size, peeled: Set<Size>) ->
     identical(group, cell.filter(at => peeled_key(crosstab, at, axis, peeled) == key))
   }
 
-  prove every key, group in groups { is_block(crosstab, group) } by {
+  prove every key, group in groups {
+    is_block(crosstab, group) and is_peeled_part(crosstab, cell, axis, peeled, group)
+  } by {
     prove every tally: Size {
       group.has(tally) == (cell.has(tally) and peeled_key(crosstab, tally, axis, peeled) == key)
     }
@@ -270,9 +314,12 @@ spec fn peeled_key(crosstab: Crosstab, tally: Size, axis: Size, peeled: Set<Size
 fn split_at(crosstab: Crosstab, cell: [Size], axis: Size, first_bin: Size) -> List<List<Size>> {
   proved require is_block(crosstab, cell), axis < crosstab.axes.size
   claim divides_into(crosstab, cell, result)
+  claim every part in result { is_half(crosstab, cell, axis, first_bin, part) }
 
   groups = cell.group_by(at => crosstab.bin(at, axis) < first_bin)
-  prove every key, group in groups { is_block(crosstab, group) } by {
+  prove every key, group in groups {
+    is_block(crosstab, group) and is_half(crosstab, cell, axis, first_bin, group)
+  } by {
     prove every tally: Size {
       group.has(tally) == (cell.has(tally) and (crosstab.number(tally, axis) < first_bin) == key)
     }
@@ -289,10 +336,43 @@ fn split_at(crosstab: Crosstab, cell: [Size], axis: Size, first_bin: Size) -> Li
 
 // Counts a cell's records by their bin of one trait, in the order of the bins.
 fn slice(crosstab: Crosstab, cell: [Size], axis: Size) -> List<Slab> {
+  proved require is_block(crosstab, cell), axis < crosstab.axes.size
+  claim are_slabs(crosstab, cell, axis, result)
+
   by_bin = cell.group_by(at => crosstab.bin(at, axis))
-  by_bin
-    .map((bin, tallies) => Slab { bin, counts: crosstab.counts(tallies) })
-    .sorted_by(slab => slab.bin)
+  prove every tally in cell { by_bin.has(crosstab.number(tally, axis)) }
+  prove every bin, tallies in by_bin {
+    every tally: Size {
+      tallies.has(tally) == (cell.has(tally) and crosstab.number(tally, axis) == bin)
+    }
+  }
+
+  var slabs = List<Slab>()
+  for bin, tallies in by_bin {
+    invariant every slab in slabs {
+      is_slab(crosstab, cell, axis, slab) and not _rest.has(slab.bin)
+    }
+
+    invariant slabs.all_distinct(slab => slab.bin)
+    invariant every tally in cell {
+      _rest.has(crosstab.number(tally, axis))
+        or any slab in slabs { slab.bin == crosstab.number(tally, axis) }
+    }
+
+    counts = crosstab.counts(tallies)
+    prove (counts.reference > 0) == has_reference(crosstab, tallies)
+      and (counts.pool > 0) == has_pool(crosstab, tallies)
+    prove is_slab(crosstab, cell, axis, Slab { bin, counts })
+    slabs.push(Slab { bin, counts })
+  }
+
+  prove every slab in slabs { is_slab(crosstab, cell, axis, slab) }
+  prove slabs.all_distinct(slab => slab.bin)
+  prove every tally in cell {
+    any slab in slabs { slab.bin == crosstab.number(tally, axis) }
+  }
+
+  slabs.sorted_by(slab => slab.bin)
 }
 
 fn labels(crosstab: Crosstab, cell: [Size]) -> List<List<Text>> {

@@ -18,7 +18,7 @@ fn is_sparse(counts: Counts, needs: Needs) -> Bool {
 }
 
 // Whether these slabs together aren't sparse.
-spec fn can_stand(slabs: [Slab], needs: Needs) -> Bool {
+pub spec fn can_stand(slabs: [Slab], needs: Needs) -> Bool {
   reference = slabs.sum(slab => slab.counts.reference)
   pool = slabs.sum(slab => slab.counts.pool)
   reference == 0
@@ -27,7 +27,7 @@ spec fn can_stand(slabs: [Slab], needs: Needs) -> Bool {
       and pool * needs.reference_total >= needs.sample_size * reference)
 }
 
-spec fn can_cut(slabs: [Slab], at: Int, needs: Needs) -> Bool {
+pub spec fn can_cut(slabs: [Slab], at: Int, needs: Needs) -> Bool {
   0 < at < slabs.size and can_stand(slabs[..at], needs) and can_stand(slabs[at..], needs)
 }
 
@@ -85,13 +85,46 @@ fn width(slabs: [Slab]) -> Int { slabs[slabs.size - 1].bin - slabs[0].bin }
 // For bins in no order, returns those that can each leave the cell, without being sparse or making
 // the rest so. The largest leave first, so a sparse bin is left with the smallest that's enough.
 pub fn peel(slabs: [Slab], needs: Needs) -> Set<Size> {
+  proved require slabs.all_distinct(slab => slab.bin)
+  claim every slab in slabs {
+    if result.has(slab.bin) { can_stand([slab], needs) }
+  }
+
+  claim result.is_empty() or can_stand(unpeeled(slabs, result), needs)
+
+  largest_first = slabs.sorted_by(slab => (-slab.counts.pool, -slab.counts.reference))
+  prove largest_first.all_distinct(slab => slab.bin)
   var peeled = Set<Size>(), rest = total(slabs)
-  for slab in slabs.sorted_by(slab => (-slab.counts.pool, -slab.counts.reference)) {
+  for at, slab in largest_first {
+    invariant every later in largest_first[at..] { not peeled.has(later.bin) }
+    invariant every other in largest_first {
+      if peeled.has(other.bin) { can_stand([other], needs) }
+    }
+
+    invariant adds_up_to(unpeeled(largest_first, peeled), rest)
+    invariant peeled.is_empty() or can_stand(unpeeled(largest_first, peeled), needs)
+
     if not is_sparse(slab.counts, needs) and not is_sparse(rest.minus(slab.counts), needs) {
+      spec before = peeled
       peeled.add(slab.bin)
       rest = rest.minus(slab.counts)
+      proof peel_one(largest_first, at, before, peeled)
     }
   }
 
+  prove is_permutation(unpeeled(largest_first, peeled), unpeeled(slabs, peeled))
   peeled
+}
+
+pub spec fn unpeeled(slabs: [Slab], peeled: Set<Size>) -> [Slab] {
+  slabs.filter(slab => not peeled.has(slab.bin))
+}
+
+proof fn peel_one(slabs: [Slab], at: Int, before: Set<Size>, after: Set<Size>) {
+  require 0 <= at < slabs.size, not before.has(slabs[at].bin), after.has(slabs[at].bin)
+  require every other, slab in slabs { other == at or before.has(slab.bin) == after.has(slab.bin) }
+  claim unpeeled(slabs, after).sum(slab => slab.counts.reference)
+    == unpeeled(slabs, before).sum(slab => slab.counts.reference) - slabs[at].counts.reference
+  claim unpeeled(slabs, after).sum(slab => slab.counts.pool)
+    == unpeeled(slabs, before).sum(slab => slab.counts.pool) - slabs[at].counts.pool
 }

@@ -2,7 +2,7 @@
 
 import random
 import ./balance as balances { Balance }
-import ./cells { Block, are_apart }
+import ./cells { Block, are_apart, has_pool }
 import ./crosstab { Crosstab }
 import ./lottery
 import ./quota { Counts, can_supply, is_proportional }
@@ -95,6 +95,10 @@ pub fn from_blocks(crosstab: Crosstab, blocks: [Block], seed: Int) -> Sample {
   claim are_in_blocks(crosstab.reference_tallies, result.reference_cells, blocks)
   claim are_in_blocks(crosstab.pool_tallies, result.pool_cells, blocks)
   claim lists_unplaced(crosstab, result.reference_cells, result.unmatched)
+  claim if every block in blocks { has_pool(crosstab, block.tallies) } {
+    not result.drawn.is_empty()
+      and every cell in result.cells { cell.reference > 0 and cell.pool > 0 }
+  }
 
   reference_cells = place(crosstab.reference_tallies, crosstab, blocks)
   pool_cells = place(crosstab.pool_tallies, crosstab, blocks)

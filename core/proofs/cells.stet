@@ -91,13 +91,14 @@ spec fn are_all_relatives(crosstab: Crosstab, cell: [Size]) -> Bool {
   }
 }
 
-spec fn is_usable(crosstab: Crosstab, cell: [Size]) -> Bool {
-  (any tally in cell {
+spec fn has_reference(crosstab: Crosstab, cell: [Size]) -> Bool {
+  any tally in cell {
     tally < crosstab.tallies.size and crosstab.tallies[tally].counts.reference > 0
-  })
-    and any tally in cell {
-      tally < crosstab.tallies.size and crosstab.tallies[tally].counts.pool > 0
-    }
+  }
+}
+
+spec fn is_usable(crosstab: Crosstab, cell: [Size]) -> Bool {
+  has_reference(crosstab, cell) and has_pool(crosstab, cell)
 }
 
 proof fn each_once(numbers: [Size], tally: Size) {
@@ -258,4 +259,138 @@ proof fn count_placements(cells: [List<Size>], tally: Size) {
   }
 
   if cells.size > 0 { count_placements(cells[..cells.size - 1], tally) }
+}
+
+// Whether a cell has pool records, if it needs any.
+spec fn is_supplied(crosstab: Crosstab, cell: [Size]) -> Bool {
+  has_pool(crosstab, cell) or not has_reference(crosstab, cell)
+}
+
+// Whether a slab has records of each group just if the cell has some in its bin.
+spec fn is_slab(crosstab: Crosstab, cell: [Size], axis: Int, slab: Slab) -> Bool {
+  tallies = cell.filter(tally => crosstab.number(tally, axis) == slab.bin)
+  (slab.counts.reference > 0) == has_reference(crosstab, tallies)
+    and (slab.counts.pool > 0) == has_pool(crosstab, tallies)
+}
+
+spec fn are_slabs(crosstab: Crosstab, cell: [Size], axis: Int, slabs: [Slab]) -> Bool {
+  (every slab in slabs { is_slab(crosstab, cell, axis, slab) })
+    and (every tally in cell {
+      any slab in slabs { slab.bin == crosstab.number(tally, axis) }
+    })
+    and every later, slab in slabs {
+      every earlier in 0..later { slabs[earlier].bin < slab.bin }
+    }
+}
+
+spec fn is_half(
+  crosstab: Crosstab,
+  cell: [Size],
+  axis: Int,
+  first_bin: Size,
+  part: [Size],
+) -> Bool {
+  part.size > 0 and every tally: Size {
+    part.has(tally)
+      == (cell.has(tally)
+        and (crosstab.number(tally, axis) < first_bin)
+          == (crosstab.number(part[0], axis) < first_bin))
+  }
+}
+
+spec fn is_peeled_part(
+  crosstab: Crosstab,
+  cell: [Size],
+  axis: Size,
+  peeled: Set<Size>,
+  part: [Size],
+) -> Bool {
+  part.size > 0 and every tally: Size {
+    part.has(tally)
+      == (cell.has(tally)
+        and peeled_key(crosstab, tally, axis, peeled)
+          == peeled_key(crosstab, part[0], axis, peeled))
+  }
+}
+
+// A part is supplied if it's made of slabs that together aren't sparse.
+proof fn part_is_supplied(
+  crosstab: Crosstab,
+  cell: [Size],
+  axis: Int,
+  slabs: [Slab],
+  part: [Size],
+  needs: Needs,
+) {
+  require every slab in slabs { is_slab(crosstab, cell, axis, slab) }
+  require every tally: Size {
+    part.has(tally)
+      == (cell.has(tally) and any slab in slabs { slab.bin == crosstab.number(tally, axis) })
+  }
+
+  require can_stand(slabs, needs), needs.pool > 0
+  claim is_supplied(crosstab, part)
+
+  if has_reference(crosstab, part) {
+    prove any slab in slabs { slab.counts.reference > 0 }
+    prove any slab in slabs { slab.counts.pool > 0 }
+  }
+}
+
+proof fn halves_are_supplied(
+  crosstab: Crosstab,
+  cell: [Size],
+  axis: Int,
+  slabs: [Slab],
+  cut: Int,
+  parts: [List<Size>],
+  needs: Needs,
+) {
+  require are_slabs(crosstab, cell, axis, slabs), cuts.can_cut(slabs, cut, needs)
+  require every part in parts { is_half(crosstab, cell, axis, slabs[cut].bin, part) }
+  claim if needs.pool > 0 {
+    every part in parts { is_supplied(crosstab, part) }
+  }
+
+  if needs.pool > 0 {
+    prove every part in parts { is_supplied(crosstab, part) } by {
+      if crosstab.number(part[0], axis) < slabs[cut].bin {
+        part_is_supplied(crosstab, cell, axis, slabs[..cut], part, needs)
+      } else {
+        part_is_supplied(crosstab, cell, axis, slabs[cut..], part, needs)
+      }
+    }
+  }
+}
+
+proof fn peeled_are_supplied(
+  crosstab: Crosstab,
+  cell: [Size],
+  axis: Size,
+  slabs: [Slab],
+  peeled: Set<Size>,
+  parts: [List<Size>],
+  needs: Needs,
+) {
+  require are_slabs(crosstab, cell, axis, slabs), can_stand(unpeeled(slabs, peeled), needs)
+  require every slab in slabs {
+    if peeled.has(slab.bin) { can_stand([slab], needs) }
+  }
+
+  require every part in parts { is_peeled_part(crosstab, cell, axis, peeled, part) }
+  claim if needs.pool > 0 {
+    every part in parts { is_supplied(crosstab, part) }
+  }
+
+  if needs.pool > 0 {
+    prove every part in parts { is_supplied(crosstab, part) } by {
+      prove cell.has(part[0])
+      if not peeled.has(crosstab.number(part[0], axis)) {
+        part_is_supplied(crosstab, cell, axis, unpeeled(slabs, peeled), part, needs)
+      } else if slabs.first_where(slab => slab.bin == crosstab.number(part[0], axis))
+          is some(slab) {
+        part_is_supplied(crosstab, cell, axis, [slab], part, needs)
+      }
+    }
+  }
 }
