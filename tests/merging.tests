@@ -73,6 +73,11 @@ test "in a list with no order, a sparse bin joins the smallest bin that's enough
   expect cells("a b c d", "a b*50 c*2 d*9", [any_of("abd")]) == ["ad 2/10", "b 1/50", "c 1/2"]
 }
 
+test "of two bins with equal pools, a sparse bin joins the one with fewer reference records" {
+  expect cells("a b*2 c", "a b*9 c*9", [any_of("abc")]) == ["ac 2/10", "b 2/9"]
+  expect cells("a b c*2", "a b*9 c*9", [any_of("abc")]) == ["ab 2/10", "c 2/9"]
+}
+
 test "sparse bins join each other before they disturb one that isn't" {
   expect cells("a b c", "a*3 b*9 c*3", [any_of("abc")]) == ["ac 2/6", "b 1/9"]
 }

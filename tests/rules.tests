@@ -6,12 +6,19 @@ import ./helpers { letter_trait, letters }
 
 data Study { reference: List<Text>, pool: List<Text>, merges: List<List<Merge>>, options: Options }
 
-fn random_study(seed: Int) -> Study {
+// The most traits that a study has, the bins of each, and how many lists those are dealt into.
+table Shape   | traits: Int | bins: Str                    | lists: Int {
+  ordinary    | 3           | "abcde"                      | 2
+  many_traits | 7           | "ab"                         | 1
+  many_bins   | 2           | "abcdefghijklmnopqrstuvwxyz" | 5
+}
+
+fn random_study(seed: Int, shape: Shape = :ordinary) -> Study {
   var rng = random.new(seed), merges = List<List<Merge>>()
-  for _ in 0..rng.between(1, 3) { merges.push(random_merges(edit rng)) }
+  for _ in 0..rng.between(1, shape.traits) { merges.push(random_merges(edit rng, shape)) }
   Study {
-    reference: random_group(edit rng, rng.between(1, 30), merges.size),
-    pool: random_group(edit rng, rng.between(0, 90), merges.size),
+    reference: random_group(edit rng, shape, rng.between(1, 30), merges.size),
+    pool: random_group(edit rng, shape, rng.between(0, 90), merges.size),
     merges,
     options: Options {
       min_pool: rng.between(1, 6),
@@ -22,11 +29,11 @@ fn random_study(seed: Int) -> Study {
   }
 }
 
-// Deals the bins into two lists and a rest that's in neither, any of which may be empty.
-fn random_merges(edit rng: random.Rng) -> List<Merge> {
-  var bins = letters("abcde"), merges = List<Merge>()
+// Deals the bins into some lists and a rest that's in none, any of which may be empty.
+fn random_merges(edit rng: random.Rng, shape: Shape) -> List<Merge> {
+  var bins = letters(shape.bins), merges = List<Merge>()
   rng.shuffle(edit bins)
-  for _ in 0..2 {
+  for _ in 0..shape.lists {
     listed = bins.split_off(rng.between(0, bins.size))
     merges.push(if rng.chance(0.5) { :neighbors(listed) } else { :any_of(listed) })
   }
@@ -35,10 +42,10 @@ fn random_merges(edit rng: random.Rng) -> List<Merge> {
 }
 
 // Early letters are commoner, so that full, sparse and empty cells all come up.
-fn random_group(edit rng: random.Rng, size: Int, trait_count: Size) -> List<Text> {
-  bins = letters("abcde")
+fn random_group(edit rng: random.Rng, shape: Shape, size: Int, trait_count: Size) -> List<Text> {
+  bins = letters(shape.bins)
   List.filled_by(size, _ => {
-    List.filled_by(trait_count, _ => bins[min(rng.below(5), rng.below(5))]).join("")
+    List.filled_by(trait_count, _ => bins[min(rng.below(bins.size), rng.below(bins.size))]).join("")
   })
 }
 
@@ -149,7 +156,7 @@ fn Study.check_balance(self, sample: Sample) {
 // The share of the records that are surplus in their bin of one trait.
 fn excess(records: [Text], reference: [Text], at: Size) -> F64 {
   var total = 0.0
-  for bin in "abcde".bytes {
+  for bin in Shape.many_bins.bins.bytes {
     total += max(0.0, share(records, at, bin) - share(reference, at, bin))
   }
 
@@ -204,7 +211,14 @@ fn Study.check(self) -> Sample? {
   sample
 }
 
-test "any study keeps the rules" (seed: Int) { _ = random_study(seed).check() }
+test "any study keeps the rules" (seed: Int, shape: Shape) { _ = random_study(seed, shape).check() }
+
+test "studies with many traits or many bins keep the rules" {
+  shape = each(Shape.many_traits, Shape.many_bins)
+  samples =
+    List.filled_by(150, seed => random_study(seed, shape)).filter_map(study => study.check())
+  expect samples.count(sample => sample.cells.size > 3) > 30
+}
 
 test "studies with every kind of outcome keep the rules" {
   samples = List.filled_by(300, seed => random_study(seed)).filter_map(study => study.check())
@@ -215,8 +229,8 @@ test "studies with every kind of outcome keep the rules" {
   }) > 30
 }
 
-test "the cells don't depend on the order of the records" (seed: Int) {
-  var study = random_study(seed), rng = random.new(seed)
+test "the cells don't depend on the order of the records" (seed: Int, shape: Shape) {
+  var study = random_study(seed, shape), rng = random.new(seed)
   study.pool.push(study.reference[0])  // So that there's always a sample.
   cells = study.run().cells
   rng.shuffle(edit study.reference)
