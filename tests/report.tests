@@ -1,4 +1,4 @@
-import subsample { Options, Problem, Unmatched, draw }
+import subsample { Options, Problem, Trait, Unmatched, draw }
 import ./helpers { any_of, group, letter_trait }
 
 test "the report shows the bottlenecks, the balance and who was left out" {
@@ -43,3 +43,11 @@ test "a problem says what's wrong" {
     == "the pool has no counterpart for 1 reference record: "
       + "permit more merges, or set leave_out_unmatched"
 }
+
+test "the report has a row for each of hundreds of cells, and marks every bottleneck" {
+  records = List.filled_by(300, number => number)
+  report = draw(records, records, [Trait<Int> { name: "number", bin_of: digits }], 1).report()
+  expect report.count("bottleneck") == 300 and report.count("0.3%") == 900
+}
+
+fn digits(number: Int) -> Text { "{number}" }

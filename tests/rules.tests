@@ -148,6 +148,8 @@ fn Study.check_balance(self, sample: Sample) {
   drawn = sample.drawn.map(at => @pool[at])
   expect sample.balance.size == @merges.size
   for at, balance in sample.balance {
+    seen = Set.of((@reference + @pool).map(record => letters(record)[at]))
+    expect balance.bins.map(counts => counts.bin).sorted() == seen.keys().sorted()
     expect (balance.gap_before - excess(@pool, @reference, at)).abs() < 1e-12
     expect (balance.gap_after - excess(drawn, @reference, at)).abs() < 1e-12
   }
@@ -166,6 +168,48 @@ fn excess(records: [Text], reference: [Text], at: Size) -> F64 {
 fn share(records: [Text], at: Size, bin: u8) -> F64 {
   F64(records.count(record => record[at] == bin)) / F64(records.size)
 }
+
+// The report has a row for every cell, bin and unmatched record. report.tests checks its layout.
+fn Study.check_report(self, sample: Sample) {
+  printed = sample.report().lines().map(line => line.words().list().join(" "))
+  names = List.filled_by(@merges.size, at => "letter {at + 1}")
+  (size, matched) = (sample.drawn.size, @reference.size - sample.unmatched.size)
+  var rows: List<Text> = [
+    "Drew {size} of {@pool.size} pool records, to match {matched} of {@reference.size} reference records.",
+    "",
+    "Cells, by the largest sample that each could supply:",
+    "{names.join(" ")} reference pool drawn capacity",
+  ]
+
+  for cell in sample.cells.sorted_by(cell => cell.capacity) {
+    bins = cell.bins.map(merged => merged.join(" + ")).join(" ")
+    mark = if sample.bottlenecks().has(cell) { " bottleneck" } else { "" }
+    rows.push("{bins} {cell.reference} {cell.pool} {cell.drawn} {cell.capacity}{mark}")
+  }
+
+  groups = [@reference, @pool, sample.drawn.map(at => @pool[at])]
+  for at, balance in sample.balance {
+    rows.append(["", "{names[at]} reference pool sample"])
+    for counts in balance.bins {
+      shares = groups.map(records => percent(share(records, at, counts.bin[0])))
+      rows.push("{counts.bin} {shares.join(" ")}")
+    }
+
+    rows.push("(gap) {percent(balance.gap_before)} {percent(balance.gap_after)}")
+  }
+
+  if not sample.unmatched.is_empty() {
+    rows.append(["", "Reference records left out, with no counterpart in the pool:"])
+    rows.push("{names.join(" ")} positions")
+    for bins, records in sample.unmatched.group_by(record => record.bins) {
+      rows.push("{bins.join(" ")} {records.map(record => "{record.position}").join(", ")}")
+    }
+  }
+
+  expect printed == rows
+}
+
+fn percent(fraction: F64) -> Text { "{(fraction * 100.0).to_fixed(1)}%" }
 
 // Each record is placed in the one cell that covers it, if any does.
 fn check_places(records: [Text], places: [Size?], cells: [Cell]) {
@@ -208,6 +252,7 @@ fn Study.check(self) -> Sample? {
   for cell in sample.cells { @check_merges(cell, goal) }
   @check_counts(sample)
   @check_balance(sample)
+  @check_report(sample)
   sample
 }
 
