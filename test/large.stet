@@ -11,6 +11,14 @@ fn bin(record: Record, at: Size) -> Text { "{record[at]}" }
 
 fn labels(count: Size) -> List<Text> { List.filled_by(count, number => "{number}") }
 
+// The pool is in random order, so each tenth of it should give a tenth of the sample. In a million
+// records, the standard deviation is at most 150.
+fn is_spread_evenly(drawn: [Size], pool_size: Size) -> Bool {
+  var tenths = [0; 10]
+  for position in drawn { tenths[position * 10 / pool_size] += 1 }
+  tenths.all(count => (count - drawn.size / 10).abs() < 750)
+}
+
 fn check(shape: Str, bin_counts: [Size], merge: fn(List<Text>) -> Merge) {
   var rng = random.new(1), reference = List<Record>(), pool = List<Record>()
   for made in 0..1_200_000 {
@@ -35,6 +43,7 @@ fn check(shape: Str, bin_counts: [Size], merge: fn(List<Text>) -> Merge) {
 
     is_right = size >= target_size
       and Set.of(sample.drawn).size == size
+      and is_spread_evenly(sample.drawn, pool.size)
       and sample.cells.all(cell => {
         cell.pool >= 20
           and (cell.drawn * reference.size - size * cell.reference).abs() < reference.size

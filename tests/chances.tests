@@ -66,6 +66,13 @@ test "each part of a large pool is drawn from as often as the others" {
   expect every at, record in pool { record == "b" or 0 < times[at] < 60 }
 }
 
+test "a share is rounded up as often as its fraction says, in a small or a large reference group" {
+  // The sample has one record, and a's share of it is 2/3. The standard deviation is 12.
+  (reference, pool) = (group(each("a*2 b", "a*200 b*100")), group("a b"))
+  drawn = List.filled_by(600, seed => draw(reference, pool, [letter_trait(0)], seed).drawn)
+  expect 360 <= drawn.count(positions => positions == [0]) <= 440
+}
+
 fn one_of_very_many(seed: Int) -> List<Size> {
   draw(group("a b"), group("a*100 b*50"), [letter_trait(0)], seed).drawn
 }
