@@ -18,3 +18,21 @@ test "with no edges there's one band" { expect Bands.new([]).label(5.0) == "any"
 test "edges that are very close still name different bands" {
   expect Set.of(Bands.new([1.0, 1.0 + F64.epsilon(), 1.0 + 2.0 * F64.epsilon()]).labels).size == 4
 }
+
+test "a number is in the band between the edges around it" (numbers: List<F64>, other: F64) {
+  edges = numbers.filter(edge => not edge.is_nan())
+  bands = Bands.new(edges)
+  expect Set.of(bands.labels + ["missing"]).size == bands.labels.size + 1
+
+  var distinct = List<F64>()
+  for edge in edges { distinct.push_unique(edge) }
+  expect bands.labels.size == distinct.size + 1
+  for number in (numbers + [other]).filter(number => not number.is_nan()) {
+    expect bands.label(number) == bands.labels[distinct.count(edge => edge <= number)]
+  }
+}
+
+test "each of many bands is named by its own edges" {
+  bands = Bands.new(List.filled_by(100, at => F64(at * 37 % 100)))
+  expect every low in 0..99 { bands.label(F64(low) + 0.5) == "{low} to under {low + 1}" }
+}
