@@ -138,7 +138,6 @@ pub fn draw<Record>(
     (drawn.reference_cells[position] is not none) == has_counterpart(record, pool, traits)
   }
 
-  prove lists_unmatched(drawn.unmatched, reference, pool, traits)
   if not drawn.unmatched.is_empty() and not options.leave_out_unmatched {
     fail :unmatched(drawn.unmatched)
   }

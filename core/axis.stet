@@ -74,33 +74,19 @@ pub fn Axis.new(name: Str, merges: [Merge], seen: Set<Text>) -> Axis {
 
   var bins = List<Bin>(), numbers = Map<Text, Size>()
   for at, merge in merges {
-    invariant is_index(numbers, bins) and has_lists(bins, merges[..at])
-    invariant every number in 0..bins.size { is_alone_or_listed(bins, number, merges) }
     invariant every bin: Text { times_listed(bin, merges[..at]) == Int(numbers.has(bin)) }
-
-    prove every bin: Text {
-      times_listed(bin, merges) >= Int(numbers.has(bin)) + listed_in(merge).count_of(bin)
-    } by {
-      prove times_listed(bin, merges)
-        == times_listed(bin, merges[..at + 1]) + times_listed(bin, merges[at + 1..])
-    }
 
     spec before = bins
     add_family(edit bins, edit numbers, name, merge)
     proof families_stay(before, bins, merges[..at], merges)
-    prove is_family(bins, before.size, merge)
   }
 
   for label in seen.keys().sorted() {
-    invariant is_index(numbers, bins) and has_lists(bins, merges)
     invariant every number in 0..bins.size { is_alone_or_listed(bins, number, merges) }
 
-    spec before = bins
     if not numbers.has(label) {
       add(edit bins, edit numbers, Bin { label, family: bins.size })
     }
-
-    proof families_stay(before, bins, merges, merges)
   }
 
   Axis { name, bins, numbers, merges: proof_only(merges) }
@@ -129,7 +115,6 @@ fn add_family(edit bins: List<Bin>, edit numbers: Map<Text, Size>, name: Str, me
   }
 
   for at, label in labels {
-    invariant is_index(numbers, bins)
     invariant every bin: Text {
       Int(numbers.has(bin)) == Int((old numbers).has(bin)) + labels[..at].count_of(bin)
     }

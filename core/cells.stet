@@ -53,21 +53,10 @@ pub fn form(crosstab: Crosstab, minimum: Counts, target_size: Size) -> List<Bloc
   }
 
   var finished = final_cells(crosstab, minimum, target_size)
-  spec unsorted = finished
   finished.sort_by(tallies => crosstab.tallies[tallies[0]].bins[..])
-  prove every cell in finished { is_block(crosstab, cell) }
-  prove if minimum.pool > 0 {
-    every cell in finished { has_pool(crosstab, cell) }
-  }
-
-  prove every tally: Size { placements(finished, tally) == placements(unsorted, tally) }
 
   var blocks = List<Block>()
-  for at, tallies in finished {
-    invariant blocks.size == at and every done, block in blocks {
-      block.tallies == finished[done] and is_named_rightly(crosstab, block.tallies, block.bins)
-    }
-
+  for tallies in finished {
     blocks.push(Block { tallies, bins: labels(crosstab, tallies) })
   }
 
@@ -206,7 +195,6 @@ fn refine(crosstab: Crosstab, widest: [Size], needs: Needs) -> List<List<Size>> 
         and every waiting in pending { is_supplied(crosstab, waiting) }
     }
 
-    invariant every done in finished { is_block(crosstab, done) }
     invariant every waiting in pending { is_block(crosstab, waiting) }
     invariant every tally: Size {
       keeps(
@@ -317,6 +305,16 @@ fn split_at(crosstab: Crosstab, cell: [Size], axis: Size, first_bin: Size) -> Li
   claim every part in result { is_half(crosstab, cell, axis, first_bin, part) }
 
   groups = cell.group_by(at => crosstab.bin(at, axis) < first_bin)
+
+  // These two steps keep the proof of the sum quick.
+  prove every at in cell {
+    at < crosstab.tallies.size and groups.has(crosstab.number(at, axis) < first_bin)
+  }
+
+  prove every key, group in groups {
+    identical(group, cell.filter(at => (crosstab.number(at, axis) < first_bin) == key))
+  }
+
   prove every key, group in groups {
     is_block(crosstab, group) and is_half(crosstab, cell, axis, first_bin, group)
   } by {
@@ -396,7 +394,6 @@ fn axis_labels(crosstab: Crosstab, cell: [Size], axis: Size) -> List<Text> {
   claim names_axis(crosstab, cell, axis, result)
 
   numbers = cell.map(at => crosstab.bin(at, axis))
-  prove every at, tally in cell { numbers[at] == crosstab.number(tally, axis) }
   names = crosstab.axes[axis].merged_labels(numbers)
   proof spans_agree(crosstab, cell, axis, numbers, names)
   names

@@ -123,9 +123,6 @@ pub fn tabulate<Record>(reference: [Record], pool: [Record], traits: [Trait<Reco
   var axes = List<Axis>()
   for at, matched in traits {
     invariant axes.size == at and every done in 0..at { axes[done].merges == traits[done].merges }
-    invariant every done in traits[..at] {
-      every bin: Text { times_listed(bin, done.merges) <= 1 }
-    }
 
     seen = Set.of(combinations.map((labels, _) => labels[at]))
     axes.push(Axis.new(matched.name, matched.merges, seen))
@@ -168,17 +165,7 @@ fn count_records(edit tallies: [Tally], reference_tallies: [Size], pool_tallies:
       and tallies[at].counts.pool == before.counts.pool + pool_tallies.count_of(at)
   }
 
-  for done, at in reference_tallies {
-    invariant every number, before in old tallies {
-      tallies[number].bins == before.bins
-        and tallies[number].counts.reference
-          == before.counts.reference + reference_tallies[..done].count_of(number)
-        and tallies[number].counts.pool == before.counts.pool
-    }
-
-    tallies[at].counts.reference += 1
-  }
-
+  for at in reference_tallies { tallies[at].counts.reference += 1 }
   for done, at in pool_tallies {
     invariant every number, before in old tallies {
       tallies[number].bins == before.bins

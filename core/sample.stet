@@ -136,11 +136,6 @@ fn place(record_tallies: [Size], crosstab: Crosstab, blocks: [Block]) -> List<Si
 
   var cell_of_tally = List<Size?>.filled(crosstab.tallies.size, none)
   for at, block in blocks {
-    invariant every tally, cell in cell_of_tally {
-      (if cell is some(done) { done < at } else { true })
-        and every done in 0..at { (cell == done) == blocks[done].tallies.has(tally) }
-    }
-
     spec before = cell_of_tally
     for done, member in block.tallies {
       invariant cell_of_tally.size == before.size and every tally, cell in cell_of_tally {
@@ -174,8 +169,6 @@ pub fn list_unmatched(crosstab: Crosstab, reference_cells: [Size?]) -> List<Unma
 
   var unmatched = List<Unmatched>()
   for position, cell in reference_cells {
-    invariant lists_unplaced(crosstab, reference_cells[..position], unmatched)
-
     if cell is none {
       unmatched.push(Unmatched {
         position,

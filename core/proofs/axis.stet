@@ -22,9 +22,6 @@ pub proof fn family_is_unbroken(axis: Axis, low: Int, number: Int, high: Int) {
   require axis.bins[low].family == axis.bins[high].family
   claim axis.bins[number].family == axis.bins[low].family
   claim axis.bins[number].is_ordered == axis.bins[low].is_ordered
-
-  prove is_alone_or_listed(axis.bins, low, axis.merges)
-  prove is_alone_or_listed(axis.bins, high, axis.merges)
 }
 
 proof fn run_is_permitted(axis: Axis, low: Int, high: Int) {
@@ -35,8 +32,6 @@ proof fn run_is_permitted(axis: Axis, low: Int, high: Int) {
   claim is_permitted(run, axis.merges)
 
   spec first = axis.bins[high].family
-  prove is_alone_or_listed(axis.bins, low, axis.merges)
-    and is_alone_or_listed(axis.bins, high, axis.merges)
   prove every merge in axis.merges {
     if is_family(axis.bins, first, merge) and high < first + listed_in(merge).size {
       permits(merge, run)
@@ -57,18 +52,7 @@ proof fn heap_is_permitted(axis: Axis, numbers: [Size]) {
 
   spec high = numbers[numbers.size - 1]
   spec first = axis.bins[high].family
-  prove every number in numbers { first <= number <= high } by {
-    prove is_alone_or_listed(axis.bins, number, axis.merges)
-  }
-
-  prove is_alone_or_listed(axis.bins, high, axis.merges)
-  prove every merge in axis.merges {
-    if is_family(axis.bins, first, merge) and high < first + listed_in(merge).size {
-      permits(merge, heap)
-    }
-  } by {
-    prove every at, number in numbers { listed_in(merge)[number - first] == heap[at] }
-  }
+  prove every number in numbers { first <= number <= high }
 }
 
 proof fn run_has_members(axis: Axis, numbers: [Size], low: Size, high: Size) {
@@ -78,14 +62,6 @@ proof fn run_has_members(axis: Axis, numbers: [Size], low: Size, high: Size) {
 
   spec run = axis.bins[low..=high].map(bin => bin.label)
   claim axis.names_span(run, numbers)
-
-  prove every number in low..=high {
-    run[number - low] == axis.bins[number].label and axis.bins[number].is_ordered
-  } by {
-    family_is_unbroken(axis, low, number, high)
-  }
-
-  prove every number, bin in axis.bins { run.has(bin.label) == (low <= number <= high) }
 }
 
 proof fn heap_has_members(axis: Axis, numbers: [Size], sorted: [Size]) {

@@ -66,10 +66,9 @@ proof fn part_is_block(crosstab: Crosstab, cell: [Size], part: [Size], axis: Int
 
   claim is_block(crosstab, part)
 
+  // A part encloses no more than the whole cell did.
   prove every tally in 0..crosstab.tallies.size {
-    if encloses(crosstab, part, tally) {
-      encloses(crosstab, cell, tally) and spans(crosstab, part, tally, axis)
-    }
+    if encloses(crosstab, part, tally) { encloses(crosstab, cell, tally) }
   }
 }
 
@@ -115,21 +114,11 @@ proof fn same_key_are_relatives(crosstab: Crosstab, cell: [Size], key: [Size]) {
   }
 
   claim are_all_relatives(crosstab, cell)
-
-  prove every a in 0..crosstab.tallies.size {
-    every b in 0..crosstab.tallies.size {
-      (crosstab.family_key(a) == crosstab.family_key(b)) == crosstab.are_related(a, b)
-    }
-  }
 }
 
 proof fn relatives_are_block(crosstab: Crosstab, cell: [Size]) {
   require are_all_relatives(crosstab, cell)
   claim is_block(crosstab, cell)
-
-  prove every a in cell {
-    every b in cell { crosstab.are_related(a, b) }
-  }
 
   prove every tally in 0..crosstab.tallies.size {
     if encloses(crosstab, cell, tally) { crosstab.are_related(cell[0], tally) }
@@ -171,22 +160,6 @@ proof fn usable_are_placed_rightly(crosstab: Crosstab, groups: [List<Size>], tal
       if cell.has(tally) { is_usable(crosstab, cell) == crosstab.reaches_pool(tally) }
     }
   }
-
-  placements_of_filter(groups, cell => is_usable(crosstab, cell), tally)
-}
-
-proof fn placements_of_filter(cells: [List<Size>], is_kept: fn(List<Size>) -> Bool, tally: Size) {
-  spec kept = placements(cells.filter(is_kept), tally)
-  claim kept <= placements(cells, tally)
-  claim if cells.all(cell => is_kept(cell) or not cell.has(tally)) {
-    kept == placements(cells, tally)
-  }
-
-  claim if not cells.any(cell => is_kept(cell) and cell.has(tally)) { kept == 0 }
-
-  if cells.size > 0 {
-    placements_of_filter(cells[..cells.size - 1], is_kept, tally)
-  }
 }
 
 // Whether these names are a permitted merge of one axis, which has the cell's bins and no more than
@@ -219,10 +192,6 @@ proof fn axes_name_block(crosstab: Crosstab, cell: [Size], bins: [List<Text>]) {
   prove every tally in 0..crosstab.tallies.size {
     if covers(bins, crosstab.names(tally)) { encloses(crosstab, cell, tally) }
   }
-
-  prove every tally in 0..crosstab.tallies.size {
-    if cell.has(tally) { covers(bins, crosstab.names(tally)) }
-  }
 }
 
 proof fn placed_once_are_apart(crosstab: Crosstab, cells: [List<Size>], blocks: [Block]) {
@@ -236,29 +205,10 @@ proof fn placed_once_are_apart(crosstab: Crosstab, cells: [List<Size>], blocks: 
   }
 
   prove every tally: Size {
-    (placements(cells, tally) > 0) == any cell in cells { cell.has(tally) }
-  } by {
-    count_placements(cells, tally)
-  }
-
-  prove every tally: Size {
-    every later in 0..cells.size {
-      every earlier in 0..later { not (cells[earlier].has(tally) and cells[later].has(tally)) }
-    }
-  } by {
-    count_placements(cells, tally)
-  }
-}
-
-proof fn count_placements(cells: [List<Size>], tally: Size) {
-  claim (placements(cells, tally) > 0) == any cell in cells { cell.has(tally) }
-  claim if placements(cells, tally) <= 1 {
     every later in 0..cells.size {
       every earlier in 0..later { not (cells[earlier].has(tally) and cells[later].has(tally)) }
     }
   }
-
-  if cells.size > 0 { count_placements(cells[..cells.size - 1], tally) }
 }
 
 // Whether a cell has pool records, if it needs any.
@@ -332,7 +282,6 @@ proof fn part_is_supplied(
   claim is_supplied(crosstab, part)
 
   if has_reference(crosstab, part) {
-    prove any slab in slabs { slab.counts.reference > 0 }
     prove any slab in slabs { slab.counts.pool > 0 }
   }
 }
@@ -384,7 +333,6 @@ proof fn peeled_are_supplied(
 
   if needs.pool > 0 {
     prove every part in parts { is_supplied(crosstab, part) } by {
-      prove cell.has(part[0])
       if not peeled.has(crosstab.number(part[0], axis)) {
         part_is_supplied(crosstab, cell, axis, unpeeled(slabs, peeled), part, needs)
       } else if slabs.first_where(slab => slab.bin == crosstab.number(part[0], axis))

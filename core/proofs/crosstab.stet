@@ -37,19 +37,13 @@ proof fn one_record_reaches<Record>(
   } by {
     relatives_may_pair(crosstab, tally, crosstab.pool_tallies[position], traits)
   }
-
-  prove every at, other in crosstab.tallies {
-    (other.counts.pool > 0) == crosstab.pool_tallies.has(at)
-  }
-
-  prove crosstab.reaches_pool(tally)
-    == any other in crosstab.pool_tallies { crosstab.are_related(tally, other) }
 }
 
 proof fn relatives_may_pair<Record>(crosstab: Crosstab, a: Size, b: Size, traits: [Trait<Record>]) {
   require crosstab.has_traits(traits), a < crosstab.tallies.size, b < crosstab.tallies.size
   claim crosstab.are_related(a, b) == may_pair(crosstab.names(a), crosstab.names(b), traits)
 
+  // On each axis, the families are the caller's lists.
   prove every at, axis in crosstab.axes {
     (axis.bins[crosstab.number(a, at)].family == axis.bins[crosstab.number(b, at)].family)
       == rules.may_merge(crosstab.names(a)[at], crosstab.names(b)[at], traits[at].merges)
