@@ -30,6 +30,7 @@ pub type Axis {
   claim has_lists(@bins, @merges)
   claim every number in 0..@bins.size { is_alone_or_listed(@bins, number, @merges) }
 
+// Whether the map gives each bin's number by its label, so that no two bins have one label.
 spec fn is_index(numbers: Map<Text, Size>, bins: [Bin]) -> Bool {
   (every number, bin in bins { numbers.get(bin.label) == number })
     and every label, number in numbers { number < bins.size and bins[number].label == label }
@@ -92,6 +93,7 @@ pub fn Axis.new(name: Str, merges: [Merge], seen: Set<Text>) -> Axis {
   Axis { name, bins, numbers, merges: proof_only(merges) }
 }
 
+// Numbers the bins of one list.
 fn add_family(edit bins: List<Bin>, edit numbers: Map<Text, Size>, name: Str, merge: Merge) {
   proved require is_index(numbers, bins)
   claim is_index(numbers, bins) and (old bins).is_prefix_of(bins)

@@ -56,6 +56,7 @@ pub spec fn Crosstab.are_related(self, a: Int, b: Int) -> Bool {
   }
 }
 
+// A tally's family on each axis.
 pub spec fn Crosstab.family_key(self, tally: Int) -> [Size] {
   claim result.size == @axes.size
   claim if 0 <= tally < @tallies.size {
@@ -146,6 +147,7 @@ pub fn tabulate<Record>(reference: [Record], pool: [Record], traits: [Trait<Reco
   crosstab
 }
 
+// Whether these are the numbers of the bins with these labels, one on each axis.
 spec fn are_numbers(bins: [Size], labels: [Text], axes: [Axis]) -> Bool {
   bins.size == axes.size and every at, axis in axes {
     bins[at] < axis.bins.size and at < labels.size and axis.bins[bins[at]].label == labels[at]

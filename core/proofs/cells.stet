@@ -248,6 +248,12 @@ spec fn is_half(
   }
 }
 
+// A peeled bin is a part by itself, and the other bins share one.
+spec fn peeled_key(crosstab: Crosstab, tally: Size, axis: Size, peeled: Set<Size>) -> Size? {
+  bin = crosstab.number(tally, axis)
+  if peeled.has(bin) { some(bin) } else { none }
+}
+
 spec fn is_peeled_part(
   crosstab: Crosstab,
   cell: [Size],
