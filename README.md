@@ -95,18 +95,39 @@ the others, and the sample has the list. It also fails with `:nothing_matches` (
 | `report()` | The cells, bottlenecks, balance and unmatched records as plain text. |
 
 ## What's proved
-Once each record has been placed in a final cell, or in none, these hold for every sample:
-- No record is drawn twice.
-- Each cell gets less than one record more or fewer than its share. Shares are taken among the
+These hold for every call of `draw` that returns or fails. They're stated about your own records,
+traits and lists, by the claims on `draw` and `Sample`, in the terms of core/rules.stet.
+- **Bins merge only as you permitted.** For each trait, a cell has one bin, or an unbroken run of one
+  `:neighbors` list, or bins from one `:any_of` list.
+- **A record is in a cell exactly if that cell covers its bins,** as your `bin_of` spelled them. No
+  two cells cover one record, and a cell's counts are those of its records.
+- **A reference record is listed exactly if it has no counterpart.** Each is listed once, in order and
+  with its own bins, in `sample.unmatched`, `:unmatched` and `:nothing_matches` alike. Every other
+  one is in a cell, and none is left out unless you asked for that.
+- **No record is drawn twice,** and each comes from a cell.
+- **Each cell gets less than one record more or fewer than its share.** Shares are taken among the
   reference records that are in cells.
-- Every cell's pool holds its exact share of the sample, and some cell's wouldn't if the sample had
-  one more record. The bottlenecks are exactly those cells.
-- Each reference record is either counted in a cell or listed in `unmatched`, and none is left out
-  unless you asked for that.
+- **The sample is as large as its cells allow, and is never empty.** Every cell's pool holds its exact
+  share of the sample, and some cell's wouldn't if the sample had one more record. The bottlenecks
+  are exactly those cells.
+- **`draw` fails only for the reason that it gives.** It never gives a sample if the reference group
+  is empty or a trait's merges list a bin twice.
 
-That a cell's bins all come from one permitted list is checked on every call.
+Where the proofs stop:
+- They don't say which of the permitted merges are made. A cell that was merged needlessly, or left
+  sparse, would meet them all.
+- They don't say that `draw` ends, or that it can't panic. Indexes, overflow and a few of the
+  package's own assumptions are checked at run time, as is that an edge of `Bands` isn't NaN.
+- They take your `bin_of` as it is, even if it uses `Bands`. They're run for this package's own record
+  types, so put a claim on your call of `draw` to have one proved for yours.
 
-The rest is only tested, mostly by checking random studies against plain searches of their records:
-placing each record in the right cell, keeping runs unbroken, merging only for sparse cells, reaching
-the target size, which records have no counterpart, when `draw` fails, equal chances, `Bands`, the
-balance and the report.
+## What's only tested
+| What | How |
+|-|-|
+| Merging only for sparse cells, the minimums and the target size | Random studies, against plain searches of their records |
+| Which bins a sparse one joins, and that earlier traits are kept finer | Examples |
+| That the cells don't depend on the order of the records | Random studies, shuffled |
+| Equal chances, and rounding that's right on average | How often `draw` gives each possible sample over thousands of seeds, and how evenly it draws from a million records |
+| That a seed repeats its sample, and that all of its bits count | Examples, and two recorded samples |
+| The balance, and that the report prints every cell, bin and unmatched record | Random studies, row by row, and a list of thousands |
+| `Bands` | Examples, and generated edges against a plain count |
