@@ -1,0 +1,34 @@
+// A table can have thousands of small cells. Whatever is decided in each of them mustn't lean the
+// same way in all, or the sample as a whole loses a trait's mix.
+
+import subsample { Merge, Trait, draw }
+
+// A record is its town and its kind.
+type Record = [Int; 2]
+
+fn bin(record: Record, at: Size) -> Text { "{record[at]}" }
+
+fn traits(take merges: List<Merge> = []) -> List<Trait<Record>> {
+  [
+    Trait<Record> { name: "town", bin_of: bin(_, 0) },
+    Trait<Record> { name: "kind", bin_of: bin(_, 1), merges },
+  ]
+}
+
+// A group in which each of these towns has so many records of each kind.
+fn towns(first: Int, count: Size, kinds: [Size]) -> List<Record> {
+  var records = List<Record>()
+  for town in first..first + count {
+    for kind, times in kinds { records.grow_by(times, [town, kind]) }
+  }
+
+  records
+}
+
+test "couples from many towns are matched with about as many men as women" {
+  // The first town is the bottleneck, and makes each other cell's share two and a half.
+  reference = towns(0, 1, [2, 2]) + towns(1, 400, [1, 1])
+  pool = towns(0, 1, [5, 5]) + towns(1, 400, [9, 9])
+  sample = draw(reference, pool, traits(), each(0..3))
+  expect sample.balance[1].gap_before == 0.0 and sample.balance[1].gap_after < 0.02
+}
