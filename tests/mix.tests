@@ -1,6 +1,7 @@
 // A table can have thousands of small cells. Whatever is decided in each of them mustn't lean the
 // same way in all, or the sample as a whole loses a trait's mix.
 
+import random
 import subsample { Merge, Trait, draw }
 
 // A record is its town and its kind.
@@ -31,4 +32,22 @@ test "couples from many towns are matched with about as many men as women" {
   pool = towns(0, 1, [5, 5]) + towns(1, 400, [9, 9])
   sample = draw(reference, pool, traits(), each(0..3))
   expect sample.balance[1].gap_before == 0.0 and sample.balance[1].gap_after < 0.02
+}
+
+test "whatever pattern repeats down the table, rounding leaves each bin near its share" {
+  var rng = random.new(each(0..40))
+  kinds = List<Size>.filled_by(rng.between(2, 4), _ => rng.between(1, 3))
+  scarce = rng.between(1, 8)
+  reference = towns(0, 1, [scarce]) + towns(1, 256, kinds)
+  pool = towns(0, 1, [rng.between(1, 2 * scarce)]) + towns(1, 256, kinds.map(times => 2 * times))
+  sample = draw(reference, pool, traits(), rng.below(1000))
+
+  // If n cells are rounded independently, their total is this far off less than once in 10^10.
+  for at, balance in sample.balance {
+    for counts in balance.bins {
+      cells = if at == 0 { kinds.size } else { 257 }
+      share = F64(counts.reference * sample.drawn.size) / F64(reference.size)
+      expect (F64(counts.drawn) - share).abs() < 3.5 * F64(cells).sqrt()
+    }
+  }
 }
