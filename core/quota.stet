@@ -44,12 +44,21 @@ pub fn largest_size(cells: [Counts], reference_total: Size) -> Int {
 }
 
 // Shares a sample among the cells. Each share is rounded down, and its fraction is carried to the
-// next cell, beginning with `start / reference_total` of a record.
+// next cell, beginning with a random part of a record. `below(n)` draws a number from 0 to n - 1.
 //
-// With a random start, each cell gets exactly its share on average. Rounding up the largest
-// fractions instead would shut out the same rare cells in every draw.
-pub fn apportion(cells: [Counts], size: Int, reference_total: Size, start: Int) -> List<Int> {
-  require size >= 0, 0 <= start < reference_total
+// So each cell gets exactly its share on average. Rounding up the largest fractions instead would
+// shut out the same rare cells in every draw.
+//
+// After each rounding, the carry is drawn again from those that fit the quotas so far. One draw for
+// the whole table would round a repeating pattern the same way each time, such as the men of every
+// town up and the women down. This is Chromy's sequential method.
+pub fn apportion(
+  cells: [Counts],
+  size: Int,
+  reference_total: Size,
+  below: fn(Int) -> Int,
+) -> List<Int> {
+  require size >= 0, reference_total > 0
   require reference_total == cells.sum(cell => cell.reference)
   claim result.size == cells.size and result.sum() == size
   claim every at, cell in cells {
@@ -60,15 +69,21 @@ pub fn apportion(cells: [Counts], size: Int, reference_total: Size, start: Int) 
     if can_supply(cell, size, reference_total) { result[at] <= cell.pool }
   }
 
-  var quotas = List<Int>(), carry = start
+  // `owed` is how far the quotas so far are below their shares. Like the carry and a share, it's
+  // counted in parts of a record, of which `reference_total` make one.
+  var quotas = List<Int>(), carry = below(reference_total), owed = 0
   for at, cell in cells {
-    invariant 0 <= carry < reference_total
-    invariant quotas.sum() * reference_total + carry
-      == start + size * cells[..at].sum(done => done.reference)
+    invariant 0 <= carry < reference_total and 0 <= carry - owed < reference_total
+    invariant quotas.sum() * reference_total + owed
+      == size * cells[..at].sum(done => done.reference)
 
-    due = size * cell.reference + carry
-    quotas.push(due / reference_total)
-    carry = due % reference_total
+    share = size * cell.reference
+    quota = (share + carry) / reference_total
+    quotas.push(quota)
+    if share != quota * reference_total {
+      owed += share - quota * reference_total
+      carry = max(owed, 0) + below(reference_total - owed.abs())
+    }
   }
 
   quotas

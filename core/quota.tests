@@ -14,16 +14,40 @@ test "a rare cell isn't rounded down to make the sample larger" {
 
 test "whole shares aren't rounded" {
   cells = cells_of([(50, 900), (30, 60), (20, 500)])
-  expect apportion(cells, 200, 100, each(0, 37, 99)) == [100, 60, 40]
+  start = each(0, 37, 99)
+  expect apportion(cells, 200, 100, _ => start) == [100, 60, 40]
 }
 
-test "over all the starts, each cell gets exactly its share" {
-  cells = cells_of([(1, 9), (1, 9), (5, 9), (3, 9)])
-  size = each(0..12)
-  var totals = [0; 4]
-  for start in 0..10 {
-    for at, quota in apportion(cells, size, 10, start) { totals[at] += quota }
+// Each count from 1 to 10 divides 2520, so with this as certainty, the chance of five draws is
+// whole.
+const certain = 2520.pow(5)
+
+// The chance of each way to share a sample, when the first random numbers are these.
+fn add_chances(edit chances: Map<List<Int>, Int>, cells: [Counts], size: Int, first: [Int]) {
+  var counts = List<Int>()
+  quotas = apportion(cells, size, 10, count => {
+    counts.push(count)
+    first.get(counts.size - 1) else 0
+  })
+
+  if counts.get(first.size) is some(count) {
+    for next in 0..count { add_chances(edit chances, cells, size, first + [next]) }
+    return
   }
 
-  expect totals == [size, size, 5 * size, 3 * size]
+  var chance = certain
+  for count in counts { chance /= count }
+  chances.get_or_insert(quotas, 0) += chance
+}
+
+test "over all the random numbers, each cell gets exactly its share" {
+  size = each(0..12)
+  var chances = Map<List<Int>, Int>(), totals = [0; 4]
+  add_chances(edit chances, cells_of([(1, 9), (1, 9), (5, 9), (3, 9)]), size, [])
+  for quotas, chance in chances {
+    for at, quota in quotas { totals[at] += quota * chance }
+  }
+
+  tenth = size * (certain / 10)
+  expect totals == [tenth, tenth, 5 * tenth, 3 * tenth]
 }

@@ -110,7 +110,7 @@ pub fn from_blocks(crosstab: Crosstab, blocks: [Block], seed: Int) -> Sample {
 
   var rng = random.new(seed)
   size = quota.largest_size(counts, total)
-  quotas = quota.apportion(counts, size, total, rng.below(total))
+  quotas = quota.apportion(counts, size, total, count => rng.below(count))
   drawn = lottery.pick(pool_cells, quotas, edit rng)
 
   cells = List.filled_by(blocks.size, at => Cell {
