@@ -51,3 +51,20 @@ test "whatever pattern repeats down the table, rounding leaves each bin near its
     }
   }
 }
+
+test "where every town can stand in with either of two kinds, the sample has both" {
+  merge = each<Merge>(:any_of(["0", "1", "2"]), :neighbors(["0", "1", "2"]))
+  sample = draw(towns(0, 400, [0, 1, 0]), towns(0, 400, [5, 0, 5]), traits([merge]), 1)
+
+  // Each town gives 5 of one kind, so the standard deviation is 50.
+  expect sample.drawn.size == 2_000 and 800 <= sample.balance[1].bins[0].drawn <= 1_200
+}
+
+test "groups with one mix of jobs don't give a sample of the jobs that were listed last" {
+  var rng = random.new(1)
+  reference = List<Record>.filled_by(400, _ => [rng.below(200), rng.below(60)])
+  pool = List<Record>.filled_by(10_000, _ => [rng.below(200), rng.below(60)])
+  sample = draw(reference, pool, traits([:any_of(List.filled_by(60, job => "{job}"))]), 1)
+  last_fifth = sample.drawn.count(at => pool[at][1] >= 48)
+  expect last_fifth * 100 / sample.drawn.size < 30
+}
