@@ -2,7 +2,7 @@
 // same way in all, or the sample as a whole loses a trait's mix.
 
 import random
-import subsample { Merge, Trait, draw }
+import subsample { Merge, Options, Trait, draw }
 
 // A record is its town and its kind.
 type Record = [Int; 2]
@@ -67,4 +67,24 @@ test "groups with one mix of jobs don't give a sample of the jobs that were list
   sample = draw(reference, pool, traits([:any_of(List.filled_by(60, job => "{job}"))]), 1)
   last_fifth = sample.drawn.count(at => pool[at][1] >= 48)
   expect last_fifth * 100 / sample.drawn.size < 30
+}
+
+fn mirrored(half: [Size], middle: Size) -> List<Size> { half + [middle] + half.reversed() }
+
+test "if every town reads the same from both ends of the list, so does the sample" {
+  var rng = random.new(each(0..30))
+  half = rng.between(1, 4)
+  in_reference = mirrored(List.filled_by(half, _ => Size(rng.chance(0.3))), 1)
+  in_pool = mirrored(List.filled_by(half, _ => rng.between(1, 4)), rng.below(2))
+  listed = List.filled_by(in_pool.size, kind => "{kind}")
+  merge = each<Merge>(:any_of(listed), :neighbors(listed))
+  options = Options { min_pool: rng.between(2, 5), target_size: 256 * rng.below(8) }
+  sample = draw(towns(0, 256, in_reference), towns(0, 256, in_pool), traits([merge]), 1, options)
+
+  // The most that a town adds to a difference is its own records. If 256 towns each take a side by
+  // chance, the difference is as much as 80 towns' records less than once in 100,000.
+  drawn = sample.balance[1].bins.map(counts => counts.drawn)
+  for kind, count in drawn {
+    expect (count - drawn[drawn.size - 1 - kind]).abs() * 256 < 80 * sample.drawn.size
+  }
 }
