@@ -4,6 +4,7 @@
 // no part would be sparse. Working downward keeps each cell a whole block of the table, with some
 // bins of each trait, and it merges bins only in the corner of the table that needs it.
 
+import random { Rng }
 import ./axis { family_is_unbroken }
 import ./crosstab { Crosstab }
 import ./cuts { Needs, Slab, can_stand, unpeeled }
@@ -84,6 +85,10 @@ fn final_cells(crosstab: Crosstab, minimum: Counts, target_size: Size) -> List<L
   reference_total: Size = available.sum(counts => counts.reference)
   sample_size = min(target_size, quota.largest_size(available, reference_total))
 
+  // Ties are broken by lot. Going by the order of the bins would favor the same ones all over the
+  // table, and fill the sample with them. The seed is fixed, so that every draw has the same cells.
+  var ties = random.new(0)
+
   var finished = List<List<Size>>()
   for at, cell in widest {
     invariant if minimum.pool > 0 {
@@ -103,14 +108,14 @@ fn final_cells(crosstab: Crosstab, minimum: Counts, target_size: Size) -> List<L
     }
 
     prove available[at].pool > 0
-    finished.append(refine(crosstab, cell, needs))
+    finished.append(refine(crosstab, cell, needs, edit ties))
   }
 
   finished
 }
 
 // Divides a cell as far as it can, and returns the parts that have reference records.
-fn refine(crosstab: Crosstab, widest: [Size], needs: Needs) -> List<List<Size>> {
+fn refine(crosstab: Crosstab, widest: [Size], needs: Needs, edit ties: Rng) -> List<List<Size>> {
   proved require is_block(crosstab, widest), has_pool(crosstab, widest)
   claim if needs.pool > 0 {
     every cell in result { has_pool(crosstab, cell) }
@@ -139,7 +144,7 @@ fn refine(crosstab: Crosstab, widest: [Size], needs: Needs) -> List<List<Size>> 
     }
 
     if crosstab.counts(cell).reference == 0 { continue }
-    if divide(crosstab, cell, needs) is some(parts) {
+    if divide(crosstab, cell, needs, edit ties) is some(parts) {
       pending.append(parts)
     } else {
       finished.push(cell)
@@ -150,7 +155,7 @@ fn refine(crosstab: Crosstab, widest: [Size], needs: Needs) -> List<List<Size>> 
 }
 
 // Divides a cell along the first trait that allows it, so earlier traits are kept finer.
-fn divide(crosstab: Crosstab, cell: [Size], needs: Needs) -> List<List<Size>>? {
+fn divide(crosstab: Crosstab, cell: [Size], needs: Needs, edit ties: Rng) -> List<List<Size>>? {
   proved require is_block(crosstab, cell)
   claim if result is some(parts) { divides_into(crosstab, cell, parts) }
   claim if result is some(parts) and needs.pool > 0 {
@@ -163,7 +168,7 @@ fn divide(crosstab: Crosstab, cell: [Size], needs: Needs) -> List<List<Size>>? {
 
     slabs = slice(crosstab, cell, axis)
     if not crosstab.axes[axis].bins[first_bin].is_ordered {
-      peeled = cuts.peel(slabs, needs)
+      peeled = cuts.peel(slabs, needs, edit ties)
       if not peeled.is_empty() {
         parts = split_off(crosstab, cell, axis, peeled)
         proof peeled_are_supplied(crosstab, cell, axis, slabs, peeled, parts, needs)
@@ -172,7 +177,7 @@ fn divide(crosstab: Crosstab, cell: [Size], needs: Needs) -> List<List<Size>>? {
     }
 
     // Bins in no order are cut too, since a heap of sparse ones may be enough for several cells.
-    if cuts.best_cut(slabs, needs) is some(cut) {
+    if cuts.best_cut(slabs, needs, edit ties) is some(cut) {
       parts = split_at(crosstab, cell, axis, slabs[cut].bin)
       proof halves_are_supplied(crosstab, cell, axis, slabs, cut, parts, needs)
       return parts

@@ -1,5 +1,6 @@
 // Finds where a cell can be divided along one trait without leaving a sparse part.
 
+import random { Rng }
 import ./quota { Counts }
 
 // The records of a cell that are in one bin of the trait.
@@ -48,7 +49,7 @@ fn total(slabs: [Slab]) -> Counts {
 //
 // It prefers the cut that spreads the fewest reference records over the fewest bins. So a sparse
 // bin tends to stay with its nearer and smaller neighbor, and a long run is cut near its middle.
-pub fn best_cut(slabs: [Slab], needs: Needs) -> Size? {
+pub fn best_cut(slabs: [Slab], needs: Needs, edit ties: Rng) -> Size? {
   claim if result is some(at) {
     can_cut(slabs, at, needs)
   } else {
@@ -56,7 +57,7 @@ pub fn best_cut(slabs: [Slab], needs: Needs) -> Size? {
   }
 
   var left = Counts { reference: 0, pool: 0 }, right = total(slabs)
-  var best: Size? = none, least_spread = 0
+  var best: Size? = none, least = (0, u64(0))
   for at in 1..slabs.size {
     invariant slabs.is_empty()
       or (adds_up_to(slabs[..at - 1], left) and adds_up_to(slabs[at - 1..], right))
@@ -74,7 +75,8 @@ pub fn best_cut(slabs: [Slab], needs: Needs) -> Size? {
     if is_sparse(left, needs) or is_sparse(right, needs) { continue }
 
     spread = left.reference * width(slabs[..at]) + right.reference * width(slabs[at..])
-    if best is none or spread < least_spread { (best, least_spread) = (at, spread) }
+    rank = (spread, ties.next())
+    if best is none or rank < least { (best, least) = (at, rank) }
   }
 
   best
@@ -84,7 +86,7 @@ fn width(slabs: [Slab]) -> Int { slabs[slabs.size - 1].bin - slabs[0].bin }
 
 // For bins in no order, returns those that can each leave the cell, without being sparse or making
 // the rest so. The largest leave first, so a sparse bin is left with the smallest that's enough.
-pub fn peel(slabs: [Slab], needs: Needs) -> Set<Size> {
+pub fn peel(slabs: [Slab], needs: Needs, edit ties: Rng) -> Set<Size> {
   proved require slabs.all_distinct(slab => slab.bin)
   claim every slab in slabs {
     if result.has(slab.bin) { can_stand([slab], needs) }
@@ -92,9 +94,11 @@ pub fn peel(slabs: [Slab], needs: Needs) -> Set<Size> {
 
   claim result.is_empty() or can_stand(unpeeled(slabs, result), needs)
 
-  largest_first = slabs.sorted_by(slab => (-slab.counts.pool, -slab.counts.reference))
+  var largest_first = copy slabs
+  ties.shuffle(edit largest_first)
+  largest_first.sort_by(slab => (-slab.counts.pool, -slab.counts.reference))
   prove largest_first.all_distinct(slab => slab.bin)
-  var peeled = Set<Size>(), rest = total(slabs)
+  var peeled = Set<Size>(), rest = total(largest_first)
   for at, slab in largest_first {
     invariant every later in largest_first[at..] { not peeled.has(later.bin) }
     invariant every other in largest_first {
