@@ -35,6 +35,12 @@ test "a bin that the reference group lacks is drawn from only to help a sparse o
   expect cells("a", "b*9 c*9", [neighbors("abc")]) == ["ab 1/9"]
 }
 
+test "a sparse bin takes the records next to it, and not those far away" {
+  merges = [neighbors("abcdefghijklmnopqrstuvwxyz")]
+  expect cells("m", "a*5 n*5 z*5", merges) == ["mn 1/5"]
+  expect cells("n", "a*5 m*5 z*5", merges) == ["mn 1/5"]
+}
+
 test "a cell that has to stay sparse takes no bins that don't help it" {
   expect cells("a", "a*9 b*9", [neighbors("ab")], Options { min_reference: 3 }) == ["a 1/9"]
 }
