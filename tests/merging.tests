@@ -1,5 +1,6 @@
+import random
 import subsample { Merge, Options, Unmatched, draw }
-import ./helpers { any_of, group, letter_trait, neighbors, outline }
+import ./helpers { any_of, group, letter_trait, letters, neighbors, outline }
 
 // The cells that two groups make when they're matched on one trait.
 fn cells(
@@ -39,6 +40,27 @@ test "a sparse bin takes the records next to it, and not those far away" {
   merges = [neighbors("abcdefghijklmnopqrstuvwxyz")]
   expect cells("m", "a*5 n*5 z*5", merges) == ["mn 1/5"]
   expect cells("n", "a*5 m*5 z*5", merges) == ["mn 1/5"]
+}
+
+test "a lone bin of the reference group gets the shortest run that's enough" (seed: Int) {
+  var rng = random.new(seed)
+  bins = letters("abcdefghijklmnopqrstuvwxyz")
+  lone = rng.below(bins.size)
+  pool = List.filled_by(rng.between(1, 30), _ => bins[rng.below(bins.size)])
+  options = Options { min_pool: rng.between(1, 6), target_size: rng.below(10) }
+  needed = min(max(options.min_pool, options.target_size), pool.size)
+
+  var shortest: Int = bins.size
+  for low in 0..=lone {
+    for high in lone..bins.size {
+      if pool.count(bin => bins[low..=high].has(bin)) >= needed {
+        shortest = min(shortest, high - low + 1)
+      }
+    }
+  }
+
+  sample = draw([bins[lone]], pool, [letter_trait(0, [:neighbors(bins)])], 1, options)
+  expect sample.cells[0].bins[0].size == shortest
 }
 
 test "a cell that has to stay sparse takes no bins that don't help it" {
