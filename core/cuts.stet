@@ -49,6 +49,8 @@ fn total(slabs: [Slab]) -> Counts {
 //
 // It prefers the cut that spreads the fewest reference records over the fewest bins. So a sparse
 // bin tends to stay with its nearer and smaller neighbor, and a long run is cut near its middle.
+// Outer bins that a later cut can drop don't count, or they'd drive a sparse bin from its near
+// ones.
 pub fn best_cut(slabs: [Slab], needs: Needs, edit ties: Rng) -> Size? {
   claim if result is some(at) {
     can_cut(slabs, at, needs)
@@ -56,6 +58,7 @@ pub fn best_cut(slabs: [Slab], needs: Needs, edit ties: Rng) -> Size? {
     every at in 1..slabs.size { not can_cut(slabs, at, needs) }
   }
 
+  (head, tail) = (margin(slabs), margin(slabs.reversed()))
   var left = Counts { reference: 0, pool: 0 }, right = total(slabs)
   var best: Size? = none, least = (0, u64(0))
   for at in 1..slabs.size {
@@ -74,7 +77,8 @@ pub fn best_cut(slabs: [Slab], needs: Needs, edit ties: Rng) -> Size? {
     prove can_stand(slabs[at..], needs) != is_sparse(right, needs)
     if is_sparse(left, needs) or is_sparse(right, needs) { continue }
 
-    spread = left.reference * width(slabs[..at]) + right.reference * width(slabs[at..])
+    (first, end) = (spare_slabs(left, head, needs), slabs.size - spare_slabs(right, tail, needs))
+    spread = left.reference * width(slabs[first..at]) + right.reference * width(slabs[at..end])
     rank = (spread, ties.next())
     if best is none or rank < least { (best, least) = (at, rank) }
   }
@@ -83,6 +87,25 @@ pub fn best_cut(slabs: [Slab], needs: Needs, edit ties: Rng) -> Size? {
 }
 
 fn width(slabs: [Slab]) -> Int { slabs[slabs.size - 1].bin - slabs[0].bin }
+
+// Returns the running totals of the slabs that come before the first reference record.
+fn margin(slabs: [Slab]) -> List<Counts> {
+  var totals = List<Counts>(), sum = Counts { reference: 0, pool: 0 }
+  for slab in slabs {
+    if slab.counts.reference > 0 { break }
+    sum = sum.plus(slab.counts)
+    totals.push(sum)
+  }
+
+  totals
+}
+
+// Returns how many slabs of its margin a part could lose without becoming sparse. A part with no
+// reference records has no spread, so it needn't lose any.
+fn spare_slabs(part: Counts, margin_totals: [Counts], needs: Needs) -> Size {
+  if part.reference == 0 { return 0 }
+  margin_totals.partition_point(lost => not is_sparse(part.minus(lost), needs))
+}
 
 // For bins in no order, returns those that can each leave the cell, without being sparse or making
 // the rest so. The largest leave first, so a sparse bin is left with the smallest that's enough.
