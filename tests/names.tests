@@ -52,3 +52,14 @@ test "the names of two traits don't run together" {
   traits = List.filled_by(2, at => Trait<(Text, Text)> { name: "part", bin_of: part(_, at) })
   expect draw([("a{glue}b", "c")], [("a", "b{glue}c")], traits, 1) fails :nothing_matches(_)
 }
+
+test "the report shows why a name with a stray space has no counterpart" {
+  options = Options { leave_out_unmatched: true }
+  report = draw(["south", "south ", ""], ["south"], by_name(), 1, options).report()
+  expect report.ends_with("name      positions\n\"south \"  1\n\"\"        2\n")
+}
+
+test "the report doesn't show one bin as if it were a merge" {
+  report = draw(["sales + support"], ["sales + support"], by_name(), 1).report()
+  expect report.contains("\n\"sales + support\"  ")
+}
