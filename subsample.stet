@@ -10,6 +10,7 @@ import ./core/crosstab
 import ./core/quota { Counts }
 import ./core/rules { are_placed, has_counterpart, is_permitted, lists_unmatched, times_listed }
 import ./core/sample
+import ./core/spelling { spell }
 
 pub type Trait<Record> = crosstab.Trait<Record>
 pub type Merge = axis.Merge
@@ -47,7 +48,7 @@ Problem is Shown {
   fn text(self) -> Text {
     match self {
       :empty_reference => "the reference group is empty"
-      :repeated_bin(name, bin) => "the merges for {name} list the bin {bin} twice"
+      :repeated_bin(name, bin) => "the merges for {spell(name)} list the bin {spell(bin)} twice"
       :nothing_matches(_) => "no reference record has a counterpart in the pool"
       :unmatched(records) => {
         counted = records.size.with_noun("reference record", "reference records")

@@ -3,6 +3,7 @@
 import unicode { Align }
 import ./balance { Balance }
 import ./sample { Sample }
+import ./spelling { gap_label, spell }
 
 pub fn describe(sample: Sample) -> Text {
   var sections: List<Text> = [summary(sample), cell_table(sample)]
@@ -20,7 +21,7 @@ fn summary(sample: Sample) -> Text {
 fn cell_table(sample: Sample) -> Text {
   var rows: List<List<Text>> = [trait_names(sample) + ["reference", "pool", "drawn", "capacity"]]
   for cell in sample.cells.sorted_by(cell => cell.capacity) {
-    var row = cell.bins.map(bins => bins.join(" + "))
+    var row = cell.bins.map(bins => spell_all(bins).join(" + "))
     row.append(["{cell.reference}", "{cell.pool}", "{cell.drawn}", "{cell.capacity}"])
     if cell.capacity == sample.drawn.size { row.push("bottleneck") }
     rows.push(row)
@@ -30,30 +31,32 @@ fn cell_table(sample: Sample) -> Text {
 }
 
 fn balance_table(sample: Sample, balance: Balance) -> Text {
-  var rows: List<List<Text>> = [[balance.name, "reference", "pool", "sample"]]
+  var rows: List<List<Text>> = [[spell(balance.name), "reference", "pool", "sample"]]
   for counts in balance.bins {
     rows.push([
-      counts.bin,
+      spell(counts.bin),
       percent(F64(counts.reference) / F64(sample.reference_cells.size)),
       percent(F64(counts.pool) / F64(sample.pool_cells.size)),
       percent(F64(counts.drawn) / F64(sample.drawn.size)),
     ])
   }
 
-  rows.push(["(gap)", "", percent(balance.gap_before), percent(balance.gap_after)])
+  rows.push([gap_label, "", percent(balance.gap_before), percent(balance.gap_after)])
   layout(rows, 1, 3)
 }
 
 fn unmatched_table(sample: Sample) -> Text {
   var rows: List<List<Text>> = [trait_names(sample) + ["positions"]]
   for bins, records in sample.unmatched.group_by(record => record.bins) {
-    rows.push(bins + [records.map(record => "{record.position}").join(", ")])
+    rows.push(spell_all(bins) + [records.map(record => "{record.position}").join(", ")])
   }
 
   "Reference records left out, with no counterpart in the pool:\n" + unicode.format_table(rows, [])
 }
 
-fn trait_names(sample: Sample) -> List<Text> { sample.balance.map(balance => balance.name) }
+fn trait_names(sample: Sample) -> List<Text> { sample.balance.map(balance => spell(balance.name)) }
+
+fn spell_all(names: [Text]) -> List<Text> { names.map(name => spell(name)) }
 
 fn percent(share: F64) -> Text { "{(share * 100.0).to_fixed(1)}%" }
 

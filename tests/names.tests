@@ -59,6 +59,11 @@ test "the report shows why a name with a stray space has no counterpart" {
   expect report.ends_with("name      positions\n\"south \"  1\n\"\"        2\n")
 }
 
+test "the report quotes no name that can be read as it is" {
+  name = each("60+", "São Paulo", "北京", `12" pizza`, `a\b`, "-5 to under 0")
+  expect draw<Text>([name], [name], by_name(), 1).report().contains("\n{name}  ")
+}
+
 test "the report doesn't show one bin as if it were a merge" {
   report = draw(["sales + support"], ["sales + support"], by_name(), 1).report()
   expect report.contains("\n\"sales + support\"  ")

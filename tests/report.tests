@@ -38,6 +38,7 @@ test "a problem says what's wrong" {
   listed: List<Unmatched> = [Unmatched { position: 3, bins: ["a"] }]
   expect message(:empty_reference) == "the reference group is empty"
   expect message(:repeated_bin("age", "old")) == "the merges for age list the bin old twice"
+  expect message(:repeated_bin("age\n", "")) == `the merges for "age\u{a}" list the bin "" twice`
   expect message(:nothing_matches(listed)) == "no reference record has a counterpart in the pool"
   expect message(:unmatched(listed))
     == "the pool has no counterpart for 1 reference record: "
