@@ -1,4 +1,4 @@
-import subsample { Options, Problem, Trait, Unmatched, draw }
+import subsample { Merge, Options, Problem, Trait, Unmatched, draw }
 import ./helpers { any_of, group, letter_trait }
 
 test "the report shows the bottlenecks, the balance and who was left out" {
@@ -52,3 +52,12 @@ test "the report has a row for each of hundreds of cells, and marks every bottle
 }
 
 fn digits(number: Int) -> Text { "{number}" }
+
+test "a cell of a thousand merged bins doesn't make the report megabytes long" {
+  // The pool has only the first thousand numbers, so the others merge into one cell.
+  reference = List.filled_by(2_000, number => number)
+  merges: List<Merge> = [:any_of(reference.map(number => digits(number)))]
+  traits = [Trait<Int> { name: "number", bin_of: digits, merges }]
+  sample = draw(reference, reference[..1_000], traits, 1, Options { min_pool: 1 })
+  expect sample.cells.size == 1_000 and sample.report().size < 200_000
+}
