@@ -61,3 +61,34 @@ test "a cell of a thousand merged bins doesn't make the report megabytes long" {
   sample = draw(reference, reference[..1_000], traits, 1, Options { min_pool: 1 })
   expect sample.cells.size == 1_000 and sample.report().size < 200_000
 }
+
+// Anything in the report that the caller's data can make as long as it likes.
+type Long = trait_name | bin_name | unmatched_name | merged_bins | unmatched_positions
+
+fn itself(record: Text) -> Text { record }
+
+// Reports on 100 cells and 100 unmatched bins, with one thing that's this long.
+fn report_with(long: Long, length: Size) -> Text {
+  var pool = List.filled_by(100, number => "matched-{number}"), merges = List<Merge>()
+  var reference = pool + List.filled_by(100, number => "unmatched-{number}")
+  var name = "name"
+  match long {
+    :trait_name => name = "x".repeat(length)
+    :bin_name => (reference[0], pool[0]) = ("x".repeat(length), "x".repeat(length))
+    :unmatched_name => reference.push("x".repeat(length))
+    :merged_bins => {
+      merges.push(:neighbors([pool[0]] + List.filled_by(length, digits) + [reference[100]]))
+    }
+    :unmatched_positions => reference.grow_by(length, "elsewhere")
+  }
+
+  traits = [Trait<Text> { name, bin_of: itself, merges }]
+  draw(reference, pool, traits, 1, Options { leave_out_unmatched: true }).report()
+}
+
+test "whatever is long in the report is printed whole, and doesn't pad the other rows" {
+  (long, length) = (each(Long.all), each<Size>(100, 1_000, 5_000))
+  report = report_with(long, length)
+  expect report.lines().any(line => line.size > length)
+  expect report.lines().count(line => line.size > 100) <= 3
+}
