@@ -1,6 +1,6 @@
 // Describes a sample in plain text, for a person to read.
 
-import unicode { Align }
+import unicode
 import ./balance { Balance }
 import ./sample { Sample }
 import ./spelling { gap_label, spell }
@@ -51,7 +51,8 @@ fn unmatched_table(sample: Sample) -> Text {
     rows.push(spell_all(bins) + [records.map(record => "{record.position}").join(", ")])
   }
 
-  "Reference records left out, with no counterpart in the pool:\n" + unicode.format_table(rows, [])
+  "Reference records left out, with no counterpart in the pool:\n"
+    + layout(rows, sample.balance.size + 1, 0)
 }
 
 fn trait_names(sample: Sample) -> List<Text> { sample.balance.map(balance => spell(balance.name)) }
@@ -60,7 +61,31 @@ fn spell_all(names: [Text]) -> List<Text> { names.map(name => spell(name)) }
 
 fn percent(share: F64) -> Text { "{(share * 100.0).to_fixed(1)}%" }
 
+// An entry that's wider than this doesn't widen its column, and pushes the rest of its own row
+// along instead. Otherwise one cell of many merged bins would pad every other row to its length.
+const widest_aligned = 60
+
 // Lines up some columns of names, and then some of numbers.
 fn layout(rows: [List<Text>], names: Size, numbers: Size) -> Text {
-  unicode.format_table(rows, List.filled(names, Align.left) + List.filled(numbers, Align.right))
+  var widths = List<Int>()
+  for row in rows {
+    widths.grow_to(row.size, 0)
+    for at, entry in row {
+      width = unicode.display_width(entry)
+      if width <= widest_aligned { widths[at] = max(widths[at], width) }
+    }
+  }
+
+  var lines = ""
+  for row in rows {
+    padded = List.filled_by(row.size, at => if names <= at < names + numbers {
+      unicode.pad_start(row[at], widths[at])
+    } else {
+      unicode.pad_end(row[at], widths[at])
+    })
+
+    lines.add("{padded.join("  ").trim_end()}\n")
+  }
+
+  lines
 }

@@ -1,4 +1,5 @@
-// Draws from a million records, in tables of several shapes, and checks each sample's counts.
+// Draws from a million records, in tables of several shapes, and checks each sample's counts and
+// the size of its report.
 
 import random
 import subsample { Merge, Options, Trait }
@@ -44,6 +45,7 @@ fn check(shape: Str, bin_counts: [Size], merge: fn(List<Text>) -> Merge) {
     is_right = size >= target_size
       and Set.of(sample.drawn).size == size
       and is_spread_evenly(sample.drawn, pool.size)
+      and sample.report().size < 300 * (sample.cells.size + bin_counts.sum())
       and sample.cells.all(cell => {
         cell.pool >= 20
           and (cell.drawn * reference.size - size * cell.reference).abs() < reference.size

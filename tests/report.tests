@@ -92,3 +92,11 @@ test "whatever is long in the report is printed whole, and doesn't pad the other
   expect report.lines().any(line => line.size > length)
   expect report.lines().count(line => line.size > 100) <= 3
 }
+
+test "columns line up by their width on screen, apart from a row that's too wide" {
+  names: List<Text> = ["x".repeat(60), "y".repeat(61), "北京"]
+  report = draw(names, names, [Trait<Text> { name: "name", bin_of: itself }], 1).report()
+  counts = "          1     1      1         3  bottleneck"
+  expect report.lines()[4..7]
+    == [names[0] + counts, names[1] + counts, names[2] + " ".repeat(56) + counts]
+}
