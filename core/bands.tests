@@ -1,3 +1,6 @@
+import sim
+import tasks
+
 fn age_band(age: F64) -> Text { Bands.new([30.0, 45.5]).label(age) }
 
 test age_band {
@@ -11,6 +14,12 @@ test age_band {
 
 test "edges can be in any order, and can repeat" {
   expect Bands.new([9.0, 0.0, 9.0, -0.0]).labels == ["under 0", "0 to under 9", "9 and over"]
+}
+
+test "an edge that's NaN is refused" {
+  sim.allow_panics(1)
+  edges = each<List<F64>>([0.0 / 0.0], [1.0, 0.0 / 0.0, 2.0])
+  expect tasks.isolated(() => Bands.new(edges).labels) fails tasks.StopReport { .. }
 }
 
 test "with no edges there's one band" { expect Bands.new([]).label(5.0) == "any" }
