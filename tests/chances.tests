@@ -2,7 +2,7 @@
 // The seeds are fixed, so these can't fail by bad luck from one run to the next.
 
 import subsample { draw }
-import ./helpers { any_of, group, letter_trait }
+import ./helpers { any_of, group, letter_trait, letters, neighbors }
 
 // Ways to choose seeds. Each varies other bits, so that a draw has to use them all.
 type Seeds = counting | negative | high_bits
@@ -91,5 +91,18 @@ test "a seed still gives the sample that it always has" {
   expect drawn == [
     [4, 5, 13, 15, 16, 17, 19, 20, 21, 22, 23, 24, 25, 26],
     [0, 6, 7, 9, 11, 12, 13, 20, 21, 22, 23, 24, 25, 26],
+  ]
+}
+
+test "a seed still gives its sample where shares are rounded and merges tie" {
+  reference = group("ay*4 by cy dy ey fy gy hy")
+  pool = letters("abcdefgh").flat_map(town => group("{town}x*5 {town}z*5"))
+  drawn = [any_of("xyz"), neighbors("xyz")].map(merge => {
+    draw(reference, pool, [letter_trait(0), letter_trait(1, [merge])], 2027).drawn
+  })
+
+  expect drawn == [
+    [5, 6, 7, 8, 9, 15, 25, 28, 35, 41, 52, 61, 70],
+    [5, 6, 7, 8, 9, 15, 25, 28, 35, 46, 52, 66, 70],
   ]
 }
