@@ -56,7 +56,7 @@ north       60.0%  12.8%   60.0%
 
 20 customers to compare
 ```
-demo/main.stet is a fuller study. A pool of a million records took from 0.2 to 2 seconds, by how sparse
+demo/main.stet is a fuller study. A pool of a million records took from 0.2 to 3 seconds, by how sparse
 its table was.
 
 ## Traits
@@ -69,7 +69,11 @@ which bins may merge, and a bin that isn't listed never does. List each bin at m
 | `:any_of(bins)` | Any of these bins with any of the others. |
 
 Bins merge only where the table is sparse, so the west may join the south in one age band and stay
-apart in the rest. **Put the most important trait first,** since earlier traits are kept finer.
+apart in the rest. **Put the most important trait first,** since earlier traits are kept finer. In a
+very sparse table, a later trait can come out less balanced than it was in the pool, so read the gaps.
+
+A cell lists every bin of its run, even the empty ones. Put a number with thousands of values in
+`Bands` before you cross it with other traits, or those lists can take more memory than the records.
 
 | Option | Default | Meaning |
 |-|-|-|
@@ -115,7 +119,8 @@ traits and lists, by the claims on `draw` and `Sample`, in the terms of core/rul
 
 Where the proofs stop:
 - They don't say which of the permitted merges are made. A cell that was merged needlessly, or left
-  sparse, would meet them all.
+  sparse, would meet them all. So would a sample of a few records from a cell that was merged badly.
+- They're about one cell at a time. They don't say how near its share a bin is that's in many cells.
 - They don't say that `draw` ends, or that it can't panic. Indexes, overflow and a few of the
   package's own assumptions are checked at run time, as is that an edge of `Bands` isn't NaN.
 - They take your `bin_of` as it is, even if it uses `Bands`. They're run for this package's own record
@@ -125,9 +130,11 @@ Where the proofs stop:
 | What | How |
 |-|-|
 | Merging only for sparse cells, the minimums and the target size | Random studies, against plain searches of their records |
-| Which bins a sparse one joins, and that earlier traits are kept finer | Examples |
+| Which bins a sparse one joins, and that earlier traits are kept finer | Examples, and a lone bin's run against a search of every run |
+| That rounding and ties between merges don't lean one way across the table | Repeating and symmetric patterns in hundreds of towns |
 | That the cells don't depend on the order of the records | Random studies, shuffled |
 | Equal chances, and rounding that's right on average | How often `draw` gives each possible sample over thousands of seeds, and how evenly it draws from a million records |
-| That a seed repeats its sample, and that all of its bits count | Examples, and two recorded samples |
+| That a seed repeats its sample, and that all of its bits count | Examples, and four recorded samples |
 | The balance, and that the report prints every cell, bin and unmatched record | Random studies, row by row, and a list of thousands |
+| That the report spells each name exactly, and that a long one doesn't pad other rows | Generated names, read back, and each thing that can be long |
 | `Bands` | Examples, and generated edges against a plain count |
