@@ -8,7 +8,7 @@
   default to 5 pool records and 1 reference record.
 - **Should a draw go on when some reference records have no counterpart?** Here it fails and lists
   them, unless the caller has said to leave them out. Then the sample lists them.
-- **Should merges be chosen to make the sample large?** Here they disturb as few bins as they can,
+- **Should merges be chosen to make the sample large?** Here they aim to disturb few bins,
   and only `target_size` asks for size. So 1,000 `:any_of` bins with no pool records all join one
   bin of 5, and a pool of 5,000 gives a sample of 9. Sharing them among the full bins would give
   5,000, but would merge every bin.

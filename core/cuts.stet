@@ -49,8 +49,8 @@ fn total(slabs: [Slab]) -> Counts {
 //
 // It prefers the cut that spreads the fewest reference records over the fewest bins. So a sparse
 // bin tends to stay with its nearer and smaller neighbor, and a long run is cut near its middle.
-// Outer bins that a later cut can drop don't count, or they'd drive a sparse bin from its near
-// ones.
+// Outer bins that a later cut can drop don't count, since they would drive a sparse bin away from
+// its near ones. `ties` chooses among equal cuts.
 pub fn best_cut(slabs: [Slab], needs: Needs, edit ties: Rng) -> Size? {
   claim if result is some(at) {
     can_cut(slabs, at, needs)
@@ -109,6 +109,7 @@ fn spare_slabs(part: Counts, margin_totals: [Counts], needs: Needs) -> Size {
 
 // For bins in no order, returns those that can each leave the cell, without being sparse or making
 // the rest so. The largest leave first, so a sparse bin is left with the smallest that's enough.
+// `ties` puts equal ones in order.
 pub fn peel(slabs: [Slab], needs: Needs, edit ties: Rng) -> Set<Size> {
   proved require slabs.all_distinct(slab => slab.bin)
   claim every slab in slabs {
