@@ -1,35 +1,39 @@
 # Notes
 
 ## Open questions about the spec
-- **How large is "largest"?** Here it's the largest size at which every cell has its exact share in
-  the pool, before rounding. A larger sample can sometimes stay within one record by always rounding
-  the scarcest cell down, but that can halve a small cell's share, so it isn't done.
-- **When is a cell "too sparse"?** The spec gives no number. Here the caller sets two minimums, which
-  default to 5 pool records and 1 reference record.
-- **Should a draw go on when some reference records have no counterpart?** Here it fails and lists
-  them, unless the caller has said to leave them out. Then the sample lists them.
-- **Should merges be chosen to make the sample large?** Here they aim to disturb few bins,
-  and only `target_size` asks for size. So 1,000 `:any_of` bins with no pool records all join one
-  bin of 5, and a pool of 5,000 gives a sample of 9. Sharing them among the full bins would give
-  5,000, but would merge every bin.
-- **Should a cell name a run by its two ends?** Here it lists every bin of the run, even the empty
-  ones. So 120,000 records matched on 1,000 towns and 30,000 birth dates give 12 million names.
-  Naming just the ends would avoid that, but would change the type of `Cell.bins`.
+- **May a tighter trait merge when that would give a larger sample?** Here it may not. The looser
+  trait merges first, so its limit can stop the draw while the tighter one still has room.
 
 ## Rules that must always hold
 1. Each final cell gets its proportional count to within one record.
 2. No record is drawn twice.
 3. Bins merge only in ways that I permitted, and only to help a sparse cell.
 4. Reference records with no counterpart in the pool are listed, never quietly dropped.
-5. The sample is as large as the pool can supply, and the bottlenecks are the cells that stop it
-   from being larger.
-6. Within a cell, every pool record has the same chance, and my seed gives the same sample again.
+5. With no limits, the sample is as large as its cells can supply. With limits or without, the
+   bottlenecks are the cells that couldn't supply their share of a sample one record larger.
+6. My seed gives the same sample again. With no limits, every pool record of a cell has the same
+   chance. With limits, every pool record of a combination has.
+7. No sample comes back with a gap above a limit that I set, whatever the seed.
+8. With limits, a combination gives its own share, rounded down, or all that it has.
+9. With limits, the size, the cells and each combination's count are the same for every seed and
+   every order of the records.
+10. At least one trait or one cell is named as what stopped the sample.
+11. With no limits, every draw and report is exactly as it was before there were limits.
 
 ## Other rules
-- Shares are rounded up or down at random, so that each cell gets exactly its share on average. A
-  cell's count can differ by one between seeds, but the cells and the sample's size can't.
-- No pattern in the table makes the cells of one bin all round the same way. A bin that's in many
-  cells can still be several records from its share, by chance.
+- Every cell has its exact share in the pool, before rounding. A sample is never made larger by
+  always rounding the scarcest cell down, which could halve a small cell's share.
+- A cell is too sparse when it's below either of the caller's two minimums, which default to 5 pool
+  records and 1 reference record.
+- A draw fails and lists the reference records that have no counterpart, unless the caller has said
+  to leave them out. Then the sample lists them.
+- Merges aim to disturb few bins, and only `target_size` or a limit asks for size. So without those,
+  1,000 `:any_of` bins with no pool records all join one bin of 5, and a pool of 5,000 gives 9.
+- A cell lists every bin of its run, even the empty ones.
+- With no limits, shares are rounded up or down at random, so that each cell gets exactly its share
+  on average. A cell's count can differ by one between seeds, but the cells and the size can't.
+- With no limits, no pattern in the table makes the cells of one bin all round the same way. A bin
+  that's in many cells can still be several records from its share, by chance.
 - Between equally good merges, the choice is by a lot that's the same for every seed, so that
   neither end of a list is favored.
 - The cells don't depend on the order of the records. Which records a seed draws does.
@@ -46,3 +50,11 @@
 - In the report, an entry that's wider than 60 columns is printed whole, and shifts only its own row.
 - With no traits, the whole pool is drawn.
 - `Bands` puts NaN in a bin named "missing", which merges only if it's listed. An edge can't be NaN.
+- A limit of 1 is still a limit: it makes the draw as large as it can be, and ignores `target_size`.
+- A limit that isn't from 0 to 1 is refused after an empty reference group and a repeated bin, and
+  before anything about the pool.
+- A combination's share, like a cell's, is taken among the reference records that are in cells.
+- A trait stopped the sample if it was over its limit at the next larger size that was settled, or
+  if lifting its limit alone was found to give a larger sample.
+- The closest sample is the one whose gaps are over their limits by the least in total.
+- With no limits, no combination is listed as short.
