@@ -129,7 +129,8 @@ pub fn draw<Record>(
   prove every at in counted.reference_tallies { counted.tallies[at].counts.reference > 0 }
 
   minimum = Counts { reference: options.min_reference, pool: options.min_pool }
-  blocks = cells.form(counted, minimum, options.target_size)
+  finest_first = List<Size>.filled_by(traits.size, at => at)
+  blocks = cells.form(counted, minimum, options.target_size, finest_first)
   if blocks.is_empty() {
     fail :nothing_matches(sample.list_unmatched(counted, List.filled(reference.size, none)))
   }

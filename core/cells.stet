@@ -41,7 +41,13 @@ pub spec fn has_pool(crosstab: Crosstab, cell: [Size]) -> Bool {
 }
 
 // Returns the final cells, in the order of their bins. Each has records of both groups.
-pub fn form(crosstab: Crosstab, minimum: Counts, target_size: Size) -> List<Block> {
+// `finest_first` has each trait's position, beginning with the one to keep finest.
+pub fn form(
+  crosstab: Crosstab,
+  minimum: Counts,
+  target_size: Size,
+  finest_first: [Size],
+) -> List<Block> {
   claim every block in result { is_named_rightly(crosstab, block.tallies, block.bins) }
   claim are_apart(result)
   claim if minimum.pool > 0 {
@@ -54,7 +60,7 @@ pub fn form(crosstab: Crosstab, minimum: Counts, target_size: Size) -> List<Bloc
     }
   }
 
-  var finished = final_cells(crosstab, minimum, target_size)
+  var finished = final_cells(crosstab, minimum, target_size, finest_first)
   finished.sort_by(tallies => crosstab.tallies[tallies[0]].bins[..])
 
   var blocks = List<Block>()
@@ -67,7 +73,12 @@ pub fn form(crosstab: Crosstab, minimum: Counts, target_size: Size) -> List<Bloc
 }
 
 // Divides each of the widest cells as far as it can.
-fn final_cells(crosstab: Crosstab, minimum: Counts, target_size: Size) -> List<List<Size>> {
+fn final_cells(
+  crosstab: Crosstab,
+  minimum: Counts,
+  target_size: Size,
+  finest_first: [Size],
+) -> List<List<Size>> {
   claim if minimum.pool > 0 {
     every cell in result { has_pool(crosstab, cell) }
   }
@@ -108,14 +119,20 @@ fn final_cells(crosstab: Crosstab, minimum: Counts, target_size: Size) -> List<L
     }
 
     prove available[at].pool > 0
-    finished.append(refine(crosstab, cell, needs, edit ties))
+    finished.append(refine(crosstab, cell, needs, finest_first, edit ties))
   }
 
   finished
 }
 
 // Divides a cell as far as it can, and returns the parts that have reference records.
-fn refine(crosstab: Crosstab, widest: [Size], needs: Needs, edit ties: Rng) -> List<List<Size>> {
+fn refine(
+  crosstab: Crosstab,
+  widest: [Size],
+  needs: Needs,
+  finest_first: [Size],
+  edit ties: Rng,
+) -> List<List<Size>> {
   proved require is_block(crosstab, widest), has_pool(crosstab, widest)
   claim if needs.pool > 0 {
     every cell in result { has_pool(crosstab, cell) }
@@ -144,7 +161,7 @@ fn refine(crosstab: Crosstab, widest: [Size], needs: Needs, edit ties: Rng) -> L
     }
 
     if crosstab.counts(cell).reference == 0 { continue }
-    if divide(crosstab, cell, needs, edit ties) is some(parts) {
+    if divide(crosstab, cell, needs, finest_first, edit ties) is some(parts) {
       pending.append(parts)
     } else {
       finished.push(cell)
@@ -154,15 +171,21 @@ fn refine(crosstab: Crosstab, widest: [Size], needs: Needs, edit ties: Rng) -> L
   finished
 }
 
-// Divides a cell along the first trait that allows it, so earlier traits are kept finer.
-fn divide(crosstab: Crosstab, cell: [Size], needs: Needs, edit ties: Rng) -> List<List<Size>>? {
+// Divides a cell along the first trait that allows it, so those that come first are kept finer.
+fn divide(
+  crosstab: Crosstab,
+  cell: [Size],
+  needs: Needs,
+  finest_first: [Size],
+  edit ties: Rng,
+) -> List<List<Size>>? {
   proved require is_block(crosstab, cell)
   claim if result is some(parts) { divides_into(crosstab, cell, parts) }
   claim if result is some(parts) and needs.pool > 0 {
     every part in parts { is_supplied(crosstab, part) }
   }
 
-  for axis in 0..crosstab.axes.size {
+  for axis in finest_first {
     first_bin = crosstab.bin(cell[0], axis)
     if cell.all(at => crosstab.bin(at, axis) == first_bin) { continue }
 
