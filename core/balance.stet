@@ -41,7 +41,6 @@ pub fn measure(crosstab: Crosstab, axis: Size, drawn: [Size]) -> Balance {
   }
 }
 
-// It divides just once, at the end, so that equal mixes give exactly 0.
 fn gap(first: [Size], second: [Size]) -> F64 {
   (first_total, second_total) = (first.sum(), second.sum())
   var difference = 0
@@ -49,5 +48,10 @@ fn gap(first: [Size], second: [Size]) -> F64 {
     difference += (count * second_total - second[at] * first_total).abs()
   }
 
+  gap_of(difference, first_total, second_total)
+}
+
+// It divides just once, at the end, so that equal mixes give exactly 0.
+pub fn gap_of(difference: Int, first_total: Int, second_total: Int) -> F64 {
   F64(difference) / F64(2 * first_total * second_total)
 }
