@@ -73,7 +73,7 @@ pub fn form(
 }
 
 // Divides each of the widest cells as far as it can.
-fn final_cells(
+pub fn final_cells(
   crosstab: Crosstab,
   minimum: Counts,
   target_size: Size,

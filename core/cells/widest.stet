@@ -3,7 +3,7 @@
 part of cells
 
 // Makes every permitted merge, and returns the cells that then have records of both groups.
-fn widest_cells(crosstab: Crosstab) -> List<List<Size>> {
+pub fn widest_cells(crosstab: Crosstab) -> List<List<Size>> {
   claim every cell in result { is_block(crosstab, cell) and is_usable(crosstab, cell) }
   claim every tally: Size {
     is_placed_rightly(crosstab, tally, placements(result, tally))

@@ -1,0 +1,154 @@
+// Finds how large a sample can be within the limits, and what each combination gives to it.
+//
+// A size is tried by forming its cells and balancing them. One that fails doesn't rule out a larger
+// one, which may round better, or have wider cells that leave more choice. So the search sweeps
+// down from the top in ever finer steps, and bisects above each size that works.
+
+import random
+import ./allotment { Allotment }
+import ./balance { gap_of }
+import ./balancing
+import ./bounds { Bounds }
+import ./cells
+import ./crosstab { Crosstab }
+import ./quota { Counts }
+
+// A sample's size, and how many records each tally gives to it.
+pub data Plan { size: Size, counts: List<Int> }
+
+// The best counts that were found for one size, and how far their gaps are over the limits in all.
+type Trial { allotment: Allotment, excess: F64 }
+
+type Search {
+  crosstab: Crosstab,
+  minimum: Counts,
+  limits: List<F64>,
+  finest_first: List<Size>,
+  bounds: Bounds,
+  // The most that the pool could supply with every permitted merge.
+  ceiling: Size,
+  tried: Set<Size> = Set(),
+  // The largest trial that's within the limits, or else the closest.
+  best: Trial? = none,
+}
+
+// How many sizes a search tries. A larger table gets fewer, since each takes longer. The budget is
+// counted in work and not in time, so that every machine gives the same sample.
+const most_trials = 200
+const fewest_trials = 10
+const work_budget = 2_000_000
+
+// A tighter limit is kept finer, and equal limits go by the traits' order.
+pub fn finest_first(limits: [F64]) -> List<Size> {
+  List<Size>.filled_by(limits.size, at => at).sorted_by(at => limits[at])
+}
+
+// Plans the largest sample that it finds within the limits, or else the closest. Returns none if no
+// reference record has a counterpart.
+pub fn plan(crosstab: Crosstab, minimum: Counts, limits: [F64]) -> Plan? {
+  widest = cells.widest_cells(crosstab)
+  if widest.is_empty() { return none }
+
+  available = widest.map(cell => crosstab.counts(cell))
+  var search = Search {
+    crosstab,
+    minimum,
+    limits: copy limits,
+    finest_first: finest_first(limits),
+    bounds: Bounds.new(crosstab, widest),
+    ceiling: quota.largest_size(available, available.sum(counts => counts.reference)),
+  }
+
+  work = crosstab.tallies.size + crosstab.axes.sum(axis => axis.bins.size)
+  budget = (work_budget / work).clamp(fewest_trials, most_trials)
+  search.sweep(:within_limits, budget)
+  if search.found() == 0 { search.sweep(:closer, search.tried.size + budget / 2) }
+
+  best = search.best else panic("a size is tried even if the limits rule them all out")
+  var allotment = copy best.allotment
+  if best.excess == 0.0 {
+    allotment =
+      balancing.polish(crosstab, allotment, search.allowed(limits, allotment.size)).allotment
+  }
+
+  var counts = List<Int>.filled(crosstab.tallies.size, 0)
+  for portion in allotment.portions { counts[portion.tally] = portion.gives.count }
+  Plan { size: allotment.size, counts }
+}
+
+// The largest size that's known to have a sample within the limits, or 0.
+fn Search.found(self) -> Size {
+  if @best is some(best) and best.excess == 0.0 { best.allotment.size } else { 0 }
+}
+
+// Which sizes a sweep tries: those that could be within the limits, or, once that has failed, those
+// that could come closer than any has yet.
+type Aim = within_limits | closer
+
+fn Search.limits_for(self, aim: Aim) -> List<F64> {
+  if aim is :within_limits { return @limits }
+
+  // A size isn't worth a trial if it could only tie.
+  slack = (@best?.excess else 1.0) * 0.999
+  @limits.map(limit => limit + slack)
+}
+
+// Each pass steps a smaller part of the way down to what's been found. The last tries every size.
+fn Search.sweep(edit self, aim: Aim, budget: Int) {
+  var steps = 2
+  loop {
+    var high: Int = @ceiling, refused = @ceiling + 1
+    while @bounds.largest_open(@limits_for(aim), @found() + 1, high) is some(size) {
+      if @tried.size >= budget { return }
+      if @attempt(size) { @climb(refused - 1, budget) }
+
+      (high, refused) = (size - max((size - @found()) / steps, 1), size)
+    }
+
+    if steps >= @ceiling - @found() { return }
+    steps *= 2
+  }
+}
+
+// Bisects the sizes from what's been found up to this one. When the budget is spent, it still goes
+// on until they're within 1% of each other.
+fn Search.climb(edit self, top: Int, budget: Int) {
+  var low = @found() + 1, high = top
+  while low <= high and (@tried.size < budget or high - low >= low / 100) {
+    middle = (low + high).ceil_div(2)
+    if @bounds.largest_open(@limits, low, middle) is some(size) and not @attempt(size) {
+      high = size - 1
+    } else {
+      low = middle + 1
+    }
+  }
+}
+
+// Tries a size that's above what's been found, and returns whether it's within the limits.
+fn Search.attempt(edit self, size: Size) -> Bool {
+  if @tried.has(size) { return false }
+
+  @tried.add(size)
+  trial = @try_size(size, @limits)
+  is_within = trial.excess == 0.0
+  if is_within or trial.excess < (@best?.excess else F64.infinity()) { @best = trial }
+  is_within
+}
+
+fn Search.try_size(self, size: Size, limits: [F64]) -> Trial {
+  var lot = random.new(0)
+  formed = cells.final_cells(@crosstab, @minimum, size, @finest_first)
+  start = Allotment.new(@crosstab, formed, size, edit lot)
+  repaired = balancing.repair(@crosstab, start, @allowed(limits, size))
+
+  var excess = 0.0
+  for axis, distance in repaired.distances {
+    excess += max(gap_of(distance, @crosstab.reference_tallies.size, size) - limits[axis], 0.0)
+  }
+
+  Trial { allotment: repaired.allotment, excess }
+}
+
+fn Search.allowed(self, limits: [F64], size: Size) -> List<Int> {
+  limits.map(limit => @bounds.allowed(limit, size))
+}
