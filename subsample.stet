@@ -10,6 +10,7 @@ import ./core/crosstab
 import ./core/quota { Counts }
 import ./core/rules { are_placed, has_counterpart, is_permitted, lists_unmatched, times_listed }
 import ./core/sample
+import ./core/search
 import ./core/spelling { spell }
 
 pub type Trait<Record> = crosstab.Trait<Record>
@@ -19,6 +20,7 @@ pub type Sample = sample.Sample
 pub type Cell = sample.Cell
 pub type Balance = balance.Balance
 pub type BinCounts = balance.BinCounts
+pub type OverLimit = balance.OverLimit
 pub type Unmatched = sample.Unmatched
 
 pub type Minimum = Size where it >= 1
@@ -29,6 +31,7 @@ pub data Options {
   min_reference: Minimum = 1,
   // A cell is also sparse when it can't supply its share of a sample of this size. The sample may
   // come out larger. If the permitted merges can't reach this, it's as large as they can make it.
+  // It's ignored once any trait has a limit.
   target_size: Size = 0,
   // Whether to draw even if some reference records have no counterpart in the pool. The sample then
   // has the mix of the others, and lists those that it left out.
@@ -43,6 +46,10 @@ pub type Problem =
   | nothing_matches(List<Unmatched>)
   // These reference records have no counterpart, and the options don't say to leave them out.
   | unmatched(List<Unmatched>)
+  // A trait's limit isn't a number from 0 to 1. This has the trait's name, and then the limit.
+  | invalid_limit(Text, F64)
+  // No sample was found within the limits. These traits were over in the closest one that was.
+  | over_limits(List<OverLimit>)
 
 Problem is Shown {
   fn text(self) -> Text {
@@ -54,12 +61,22 @@ Problem is Shown {
         counted = records.size.with_noun("reference record", "reference records")
         "the pool has no counterpart for {counted}: permit more merges, or set leave_out_unmatched"
       }
+      :invalid_limit(name, limit) =>
+        "the limit for {spell(name)} is {limit}, and must be from 0 to 1"
+      :over_limits(traits) => {
+        gaps = traits.map(over => {
+          "{spell(over.trait_name)} has a gap of {over.gap}, over its limit of {over.limit}"
+        })
+
+        "no sample was found within the limits: in the closest one found, {gaps.join(", and ")}"
+      }
     }
   }
 }
 
-// Draws the largest sample of the pool that has the reference group's mix of these traits. The same
-// arguments always give the same sample.
+// Draws the largest sample of the pool that has the reference group's mix of these traits, or, if
+// any has a limit, the largest that it finds within the limits. The same arguments always give the
+// same sample.
 pub fn draw<Record>(
   reference: [Record],
   pool: [Record],
@@ -128,14 +145,28 @@ pub fn draw<Record>(
   proof crosstab.reaching_is_having_counterpart(counted, reference, pool, traits)
   prove every at in counted.reference_tallies { counted.tallies[at].counts.reference > 0 }
 
+  for matched in traits {
+    if matched.gap_limit is some(limit) and not (0.0 <= limit <= 1.0) {
+      fail :invalid_limit(matched.name, limit)
+    }
+  }
+
   minimum = Counts { reference: options.min_reference, pool: options.min_pool }
-  finest_first = List<Size>.filled_by(traits.size, at => at)
-  blocks = cells.form(counted, minimum, options.target_size, finest_first)
+  given = traits.map(matched => matched.gap_limit)
+  limits = given.map(limit => limit else 1.0)
+  plan = if given.any(limit => limit is not none) {
+    search.plan(counted, minimum, limits)
+  } else {
+    none
+  }
+
+  size = plan?.size else options.target_size
+  blocks = cells.form(counted, minimum, size, search.finest_first(limits))
   if blocks.is_empty() {
     fail :nothing_matches(sample.list_unmatched(counted, List.filled(reference.size, none)))
   }
 
-  drawn = sample.from_blocks(counted, blocks, seed)
+  drawn = sample.from_blocks(counted, blocks, given, plan, seed)
   prove every position, record in reference {
     (drawn.reference_cells[position] is not none) == has_counterpart(record, pool, traits)
   }
@@ -144,5 +175,8 @@ pub fn draw<Record>(
     fail :unmatched(drawn.unmatched)
   }
 
+  // The search only proposes. It's the gaps of the records that were drawn that decide.
+  over = balance.over_limits(drawn.balance)
+  if not over.is_empty() { fail :over_limits(over) }
   drawn
 }

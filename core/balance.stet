@@ -15,10 +15,25 @@ pub data Balance {
   // reference group's mix. This is the total variation distance, which runs from 0 to 1.
   gap_before: F64,
   gap_after: F64,
+  gap_limit: F64? = none,
+}
+
+// A trait whose gap is above its limit.
+pub data OverLimit { trait_name: Text, limit: F64, gap: F64 }
+
+pub fn over_limits(balances: [Balance]) -> List<OverLimit> {
+  var over = List<OverLimit>()
+  for balance in balances {
+    if balance.gap_limit is some(limit) and not (balance.gap_after <= limit) {
+      over.push(OverLimit { trait_name: balance.name, limit, gap: balance.gap_after })
+    }
+  }
+
+  over
 }
 
 // Measures one trait. `drawn` has positions in the pool.
-pub fn measure(crosstab: Crosstab, axis: Size, drawn: [Size]) -> Balance {
+pub fn measure(crosstab: Crosstab, axis: Size, drawn: [Size], gap_limit: F64?) -> Balance {
   var bins = crosstab.axes[axis].bins.map(bin => BinCounts { bin: bin.label })
   for tally in crosstab.tallies {
     edit counts = bins[tally.bins[axis]]
@@ -37,6 +52,7 @@ pub fn measure(crosstab: Crosstab, axis: Size, drawn: [Size]) -> Balance {
     name: crosstab.axes[axis].name,
     gap_before: gap(reference, bins.map(counts => counts.pool)),
     gap_after: gap(reference, bins.map(counts => counts.drawn)),
+    gap_limit,
     bins,
   }
 }

@@ -13,6 +13,10 @@ pub data Trait<Record> {
   bin_of: fn(Record) -> Text,
   // The ways in which bins may merge. A bin that none of them lists is never merged.
   merges: List<Merge> = [],
+  // The largest gap that the sample may have on this trait, from 0 to 1. Once any trait has a
+  // limit, the draw is as large as the limits allow, and a trait with none counts as having a limit
+  // of 1.
+  gap_limit: F64? = none,
 }
 
 // A combination of bins that some record has. `bins` has a bin's number for each axis.

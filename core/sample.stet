@@ -1,12 +1,13 @@
 // Draws a sample from the final cells. The claims on Sample are the package's main promises.
 
-import random
+import random { Rng }
 import ./balance as balances { Balance }
 import ./cells { Block, are_apart, has_pool }
 import ./crosstab { Crosstab }
 import ./lottery
 import ./quota { Counts, can_supply, is_proportional }
 import ./report
+import ./search { Plan }
 
 // A final cell, and how many records of each group are in it.
 pub data Cell {
@@ -51,13 +52,14 @@ pub type Sample {
   claim every cell in @cells {
     is_proportional(cell.drawn, cell.reference, @drawn.size, matched_total(@cells))
   }
-  // Each cell's capacity is exact, and the sample is as large as the smallest of them.
+  // Each cell's capacity is exact. With no limits, the sample is as large as the smallest of them.
   claim every cell in @cells {
     can_supply(cell.counts(), cell.capacity, matched_total(@cells))
       and not can_supply(cell.counts(), cell.capacity + 1, matched_total(@cells))
   }
   claim every cell in @cells { @drawn.size <= cell.capacity }
-  claim any cell in @cells { @drawn.size == cell.capacity }
+  claim (any balance in @balance { balance.gap_limit is not none })
+    or any cell in @cells { @drawn.size == cell.capacity }
   // Each reference record is either in a cell or listed.
   claim every position, place in @reference_cells {
     if place is some(at) {
@@ -86,8 +88,14 @@ pub spec fn are_in_blocks(record_tallies: [Size], places: [Size?], blocks: [Bloc
     }
 }
 
-// Draws from these final cells.
-pub fn from_blocks(crosstab: Crosstab, blocks: [Block], seed: Int) -> Sample {
+// Draws from these final cells. There's a plan if any trait has a limit.
+pub fn from_blocks(
+  crosstab: Crosstab,
+  blocks: [Block],
+  limits: [F64?],
+  plan: Plan?,
+  seed: Int,
+) -> Sample {
   require not blocks.is_empty()
   proved require are_apart(blocks)
   claim result.cells.size == blocks.size
@@ -109,9 +117,11 @@ pub fn from_blocks(crosstab: Crosstab, blocks: [Block], seed: Int) -> Sample {
   total: Size = counts.sum(cell => cell.reference)
 
   var rng = random.new(seed)
-  size = quota.largest_size(counts, total)
-  quotas = quota.apportion(counts, size, total, count => rng.below(count))
-  drawn = lottery.pick(pool_cells, quotas, edit rng)
+  (drawn, quotas) = if plan is some(planned) {
+    draw_by_combination(crosstab, planned, pool_cells, counts, total, edit rng)
+  } else {
+    draw_by_cell(pool_cells, counts, total, edit rng)
+  }
 
   cells = List.filled_by(blocks.size, at => Cell {
     bins: blocks[at].bins,
@@ -122,8 +132,37 @@ pub fn from_blocks(crosstab: Crosstab, blocks: [Block], seed: Int) -> Sample {
   })
 
   unmatched = list_unmatched(crosstab, reference_cells)
-  balance = List.filled_by(crosstab.axes.size, axis => balances.measure(crosstab, axis, drawn))
+  balance = List.filled_by(
+    crosstab.axes.size,
+    axis => balances.measure(crosstab, axis, drawn, limits[axis]),
+  )
   Sample { drawn, cells, balance, unmatched, reference_cells, pool_cells }
+}
+
+// Draws as many records as the cells can supply. Returns them, and how many each cell gave.
+fn draw_by_cell(
+  pool_cells: [Size?],
+  counts: [Counts],
+  total: Size,
+  edit rng: Rng,
+) -> (List<Size>, List<Int>) {
+  size = quota.largest_size(counts, total)
+  quotas = quota.apportion(counts, size, total, count => rng.below(count))
+  (lottery.pick(pool_cells, quotas, edit rng), quotas)
+}
+
+// Draws what the plan says from each combination. Returns the records, and how many each cell gave.
+fn draw_by_combination(
+  crosstab: Crosstab,
+  plan: Plan,
+  pool_cells: [Size?],
+  counts: [Counts],
+  total: Size,
+  edit rng: Rng,
+) -> (List<Size>, List<Int>) {
+  drawn = lottery.pick(crosstab.pool_tallies.map(tally => some(tally)), plan.counts, edit rng)
+  quotas = lottery.count_by_cell(drawn.map(position => pool_cells[position]), counts.size)
+  (drawn, quotas.map(count => Int(count)))
 }
 
 // Returns the cell of each record, given its tally.
@@ -180,9 +219,10 @@ pub fn list_unmatched(crosstab: Crosstab, reference_cells: [Size?]) -> List<Unma
   unmatched
 }
 
-// Returns the cells that keep the sample from being larger. There's always at least one.
+// Returns the cells that couldn't supply their share of a sample one record larger. With no limits,
+// there's always at least one.
 pub fn Sample.bottlenecks(self) -> List<Cell> {
-  claim not result.is_empty()
+  claim not result.is_empty() or any balance in @balance { balance.gap_limit is not none }
   claim result
     == @cells.filter(cell => not can_supply(cell.counts(), @drawn.size + 1, matched_total(@cells)))
 

@@ -4,8 +4,12 @@ import subsample { Merge, Sample, Trait }
 
 fn letter(record: Text, at: Size) -> Text { record[at..at + 1] }
 
-pub fn letter_trait(at: Size, take merges: List<Merge> = []) -> Trait<Text> {
-  Trait<Text> { name: "letter {at + 1}", bin_of: letter(_, at), merges }
+pub fn letter_trait(
+  at: Size,
+  take merges: List<Merge> = [],
+  gap_limit: F64? = none,
+) -> Trait<Text> {
+  Trait<Text> { name: "letter {at + 1}", bin_of: letter(_, at), merges, gap_limit }
 }
 
 pub fn letters(word: Str) -> List<Text> { word.char_list().map(c => "{c}") }

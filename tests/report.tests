@@ -1,4 +1,4 @@
-import subsample { Merge, Options, Problem, Trait, Unmatched, draw }
+import subsample { Merge, Options, OverLimit, Problem, Trait, Unmatched, draw }
 import ./helpers { any_of, group, letter_trait }
 
 test "the report shows the bottlenecks, the balance and who was left out" {
@@ -43,6 +43,19 @@ test "a problem says what's wrong" {
   expect message(:unmatched(listed))
     == "the pool has no counterpart for 1 reference record: "
       + "permit more merges, or set leave_out_unmatched"
+}
+
+test "a problem with limits gives them in full, and says that its gaps are the closest found" {
+  expect message(:invalid_limit("age", 1.5)) == "the limit for age is 1.5, and must be from 0 to 1"
+  over: List<OverLimit> = [
+    OverLimit { trait_name: "age", limit: 0.05, gap: 0.1 },
+    OverLimit { trait_name: "", limit: 0.02, gap: 0.02001 },
+  ]
+
+  expect message(:over_limits(over))
+    == "no sample was found within the limits: in the closest one found, "
+      + "age has a gap of 0.1, over its limit of 0.05, "
+      + `and "" has a gap of 0.02001, over its limit of 0.02`
 }
 
 test "the report has a row for each of hundreds of cells, and marks every bottleneck" {
