@@ -21,6 +21,7 @@ pub type Cell = sample.Cell
 pub type Balance = balance.Balance
 pub type BinCounts = balance.BinCounts
 pub type OverLimit = balance.OverLimit
+pub type Shortage = sample.Shortage
 pub type Unmatched = sample.Unmatched
 
 pub type Minimum = Size where it >= 1

@@ -15,7 +15,9 @@ pub data Balance {
   // reference group's mix. This is the total variation distance, which runs from 0 to 1.
   gap_before: F64,
   gap_after: F64,
+  // The trait's limit, and whether that kept the sample from being larger.
   gap_limit: F64? = none,
+  stopped_sample: Bool = false,
 }
 
 // A trait whose gap is above its limit.
@@ -33,7 +35,13 @@ pub fn over_limits(balances: [Balance]) -> List<OverLimit> {
 }
 
 // Measures one trait. `drawn` has positions in the pool.
-pub fn measure(crosstab: Crosstab, axis: Size, drawn: [Size], gap_limit: F64?) -> Balance {
+pub fn measure(
+  crosstab: Crosstab,
+  axis: Size,
+  drawn: [Size],
+  gap_limit: F64?,
+  stopped_sample: Bool,
+) -> Balance {
   var bins = crosstab.axes[axis].bins.map(bin => BinCounts { bin: bin.label })
   for tally in crosstab.tallies {
     edit counts = bins[tally.bins[axis]]
@@ -53,6 +61,7 @@ pub fn measure(crosstab: Crosstab, axis: Size, drawn: [Size], gap_limit: F64?) -
     gap_before: gap(reference, bins.map(counts => counts.pool)),
     gap_after: gap(reference, bins.map(counts => counts.drawn)),
     gap_limit,
+    stopped_sample,
     bins,
   }
 }

@@ -23,6 +23,9 @@ pub data Cell {
 // A reference record with no counterpart in the pool, and its bin for each trait.
 pub data Unmatched { position: Size, bins: List<Text> }
 
+// A combination in a cell whose pool is less than its exact share of the sample.
+pub data Shortage { bins: List<Text>, share: F64, pool: Size }
+
 pub type Sample {
   // The positions in the pool of the records that were drawn, in rising order.
   pub readonly drawn: List<Size>,
@@ -31,6 +34,8 @@ pub type Sample {
   pub readonly balance: List<Balance>,
   // The reference records that the sample doesn't stand for, in their own order.
   pub readonly unmatched: List<Unmatched>,
+  // The people to recruit, with the largest shortfall first. It's empty unless a trait has a limit.
+  pub readonly shortages: List<Shortage>,
   // For each record of a group, the position of its cell in `cells`, if it's in one.
   pub readonly reference_cells: List<Size?>,
   pub readonly pool_cells: List<Size?>,
@@ -134,9 +139,20 @@ pub fn from_blocks(
   unmatched = list_unmatched(crosstab, reference_cells)
   balance = List.filled_by(
     crosstab.axes.size,
-    axis => balances.measure(crosstab, axis, drawn, limits[axis]),
+    axis => balances.measure(
+      crosstab,
+      axis,
+      drawn,
+      limits[axis],
+      plan?.stopped_by.has(axis) else false,
+    ),
   )
-  Sample { drawn, cells, balance, unmatched, reference_cells, pool_cells }
+  var shortages = List<Shortage>()
+  if plan is not none {
+    shortages = list_shortages(crosstab, blocks, drawn.size, total)
+  }
+
+  Sample { drawn, cells, balance, unmatched, shortages, reference_cells, pool_cells }
 }
 
 // Draws as many records as the cells can supply. Returns them, and how many each cell gave.
@@ -217,6 +233,34 @@ pub fn list_unmatched(crosstab: Crosstab, reference_cells: [Size?]) -> List<Unma
   }
 
   unmatched
+}
+
+fn list_shortages(crosstab: Crosstab, blocks: [Block], size: Size, total: Size) -> List<Shortage> {
+  // A shortfall is counted in whole parts of a record, so that equal ones tie exactly.
+  var short = List<(Int, Size)>()
+  for block in blocks {
+    for tally in block.tallies {
+      counts = crosstab.tallies[tally].counts
+      shortfall = size * counts.reference - counts.pool * total
+      if shortfall > 0 { short.push((shortfall, tally)) }
+    }
+  }
+
+  short.sort_by(((shortfall, tally)) => (-shortfall, crosstab.tallies[tally].bins[..]))
+  short.map(((_, tally)) => {
+    counts = crosstab.tallies[tally].counts
+    Shortage {
+      bins: crosstab.labels(tally),
+      share: F64(size * counts.reference) / F64(total),
+      pool: counts.pool,
+    }
+  })
+}
+
+// Returns the names of the traits whose limits kept the sample from being larger. If there are
+// none, there's a bottleneck.
+pub fn Sample.stopped_by(self) -> List<Text> {
+  @balance.filter(balance => balance.stopped_sample).map(balance => balance.name)
 }
 
 // Returns the cells that couldn't supply their share of a sample one record larger. With no limits,

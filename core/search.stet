@@ -13,11 +13,17 @@ import ./cells
 import ./crosstab { Crosstab }
 import ./quota { Counts }
 
-// A sample's size, and how many records each tally gives to it.
-pub data Plan { size: Size, counts: List<Int> }
+pub data Plan {
+  size: Size,
+  // How many records each tally gives.
+  counts: List<Int>,
+  // The positions of the traits whose limits kept it from being larger, or that it's over.
+  stopped_by: Set<Size>,
+}
 
-// The best counts that were found for one size, and how far their gaps are over the limits in all.
-type Trial { allotment: Allotment, excess: F64 }
+// The best counts that were found for one size, the traits that they leave over their limits, and
+// by how much in all.
+type Trial { allotment: Allotment, over: Set<Size>, excess: F64 }
 
 type Search {
   crosstab: Crosstab,
@@ -27,7 +33,8 @@ type Search {
   bounds: Bounds,
   // The most that the pool could supply with every permitted merge.
   ceiling: Size,
-  tried: Set<Size> = Set(),
+  // The traits that were over at each size that's been tried.
+  tried: Map<Size, Set<Size>> = Map(),
   // The largest trial that's within the limits, or else the closest.
   best: Trial? = none,
 }
@@ -65,20 +72,21 @@ pub fn plan(crosstab: Crosstab, minimum: Counts, limits: [F64]) -> Plan? {
   if search.found() == 0 { search.sweep(:closer, search.tried.size + budget / 2) }
 
   best = search.best else panic("a size is tried even if the limits rule them all out")
-  var allotment = copy best.allotment
-  if best.excess == 0.0 {
+  var allotment = copy best.allotment, stopped_by = copy best.over
+  if best.over.is_empty() {
     allotment =
       balancing.polish(crosstab, allotment, search.allowed(limits, allotment.size)).allotment
+    stopped_by = search.stopped_by()
   }
 
   var counts = List<Int>.filled(crosstab.tallies.size, 0)
   for portion in allotment.portions { counts[portion.tally] = portion.gives.count }
-  Plan { size: allotment.size, counts }
+  Plan { size: allotment.size, counts, stopped_by }
 }
 
 // The largest size that's known to have a sample within the limits, or 0.
 fn Search.found(self) -> Size {
-  if @best is some(best) and best.excess == 0.0 { best.allotment.size } else { 0 }
+  if @best is some(best) and best.over.is_empty() { best.allotment.size } else { 0 }
 }
 
 // Which sizes a sweep tries: those that could be within the limits, or, once that has failed, those
@@ -128,25 +136,55 @@ fn Search.climb(edit self, top: Int, budget: Int) {
 fn Search.attempt(edit self, size: Size) -> Bool {
   if @tried.has(size) { return false }
 
-  @tried.add(size)
   trial = @try_size(size, @limits)
-  is_within = trial.excess == 0.0
+  @tried[size] = trial.over
+  is_within = trial.over.is_empty()
   if is_within or trial.excess < (@best?.excess else F64.infinity()) { @best = trial }
   is_within
 }
 
+// Balances a size to meet these limits, and judges it by the caller's own.
 fn Search.try_size(self, size: Size, limits: [F64]) -> Trial {
   var lot = random.new(0)
   formed = cells.final_cells(@crosstab, @minimum, size, @finest_first)
   start = Allotment.new(@crosstab, formed, size, edit lot)
   repaired = balancing.repair(@crosstab, start, @allowed(limits, size))
 
-  var excess = 0.0
+  var over = Set<Size>(), excess = 0.0
   for axis, distance in repaired.distances {
-    excess += max(gap_of(distance, @crosstab.reference_tallies.size, size) - limits[axis], 0.0)
+    gap = gap_of(distance, @crosstab.reference_tallies.size, size)
+    if gap > @limits[axis] {
+      over.add(axis)
+      excess += gap - @limits[axis]
+    }
   }
 
-  Trial { allotment: repaired.allotment, excess }
+  Trial { allotment: repaired.allotment, over, excess }
+}
+
+// Returns the traits that are over at the next size, and those that alone stand in the way of a
+// later one. A limit of 0 may rule out the next size by rounding, and hide the real shortage.
+fn Search.stopped_by(self) -> Set<Size> {
+  if @found() == @ceiling { return Set() }
+
+  var next = @found() + 1
+  if @bounds.largest_open(@limits, next, next) is not none {
+    // If the budget ran out, this is a little further on.
+    next =
+      @tried.keys().filter(size => size >= next).min() else panic("the top open size was tried")
+  }
+
+  var traits = @tried.get(next) else @try_size(next, @limits).over
+  for axis, limit in @limits {
+    if limit == 1.0 or traits.has(axis) { continue }
+
+    var lifted = copy @limits
+    lifted[axis] = 1.0
+    size = @bounds.next_open(lifted, next, @ceiling) else continue
+    if @try_size(size, lifted).over.keys() == [axis] { traits.add(axis) }
+  }
+
+  traits
 }
 
 fn Search.allowed(self, limits: [F64], size: Size) -> List<Int> {
