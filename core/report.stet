@@ -7,6 +7,11 @@ import ./spelling { gap_label, spell }
 
 pub fn describe(sample: Sample) -> Text {
   var sections: List<Text> = [summary(sample), cell_table(sample)]
+  if sample.balance.any(balance => balance.gap_limit is not none) {
+    sections.push(limit_table(sample))
+  }
+
+  if not sample.shortages.is_empty() { sections.push(shortage_table(sample)) }
   for balance in sample.balance { sections.push(balance_table(sample, balance)) }
   if not sample.unmatched.is_empty() { sections.push(unmatched_table(sample)) }
   sections.join("\n")
@@ -28,6 +33,39 @@ fn cell_table(sample: Sample) -> Text {
   }
 
   "Cells, by the largest sample that each could supply:\n" + layout(rows, sample.balance.size, 4)
+}
+
+fn limit_table(sample: Sample) -> Text {
+  var rows: List<List<Text>> = [["trait", "limit", "gap"]]
+  for balance in sample.balance {
+    places = places_for(balance.gap_limit else 1.0)
+    var row: List<Text> = [
+      spell(balance.name),
+      balance.gap_limit.map(limit => percent(limit, places)) else "none",
+      percent(balance.gap_after, places),
+    ]
+
+    if balance.stopped_sample { row.push("kept the sample from being larger") }
+    rows.push(row)
+  }
+
+  "Limits on the gaps:\n" + layout(rows, 1, 2)
+}
+
+// The decimal places that a limit needs as a percentage, so that 0.04% doesn't read as 0.0%.
+fn places_for(limit: F64) -> Int {
+  (_, digits) = (limit * 100.0).to_fixed(8).cut('.')
+  max((digits else "").trim_end_chars("0").size, 1)
+}
+
+fn shortage_table(sample: Sample) -> Text {
+  var rows: List<List<Text>> = [trait_names(sample) + ["share", "pool"]]
+  for short in sample.shortages {
+    rows.push(spell_all(short.bins) + [short.share.to_fixed(2), "{short.pool}"])
+  }
+
+  "Combinations to recruit, whose pool is short of their share:\n"
+    + layout(rows, sample.balance.size, 2)
 }
 
 fn balance_table(sample: Sample, balance: Balance) -> Text {
@@ -59,7 +97,7 @@ fn trait_names(sample: Sample) -> List<Text> { sample.balance.map(balance => spe
 
 fn spell_all(names: [Text]) -> List<Text> { names.map(name => spell(name)) }
 
-fn percent(share: F64) -> Text { "{(share * 100.0).to_fixed(1)}%" }
+fn percent(share: F64, places: Int = 1) -> Text { "{(share * 100.0).to_fixed(places)}%" }
 
 // An entry that's wider than this doesn't widen its column, and pushes the rest of its own row
 // along instead. Otherwise one cell of many merged bins would pad every other row to its length.

@@ -32,6 +32,32 @@ test "the report shows the bottlenecks, the balance and who was left out" {
     """
 }
 
+test "with limits, the report shows each with its gap, what stopped the sample and whom to recruit" {
+  traits = [letter_trait(0, [any_of("abc")], 0.25), letter_trait(1), letter_trait(2, [], 0.0004)]
+  sample = draw(group("axp*2 bxp cxp"), group("axp*3 bxp*2 cxp*40"), traits, 1)
+  expect sample.report().starts_with("""
+    Drew 10 of 45 pool records, to match 4 of 4 reference records.
+
+    Cells, by the largest sample that each could supply:
+    letter 1   letter 2  letter 3  reference  pool  drawn  capacity
+    a + b + c  x         p                 4    45     10        45
+
+    Limits on the gaps:
+    trait     limit    gap
+    letter 1  25.0%  25.0%  kept the sample from being larger
+    letter 2   none   0.0%
+    letter 3  0.04%  0.00%
+
+    Combinations to recruit, whose pool is short of their share:
+    letter 1  letter 2  letter 3  share  pool
+    a         x         p          5.00     3
+    b         x         p          2.50     2
+
+    letter 1  reference   pool  sample
+
+    """)
+}
+
 fn message(problem: Problem) -> Text { "{problem}" }
 
 test "a problem says what's wrong" {
