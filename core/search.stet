@@ -97,7 +97,7 @@ fn Search.limits_for(self, aim: Aim) -> List<F64> {
   if aim is :within_limits { return @limits }
 
   // A size isn't worth a trial if it could only tie.
-  slack = (@best?.excess else 1.0) * 0.999
+  slack = if @best is some(best) { best.excess * 0.999 } else { 1.0 }
   @limits.map(limit => limit + slack)
 }
 

@@ -126,6 +126,13 @@ test "a failure gives only the traits that were over" {
   expect draw(group("axp"), group("bxq*9"), traits, 1) fails :over_limits(over)
 }
 
+test "a limit of 0 fails with a gap of 1 if the groups share no bin" {
+  over: List<OverLimit> = [OverLimit { trait_name: "letter 1", limit: 0.0, gap: 1.0 }]
+  expect draw(group("a"), group("b"), [letter_trait(0, [any_of("ab")], 0.0)], 1) fails :over_limits(
+    over
+  )
+}
+
 fn digits(number: Int) -> Text { "{number}" }
 
 fn half_of_the_bins(gap_limit: F64) -> Sample {
