@@ -1,10 +1,16 @@
 // Checks draws from random studies against the rules, by plain searches of the records themselves.
 
 import random
-import subsample { Cell, Merge, Options, Sample, Unmatched, draw }
+import subsample { Cell, Merge, Options, Problem, Sample, Shortage, Unmatched, draw }
 import ./helpers { letter_trait, letters }
 
-data Study { reference: List<Text>, pool: List<Text>, merges: List<List<Merge>>, options: Options }
+data Study {
+  reference: List<Text>,
+  pool: List<Text>,
+  merges: List<List<Merge>>,
+  options: Options,
+  limits: List<F64?> = [],
+}
 
 // The most traits that a study has, the bins of each, and how many lists those are dealt into.
 table Shape   | traits: Int | bins: Str                    | lists: Int {
@@ -49,9 +55,13 @@ fn random_group(edit rng: random.Rng, shape: Shape, size: Int, trait_count: Size
   })
 }
 
-fn Study.run(self) -> Sample {
-  traits = List.filled_by(@merges.size, at => letter_trait(at, @merges[at]))
-  draw(@reference, @pool, traits, 7, @options)
+fn Study.limit(self, at: Size) -> F64? {
+  if @limits.is_empty() { none } else { @limits[at] }
+}
+
+fn Study.run(self, seed: Int = 7) -> Sample {
+  traits = List.filled_by(@merges.size, at => letter_trait(at, @merges[at], @limit(at)))
+  draw(@reference, @pool, traits, seed, @options)
 }
 
 fn is_permitted(bins: [Text], merges: [Merge]) -> Bool {
@@ -187,6 +197,8 @@ fn Study.check_report(self, sample: Sample) {
     rows.push("{bins} {cell.reference} {cell.pool} {cell.drawn} {cell.capacity}{mark}")
   }
 
+  if not @limits.is_empty() { rows.append(@limit_rows(sample, names)) }
+
   groups = [@reference, @pool, sample.drawn.map(at => @pool[at])]
   for at, balance in sample.balance {
     rows.append(["", "{names[at]} reference pool sample"])
@@ -207,6 +219,25 @@ fn Study.check_report(self, sample: Sample) {
   }
 
   expect printed == rows
+}
+
+fn Study.limit_rows(self, sample: Sample, names: [Text]) -> List<Text> {
+  var rows: List<Text> = ["", "Limits on the gaps:", "trait limit gap"]
+  for at, name in names {
+    limit = @limit(at).map(given => percent(given)) else "none"
+    mark = if sample.stopped_by().has(name) { " kept the sample from being larger" } else { "" }
+    rows.push("{name} {limit} {percent(sample.balance[at].gap_after)}{mark}")
+  }
+
+  if not sample.shortages.is_empty() {
+    rows.append(["", "Combinations to recruit, whose pool is short of their share:"])
+    rows.push("{names.join(" ")} share pool")
+    for short in sample.shortages {
+      rows.push("{short.bins.join(" ")} {short.share.to_fixed(2)} {short.pool}")
+    }
+  }
+
+  rows
 }
 
 fn percent(fraction: F64) -> Text { "{(fraction * 100.0).to_fixed(1)}%" }
@@ -281,4 +312,139 @@ test "the cells don't depend on the order of the records" (seed: Int, shape: Sha
   rng.shuffle(edit study.reference)
   rng.shuffle(edit study.pool)
   expect study.run().cells == cells
+}
+
+// It always has a record that matches, and at least one limit.
+fn limited_study(seed: Int, shape: Shape = :ordinary) -> Study {
+  var study = random_study(seed, shape), rng = random.stream(seed, 1)
+  study.pool.extend(study.reference.first_items(rng.between(1, 30)))
+  choices = [0.0, 0.02, 0.05, 0.1, 0.2, 0.3, 0.5, 1.0]
+  study.limits = study.merges.map(_ => if rng.chance(0.3) { none } else { rng.choice(choices) })
+  study.limits[rng.below(study.limits.size)] = rng.choice(choices)
+  study
+}
+
+fn Study.check_combinations(self, sample: Sample) {
+  (size, matched) = (sample.drawn.size, @reference.size - sample.unmatched.size)
+  var short = List<Shortage>()
+  for record in Set.of(@reference) {
+    if not sample.cells.any(cell => covers(cell.bins, record)) { continue }
+    parts = size * @reference.count(other => other == record)
+    pool = @pool.count(other => other == record)
+    expect sample.drawn.count(at => @pool[at] == record) >= min(parts / matched, pool)
+    if pool * matched < parts {
+      short.push(Shortage { bins: letters(record), share: F64(parts) / F64(matched), pool })
+    }
+  }
+
+  // The balance has each trait's bins in their order.
+  short.sort_by(entry => List.filled_by(entry.bins.size, at => {
+    sample.balance[at].bins.find_where(counts => counts.bin == entry.bins[at])
+      else panic("it has a record")
+  }))
+
+  short.sort_by(entry => ((F64(entry.pool) - entry.share) * F64(matched)).round())
+  expect sample.shortages == short
+}
+
+// The bins of one trait that may merge with this one.
+fn Study.family(self, at: Size, bin: Text) -> List<Text> {
+  for merge in @merges[at] {
+    if merge is :any_of(listed) | :neighbors(listed) and listed.has(bin) { return listed }
+  }
+
+  [bin]
+}
+
+// The tightest trait merges only if one of its bins is short even with all of the others merged.
+fn Study.check_fineness(self, cell: Cell, goal: Goal) {
+  tightest =
+    List<Size>.filled_by(@merges.size, at => at).min_by(at => @limit(at) else 1.0) else return
+  if cell.bins[tightest].size == 1 { return }
+
+  widest = List.filled_by(@merges.size, at => @family(at, cell.bins[at][0]))
+  expect widest[tightest].any(bin => {
+    var slab = copy widest
+    slab[tightest] = [bin]
+    @is_short(slab, goal)
+  })
+}
+
+fn Study.check_failure(self, problem: Problem) {
+  :over_limits(traits) = problem else panic("some record matches, and the limits are valid")
+  expect not traits.is_empty()
+  for over in traits {
+    expect any at in 0..@merges.size {
+      over.trait_name == "letter {at + 1}" and @limit(at) == over.limit
+    }
+
+    expect over.limit < over.gap <= 1.0
+  }
+}
+
+// Returns the study's sample, if one was found within its limits.
+fn Study.check_limited(self) -> Sample? {
+  sample = @run() catch problem {
+    @check_failure(problem)
+    return none
+  }
+
+  drawn = sample.drawn.map(at => @pool[at])
+  matched = @reference.size - sample.unmatched.size
+  for at, limit in @limits {
+    expect excess(drawn, @reference, at) < (limit else 1.0) + 1e-12
+  }
+
+  check_places(@reference, sample.reference_cells, sample.cells)
+  check_places(@pool, sample.pool_cells, sample.cells)
+  for cell in sample.cells {
+    @check_merges(cell, Goal { size: drawn.size, matched })
+    @check_fineness(cell, Goal { size: drawn.size, matched })
+  }
+
+  @check_counts(sample)
+  @check_combinations(sample)
+  @check_balance(sample)
+  @check_report(sample)
+
+  // A trait is named exactly if the merges could have given more, and its limit is a real one.
+  greedy = Study { ..self, options: Options { ..@options, target_size: @pool.size } }
+  expect sample.stopped_by().is_empty() == (drawn.size == greedy.reachable_size(matched))
+  expect not sample.stopped_by().is_empty() or not sample.bottlenecks().is_empty()
+  for at, balance in sample.balance {
+    expect not balance.stopped_sample or (@limit(at) else 1.0) < 1.0
+  }
+
+  sample
+}
+
+test "any study with limits keeps the rules" (seed: Int, shape: Shape) {
+  _ = limited_study(seed, shape).check_limited()
+}
+
+test "studies with limits and every kind of outcome keep the rules" {
+  samples =
+    List.filled_by(300, seed => limited_study(seed)).filter_map(study => study.check_limited())
+  expect 100 < samples.size < 270
+  expect samples.count(sample => sample.stopped_by().is_empty()) > 30
+  expect samples.count(sample => sample.bottlenecks().is_empty()) > 30
+  expect samples.count(sample => sample.shortages.size > 1) > 30
+  expect samples.count(sample => not sample.unmatched.is_empty()) > 10
+}
+
+// All that a draw says, apart from which of a combination's records it took.
+fn Study.outcome(self, seed: Int) -> (List<Text>, List<Cell>, List<Shortage>, List<Text>) {
+  sample = @run(seed) catch problem { return (["{problem}"], [], [], []) }
+  (sample.drawn.map(at => @pool[at]).sorted(), sample.cells, sample.shortages, sample.stopped_by())
+}
+
+test "with limits, neither the seed nor the order of the records changes any count" (
+  seed: Int,
+  shape: Shape,
+) {
+  var study = limited_study(seed, shape), rng = random.new(seed)
+  outcome = study.outcome(7)
+  rng.shuffle(edit study.reference)
+  rng.shuffle(edit study.pool)
+  expect study.outcome(seed) == outcome
 }
