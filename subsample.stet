@@ -162,7 +162,8 @@ pub fn draw<Record>(
   }
 
   size = plan?.size else options.target_size
-  blocks = cells.form(counted, minimum, size, search.finest_first(limits))
+  preferences = plan?.preferences else cells.Preferences(counted, search.finest_first(limits))
+  blocks = cells.form(counted, minimum, size, preferences)
   if blocks.is_empty() {
     fail :nothing_matches(sample.list_unmatched(counted, List.filled(reference.size, none)))
   }

@@ -10,8 +10,8 @@ import ./crosstab { Crosstab }
 
 pub type Candidate {
   pub readonly allotment: Allotment,
-  // For each bin, how many parts it is above its share.
-  surpluses: List<Int>,
+  // For each bin, trait by trait, how many parts it is above its share.
+  pub readonly surpluses: List<Int>,
   pub readonly distances: List<Int>,
 }
 
@@ -128,9 +128,21 @@ fn Layout.excess(self, candidate: Candidate) -> Int {
   excess
 }
 
-// Each step tries a trade inside one cell, and then a transfer that's aimed from a bin above its
-// share to one below. Unaimed ones would seldom meet the last few such bins among thousands.
+// Has each portion trade with another in its cell, and then tries transfers between cells too.
 fn Layout.run_round(self, edit candidate: Candidate, ties: Ties, edit lot: Rng) {
+  for step in 0..@round_length() {
+    portion = @movable[step % @movable.size]
+    mate = pick(@in_cell[candidate.allotment.portions[portion].cell], edit lot)
+    @consider(edit candidate, portion, mate, ties, edit lot)
+    @consider(edit candidate, mate, portion, ties, edit lot)
+  }
+
+  @aim_transfers(edit candidate, ties, edit lot)
+}
+
+// Tries transfers from bins above their shares, and to bins below. Unaimed ones would seldom meet
+// the last few such bins among thousands.
+fn Layout.aim_transfers(self, edit candidate: Candidate, ties: Ties, edit lot: Rng) {
   is_over = @excess(candidate) > 0
   var aims = List<(List<Size>, List<Size>)>()
   for axis, bins in @trait_bins {
@@ -141,13 +153,10 @@ fn Layout.run_round(self, edit candidate: Candidate, ties: Ties, edit lot: Rng) 
     if not above.is_empty() and not below.is_empty() { aims.push((above, below)) }
   }
 
-  for step in 0..@round_length() {
-    portion = @movable[step % @movable.size]
-    mate = pick(@in_cell[candidate.allotment.portions[portion].cell], edit lot)
-    @consider(edit candidate, portion, mate, ties, edit lot)
-    @consider(edit candidate, mate, portion, ties, edit lot)
-    if aims.is_empty() { continue }
+  if aims.is_empty() { return }
 
+  // These jump about in memory, so a large table with few bins gets fewer of them.
+  for _ in 0..min(@round_length(), 30_000 + @in_bin.size) {
     (above, below) = aims[lot.below(aims.size)]
     var from = pick(@in_bin[pick(above, edit lot)], edit lot)
     var to = pick(@in_bin[pick(below, edit lot)], edit lot)

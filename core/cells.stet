@@ -16,6 +16,22 @@ part cells/widest, cells/splits, cells/names, proofs/cells
 // The tallies of one final cell, and the names of its bins for each trait.
 pub data Block { tallies: List<Size>, bins: List<List<Text>> }
 
+// Which merges to make, where there's a choice.
+pub data Preferences {
+  // Each trait's position, beginning with the one to keep finest.
+  finest_first: List<Size>,
+  // For each bin of each trait, how much it's wanted to stand in for a sparse one.
+  demand: List<List<Int>>,
+}
+
+// Prefers no bin to another.
+pub fn Preferences.new(crosstab: Crosstab, take finest_first: List<Size>) -> Preferences {
+  Preferences {
+    finest_first,
+    demand: crosstab.axes.map(axis => List<Int>.filled(axis.bins.size, 0)),
+  }
+}
+
 // Whether a block's bins are a permitted merge, and cover its own tallies and no others.
 pub spec fn is_named_rightly(crosstab: Crosstab, tallies: [Size], bins: [List<Text>]) -> Bool {
   bins.size == crosstab.axes.size
@@ -41,12 +57,11 @@ pub spec fn has_pool(crosstab: Crosstab, cell: [Size]) -> Bool {
 }
 
 // Returns the final cells, in the order of their bins. Each has records of both groups.
-// `finest_first` has each trait's position, beginning with the one to keep finest.
 pub fn form(
   crosstab: Crosstab,
   minimum: Counts,
   target_size: Size,
-  finest_first: [Size],
+  preferences: Preferences,
 ) -> List<Block> {
   claim every block in result { is_named_rightly(crosstab, block.tallies, block.bins) }
   claim are_apart(result)
@@ -60,7 +75,7 @@ pub fn form(
     }
   }
 
-  var finished = final_cells(crosstab, minimum, target_size, finest_first)
+  var finished = final_cells(crosstab, minimum, target_size, preferences)
   finished.sort_by(tallies => crosstab.tallies[tallies[0]].bins[..])
 
   var blocks = List<Block>()
@@ -77,7 +92,7 @@ pub fn final_cells(
   crosstab: Crosstab,
   minimum: Counts,
   target_size: Size,
-  finest_first: [Size],
+  preferences: Preferences,
 ) -> List<List<Size>> {
   claim if minimum.pool > 0 {
     every cell in result { has_pool(crosstab, cell) }
@@ -119,7 +134,7 @@ pub fn final_cells(
     }
 
     prove available[at].pool > 0
-    finished.append(refine(crosstab, cell, needs, finest_first, edit ties))
+    finished.append(refine(crosstab, cell, needs, preferences, edit ties))
   }
 
   finished
@@ -130,7 +145,7 @@ fn refine(
   crosstab: Crosstab,
   widest: [Size],
   needs: Needs,
-  finest_first: [Size],
+  preferences: Preferences,
   edit ties: Rng,
 ) -> List<List<Size>> {
   proved require is_block(crosstab, widest), has_pool(crosstab, widest)
@@ -161,7 +176,7 @@ fn refine(
     }
 
     if crosstab.counts(cell).reference == 0 { continue }
-    if divide(crosstab, cell, needs, finest_first, edit ties) is some(parts) {
+    if divide(crosstab, cell, needs, preferences, edit ties) is some(parts) {
       pending.append(parts)
     } else {
       finished.push(cell)
@@ -176,7 +191,7 @@ fn divide(
   crosstab: Crosstab,
   cell: [Size],
   needs: Needs,
-  finest_first: [Size],
+  preferences: Preferences,
   edit ties: Rng,
 ) -> List<List<Size>>? {
   proved require is_block(crosstab, cell)
@@ -185,13 +200,13 @@ fn divide(
     every part in parts { is_supplied(crosstab, part) }
   }
 
-  for axis in finest_first {
+  for axis in preferences.finest_first {
     first_bin = crosstab.bin(cell[0], axis)
     if cell.all(at => crosstab.bin(at, axis) == first_bin) { continue }
 
     slabs = slice(crosstab, cell, axis)
     if not crosstab.axes[axis].bins[first_bin].is_ordered {
-      peeled = cuts.peel(slabs, needs, edit ties)
+      peeled = cuts.peel(slabs, needs, preferences.demand[axis], edit ties)
       if not peeled.is_empty() {
         parts = split_off(crosstab, cell, axis, peeled)
         proof peeled_are_supplied(crosstab, cell, axis, slabs, peeled, parts, needs)
@@ -200,7 +215,7 @@ fn divide(
     }
 
     // Bins in no order are cut too, since a heap of sparse ones may be enough for several cells.
-    if cuts.best_cut(slabs, needs, edit ties) is some(cut) {
+    if cuts.best_cut(slabs, needs, preferences.demand[axis], edit ties) is some(cut) {
       parts = split_at(crosstab, cell, axis, slabs[cut].bin)
       proof halves_are_supplied(crosstab, cell, axis, slabs, cut, parts, needs)
       return parts

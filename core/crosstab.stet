@@ -220,6 +220,21 @@ fn name_bins<Record>(record: Record, traits: [Trait<Record>]) -> List<Text> {
   traits.map(matched => matched.bin_of(record))
 }
 
+// Returns the same table with its tallies in the order of their bins, and each tally's new
+// position. A large table is several times quicker to go through in that order.
+pub fn Crosstab.sorted(self) -> (Crosstab, List<Size>) {
+  order = List<Size>.filled_by(@tallies.size, at => at).sorted_by(at => @tallies[at].bins[..])
+  var positions = List<Size>.filled(order.size, 0)
+  for position, at in order { positions[at] = position }
+
+  reference_tallies = @reference_tallies.map(at => positions[at])
+  pool_tallies = @pool_tallies.map(at => positions[at])
+  var tallies =
+    order.map(at => Tally { bins: @tallies[at].bins, counts: Counts { reference: 0, pool: 0 } })
+  count_records(edit tallies, reference_tallies, pool_tallies)
+  (Crosstab { axes: @axes, tallies, reference_tallies, pool_tallies }, positions)
+}
+
 // Returns the names of a tally's bins, one for each trait.
 pub fn Crosstab.labels(self, tally: Size) -> List<Text> {
   claim if tally < @tallies.size { result == @names(tally) }

@@ -16,3 +16,12 @@ test "both groups are counted under the same combinations" {
     Tally { bins: [0, 0], counts: Counts { reference: 0, pool: 1 } },
   ]
 }
+
+test "a sorted table has the same tallies, in the order of their bins" {
+  traits = [Trait<Text> { name: "first", bin_of: letter(_, 0) }]
+  crosstab = tabulate<Text>(["c", "a", "c"], ["b", "c"], traits)
+  (sorted, positions) = crosstab.sorted()
+  expect positions == [2, 0, 1]
+  expect positions.map(at => sorted.tallies[at]) == crosstab.tallies
+  expect sorted.reference_tallies == [2, 0, 2] and sorted.pool_tallies == [1, 2]
+}

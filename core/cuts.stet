@@ -51,7 +51,9 @@ fn total(slabs: [Slab]) -> Counts {
 // bin tends to stay with its nearer and smaller neighbor, and a long run is cut near its middle.
 // Outer bins that a later cut can drop don't count, since they would drive a sparse bin away from
 // its near ones. `ties` chooses among equal cuts.
-pub fn best_cut(slabs: [Slab], needs: Needs, edit ties: Rng) -> Size? {
+//
+// Ahead of all that, it keeps a sparse bin with the neighbor that has the greater `demand`.
+pub fn best_cut(slabs: [Slab], needs: Needs, demand: [Int], edit ties: Rng) -> Size? {
   claim if result is some(at) {
     can_cut(slabs, at, needs)
   } else {
@@ -60,7 +62,7 @@ pub fn best_cut(slabs: [Slab], needs: Needs, edit ties: Rng) -> Size? {
 
   (head, tail) = (margin(slabs), margin(slabs.reversed()))
   var left = Counts { reference: 0, pool: 0 }, right = total(slabs)
-  var best: Size? = none, least = (0, u64(0))
+  var best: Size? = none, least = (0, 0, u64(0))
   for at in 1..slabs.size {
     invariant slabs.is_empty()
       or (adds_up_to(slabs[..at - 1], left) and adds_up_to(slabs[at - 1..], right))
@@ -79,11 +81,17 @@ pub fn best_cut(slabs: [Slab], needs: Needs, edit ties: Rng) -> Size? {
 
     (first, end) = (spare_slabs(left, head, needs), slabs.size - spare_slabs(right, tail, needs))
     spread = left.reference * width(slabs[first..at]) + right.reference * width(slabs[at..end])
-    rank = (spread, ties.next())
+    rank = (demand_cut_off(slabs[at - 1], slabs[at], needs, demand), spread, ties.next())
     if best is none or rank < least { (best, least) = (at, rank) }
   }
 
   best
+}
+
+// If one of two neighbors is sparse, returns the demand for the other, which could stand in for it.
+fn demand_cut_off(a: Slab, b: Slab, needs: Needs, demand: [Int]) -> Int {
+  if is_sparse(a.counts, needs) == is_sparse(b.counts, needs) { return 0 }
+  demand[if is_sparse(a.counts, needs) { b.bin } else { a.bin }]
 }
 
 fn width(slabs: [Slab]) -> Int { slabs[slabs.size - 1].bin - slabs[0].bin }
@@ -109,8 +117,8 @@ fn spare_slabs(part: Counts, margin_totals: [Counts], needs: Needs) -> Size {
 
 // For bins in no order, returns those that can each leave the cell, without being sparse or making
 // the rest so. The largest leave first, so a sparse bin is left with the smallest that's enough.
-// `ties` puts equal ones in order.
-pub fn peel(slabs: [Slab], needs: Needs, edit ties: Rng) -> Set<Size> {
+// `ties` puts equal ones in order. Ahead of all that, those with the least `demand` leave first.
+pub fn peel(slabs: [Slab], needs: Needs, demand: [Int], edit ties: Rng) -> Set<Size> {
   proved require slabs.all_distinct(slab => slab.bin)
   claim every slab in slabs {
     if result.has(slab.bin) { can_stand([slab], needs) }
@@ -120,7 +128,7 @@ pub fn peel(slabs: [Slab], needs: Needs, edit ties: Rng) -> Set<Size> {
 
   var largest_first = copy slabs
   ties.shuffle(edit largest_first)
-  largest_first.sort_by(slab => (-slab.counts.pool, -slab.counts.reference))
+  largest_first.sort_by(slab => (demand[slab.bin], -slab.counts.pool, -slab.counts.reference))
   prove largest_first.all_distinct(slab => slab.bin)
   var peeled = Set<Size>(), rest = total(largest_first)
   for at, slab in largest_first {

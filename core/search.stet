@@ -7,14 +7,16 @@
 import random
 import ./allotment { Allotment }
 import ./balance { gap_of }
-import ./balancing
+import ./balancing { Candidate }
 import ./bounds { Bounds }
-import ./cells
+import ./cells { Preferences }
 import ./crosstab { Crosstab }
 import ./quota { Counts }
 
 pub data Plan {
   size: Size,
+  // What its cells were formed with.
+  preferences: Preferences,
   // How many records each tally gives.
   counts: List<Int>,
   // The positions of the traits whose limits kept it from being larger, or that it's over.
@@ -23,13 +25,20 @@ pub data Plan {
 
 // The best counts that were found for one size, the traits that they leave over their limits, and
 // by how much in all.
-type Trial { allotment: Allotment, over: Set<Size>, excess: F64 }
+type Trial {
+  preferences: Preferences,
+  allotment: Allotment,
+  gaps: List<F64>,
+  over: Set<Size>,
+  excess: F64,
+}
 
 type Search {
-  crosstab: Crosstab,
+  crosstab: read Crosstab,
   minimum: Counts,
   limits: List<F64>,
-  finest_first: List<Size>,
+  // How many sets of cells to try for each size.
+  rounds: Int,
   bounds: Bounds,
   // The most that the pool could supply with every permitted merge.
   ceiling: Size,
@@ -39,10 +48,12 @@ type Search {
   best: Trial? = none,
 }
 
-// How many sizes a search tries. A larger table gets fewer, since each takes longer. The budget is
-// counted in work and not in time, so that every machine gives the same sample.
-const most_trials = 200
-const fewest_trials = 10
+// How many sizes a search tries, and how many sets of cells for each. A larger table gets fewer,
+// since they take longer. The budget is counted in tallies and bins, and not in time, so that every
+// machine gives the same sample.
+const most_sizes = 100
+const fewest_sizes = 10
+const most_rounds = 4
 const work_budget = 2_000_000
 
 // A tighter limit is kept finer, and equal limits go by the traits' order.
@@ -53,21 +64,29 @@ pub fn finest_first(limits: [F64]) -> List<Size> {
 // Plans the largest sample that it finds within the limits, or else the closest. Returns none if no
 // reference record has a counterpart.
 pub fn plan(crosstab: Crosstab, minimum: Counts, limits: [F64]) -> Plan? {
+  (sorted, positions) = crosstab.sorted()
+  planned = try plan_sorted(sorted, minimum, limits)
+  Plan { ..planned, counts: positions.map(at => planned.counts[at]) }
+}
+
+fn plan_sorted(crosstab: Crosstab, minimum: Counts, limits: [F64]) -> Plan? {
   widest = cells.widest_cells(crosstab)
   if widest.is_empty() { return none }
+
+  affordable = work_budget / (crosstab.tallies.size + crosstab.axes.sum(axis => axis.bins.size))
+  rounds = (affordable / fewest_sizes).clamp(1, most_rounds)
+  budget = (affordable / rounds).clamp(fewest_sizes, most_sizes)
 
   available = widest.map(cell => crosstab.counts(cell))
   var search = Search {
     crosstab,
     minimum,
     limits: copy limits,
-    finest_first: finest_first(limits),
+    rounds,
     bounds: Bounds.new(crosstab, widest),
     ceiling: quota.largest_size(available, available.sum(counts => counts.reference)),
   }
 
-  work = crosstab.tallies.size + crosstab.axes.sum(axis => axis.bins.size)
-  budget = (work_budget / work).clamp(fewest_trials, most_trials)
   search.sweep(:within_limits, budget)
   if search.found() == 0 { search.sweep(:closer, search.tried.size + budget / 2) }
 
@@ -81,7 +100,7 @@ pub fn plan(crosstab: Crosstab, minimum: Counts, limits: [F64]) -> Plan? {
 
   var counts = List<Int>.filled(crosstab.tallies.size, 0)
   for portion in allotment.portions { counts[portion.tally] = portion.gives.count }
-  Plan { size: allotment.size, counts, stopped_by }
+  Plan { size: allotment.size, preferences: best.preferences, counts, stopped_by }
 }
 
 // The largest size that's known to have a sample within the limits, or 0.
@@ -143,23 +162,50 @@ fn Search.attempt(edit self, size: Size) -> Bool {
   is_within
 }
 
-// Balances a size to meet these limits, and judges it by the caller's own.
+// Returns the first trial of this size that meets these limits, or else the closest.
+//
+// A bin that's short in one part of the table may have records to spare in another. So after each
+// miss, the bins that came out short are preferred as stand-ins, and the cells are formed again.
 fn Search.try_size(self, size: Size, limits: [F64]) -> Trial {
-  var lot = random.new(0)
-  formed = cells.final_cells(@crosstab, @minimum, size, @finest_first)
-  start = Allotment.new(@crosstab, formed, size, edit lot)
-  repaired = balancing.repair(@crosstab, start, @allowed(limits, size))
+  var preferences = Preferences(@crosstab, finest_first(@limits))
+  var closest: Trial? = none, last_cells = List<List<Size>>()
+  for _ in 0..@rounds {
+    formed = cells.final_cells(@crosstab, @minimum, size, preferences)
+    if formed == last_cells { break }
 
-  var over = Set<Size>(), excess = 0.0
-  for axis, distance in repaired.distances {
-    gap = gap_of(distance, @crosstab.reference_tallies.size, size)
-    if gap > @limits[axis] {
-      over.add(axis)
-      excess += gap - @limits[axis]
+    var lot = random.new(0)
+    start = Allotment.new(@crosstab, formed, size, edit lot)
+    repaired = balancing.repair(@crosstab, start, @allowed(limits, size))
+    trial = @judge(repaired, preferences, limits)
+    if trial.over.is_empty() { return trial }
+
+    if trial.excess < (closest?.excess else F64.infinity()) { closest = trial }
+    last_cells = formed
+    var at = 0
+    for edit bins in preferences.demand {
+      for edit demand in bins {
+        demand -= repaired.surpluses[at]
+        at += 1
+      }
     }
   }
 
-  Trial { allotment: repaired.allotment, over, excess }
+  closest else panic("there's at least one round")
+}
+
+fn Search.judge(self, candidate: Candidate, preferences: Preferences, limits: [F64]) -> Trial {
+  gaps = candidate.distances.map(
+    distance => gap_of(distance, @crosstab.reference_tallies.size, candidate.allotment.size)
+  )
+  var over = Set<Size>(), excess = 0.0
+  for axis, gap in gaps {
+    if gap > limits[axis] {
+      over.add(axis)
+      excess += gap - limits[axis]
+    }
+  }
+
+  Trial { preferences, allotment: candidate.allotment, gaps, over, excess }
 }
 
 // Returns the traits that are over at the next size, and those that alone stand in the way of a
@@ -181,7 +227,8 @@ fn Search.stopped_by(self) -> Set<Size> {
     var lifted = copy @limits
     lifted[axis] = 1.0
     size = @bounds.next_open(lifted, next, @ceiling) else continue
-    if @try_size(size, lifted).over.keys() == [axis] { traits.add(axis) }
+    trial = @try_size(size, lifted)
+    if trial.over.is_empty() and trial.gaps[axis] > limit { traits.add(axis) }
   }
 
   traits

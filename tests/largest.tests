@@ -124,7 +124,8 @@ fn Study.drawn(self) -> Int {
   draw(@reference, @pool, traits, 1, options).drawn.size catch _ { 0 }
 }
 
-test "small studies get the very largest sample, and fail only if there's none" {
+// A draw can do better, with other merges than a target size makes. rules.tests checks those.
+test "small studies get at least the largest sample that a target size's cells allow" {
   study = random_study(each(0..400))
-  expect study.drawn() == study.largest()
+  expect study.drawn() >= study.largest()
 }

@@ -74,6 +74,16 @@ test "the trait with the tighter limit is kept finer" {
   expect sample.cells.all(cell => cell.bins[exact].size == 1)
 }
 
+test "a bin that's short in one part of the table stands in where another is short" {
+  // The young lack "a" and the old lack "b". If "c" stood in for both, the sample would stop at 36.
+  merge = each(any_of("abc"), neighbors("cab"))
+  traits = [letter_trait(0, [], 0.0), letter_trait(1, [merge], 0.0)]
+  pool = group("ya*6 yb*100 yc*90 oa*100 ob*6 oc*90")
+  sample = draw(group("ya yb yc oa ob oc"), pool, traits, 1)
+  expect outline(sample).filter(cell => cell.contains("ab")) == ["o,ab 2/106", "y,ab 2/106"]
+  expect sample.drawn.size == 318
+}
+
 test "a trait with no limit counts as having a limit of 1" {
   traits = [letter_trait(0, [any_of("ab")]), letter_trait(1, [], 0.0)]
   sample = draw(group("ax ay"), group("ax*5 ay*5 bx*95 by*95"), traits, 1)
