@@ -23,15 +23,11 @@ pub data Plan {
   stopped_by: Set<Size>,
 }
 
-// The best counts that were found for one size, the traits that they leave over their limits, and
-// by how much in all.
-type Trial {
-  preferences: Preferences,
-  allotment: Allotment,
-  gaps: List<F64>,
-  over: Set<Size>,
-  excess: F64,
-}
+// The best counts that were found for one size, their gaps, and how far those are over the limits
+// in all.
+type Trial { preferences: Preferences, allotment: Allotment, gaps: List<F64>, excess: F64 }
+
+fn Trial.is_within(self) -> Bool { @excess == 0.0 }
 
 type Search {
   crosstab: read Crosstab,
@@ -42,8 +38,8 @@ type Search {
   bounds: Bounds,
   // The most that the pool could supply with every permitted merge.
   ceiling: Size,
-  // The traits that were over at each size that's been tried.
-  tried: Map<Size, Set<Size>> = Map(),
+  // The gaps at each size that's been tried.
+  tried: Map<Size, List<F64>> = Map(),
   // The largest trial that's within the limits, or else the closest.
   best: Trial? = none,
 }
@@ -91,8 +87,8 @@ fn plan_sorted(crosstab: Crosstab, minimum: Counts, limits: [F64]) -> Plan? {
   if search.found() == 0 { search.sweep(:closer, search.tried.size + budget / 2) }
 
   best = search.best else panic("a size is tried even if the limits rule them all out")
-  var allotment = copy best.allotment, stopped_by = copy best.over
-  if best.over.is_empty() {
+  var allotment = copy best.allotment, stopped_by = search.traits_over(best.gaps)
+  if best.is_within() {
     allotment =
       balancing.polish(crosstab, allotment, search.allowed(limits, allotment.size)).allotment
     stopped_by = search.stopped_by()
@@ -105,7 +101,7 @@ fn plan_sorted(crosstab: Crosstab, minimum: Counts, limits: [F64]) -> Plan? {
 
 // The largest size that's known to have a sample within the limits, or 0.
 fn Search.found(self) -> Size {
-  if @best is some(best) and best.over.is_empty() { best.allotment.size } else { 0 }
+  if @best is some(best) and best.is_within() { best.allotment.size } else { 0 }
 }
 
 // Which sizes a sweep tries: those that could be within the limits, or, once that has failed, those
@@ -156,8 +152,8 @@ fn Search.attempt(edit self, size: Size) -> Bool {
   if @tried.has(size) { return false }
 
   trial = @try_size(size, @limits)
-  @tried[size] = trial.over
-  is_within = trial.over.is_empty()
+  @tried[size] = trial.gaps
+  is_within = trial.is_within()
   if is_within or trial.excess < (@best?.excess else F64.infinity()) { @best = trial }
   is_within
 }
@@ -177,7 +173,7 @@ fn Search.try_size(self, size: Size, limits: [F64]) -> Trial {
     start = Allotment.new(@crosstab, formed, size, edit lot)
     repaired = balancing.repair(@crosstab, start, @allowed(limits, size))
     trial = @judge(repaired, preferences, limits)
-    if trial.over.is_empty() { return trial }
+    if trial.is_within() { return trial }
 
     if trial.excess < (closest?.excess else F64.infinity()) { closest = trial }
     last_cells = formed
@@ -197,15 +193,13 @@ fn Search.judge(self, candidate: Candidate, preferences: Preferences, limits: [F
   gaps = candidate.distances.map(
     distance => gap_of(distance, @crosstab.reference_tallies.size, candidate.allotment.size)
   )
-  var over = Set<Size>(), excess = 0.0
-  for axis, gap in gaps {
-    if gap > limits[axis] {
-      over.add(axis)
-      excess += gap - limits[axis]
-    }
-  }
+  var excess = 0.0
+  for axis, gap in gaps { excess += max(gap - limits[axis], 0.0) }
+  Trial { preferences, allotment: candidate.allotment, gaps, excess }
+}
 
-  Trial { preferences, allotment: candidate.allotment, gaps, over, excess }
+fn Search.traits_over(self, gaps: [F64]) -> Set<Size> {
+  Set.of(finest_first(@limits).filter(axis => gaps[axis] > @limits[axis]))
 }
 
 // Returns the traits that are over at the next size, and those that alone stand in the way of a
@@ -220,15 +214,19 @@ fn Search.stopped_by(self) -> Set<Size> {
       @tried.keys().filter(size => size >= next).min() else panic("the top open size was tried")
   }
 
-  var traits = @tried.get(next) else @try_size(next, @limits).over
+  gaps = @tried.get(next) else @try_size(next, @limits).gaps
+  var traits = @traits_over(gaps)
   for axis, limit in @limits {
     if limit == 1.0 or traits.has(axis) { continue }
 
     var lifted = copy @limits
     lifted[axis] = 1.0
     size = @bounds.next_open(lifted, next, @ceiling) else continue
+
+    // A limit with a record to spare wasn't in the way.
+    if size == next and gaps[axis] + 1.0 / F64(size) <= limit { continue }
     trial = @try_size(size, lifted)
-    if trial.over.is_empty() and trial.gaps[axis] > limit { traits.add(axis) }
+    if trial.is_within() and trial.gaps[axis] > limit { traits.add(axis) }
   }
 
   traits
