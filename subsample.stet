@@ -8,8 +8,11 @@ import ./core/bands
 import ./core/cells
 import ./core/crosstab
 import ./core/quota { Counts }
-import ./core/rules { are_placed, has_counterpart, is_permitted, lists_unmatched, times_listed }
-import ./core/sample
+import ./core/rules {
+  are_placed, bins_of, gives_share, has_counterpart, has_limits, has_valid_limit, is_permitted,
+  lists_unmatched, times_listed,
+}
+import ./core/sample { matched_total }
 import ./core/search
 import ./core/spelling { spell }
 
@@ -114,6 +117,34 @@ pub fn draw<Record>(
       and every cell in result.cells { cell.reference > 0 and cell.pool > 0 }
   }
 
+  // No sample has a gap above a limit.
+  claim if succeeds {
+    result.balance.size == traits.size and every at, matched in traits {
+      if matched.gap_limit is some(limit) { result.balance[at].gap_after <= limit }
+    }
+  }
+
+  // With limits, each combination in a cell gives its own share, rounded down, or all that it has.
+  claim if succeeds and has_limits(traits) {
+    every position, record in reference {
+      if result.reference_cells[position] is not none {
+        gives_share(
+          bins_of(record, traits),
+          result.drawn,
+          matched_total(result.cells),
+          reference,
+          pool,
+          traits,
+        )
+      }
+    }
+  }
+
+  // With none, the sample is as large as its cells can supply.
+  claim if succeeds and not has_limits(traits) {
+    any cell in result.cells { result.drawn.size == cell.capacity }
+  }
+
   // It fails only for the reason that it gives, so any other study gets its sample.
   claim (fails :empty_reference) == reference.is_empty()
   claim if fails :repeated_bin(name, bin) {
@@ -136,6 +167,28 @@ pub fn draw<Record>(
     not options.leave_out_unmatched
       and not listed.is_empty()
       and any record in reference { has_counterpart(record, pool, traits) }
+  }
+
+  claim if succeeds {
+    every matched in traits { has_valid_limit(matched) }
+  }
+
+  claim if fails :invalid_limit(name, _) {
+    any matched in traits { matched.name == name and not has_valid_limit(matched) }
+  }
+
+  claim if fails :over_limits(listed) {
+    not listed.is_empty() and every over in listed {
+      not (over.gap <= over.limit) and any matched in traits {
+        matched.name == over.trait_name and identical(matched.gap_limit, some(over.limit))
+      }
+    }
+  }
+
+  // A missed limit never hides a record that has no counterpart.
+  claim if fails :over_limits(_) {
+    options.leave_out_unmatched
+      or every record in reference { has_counterpart(record, pool, traits) }
   }
 
   if reference.is_empty() { fail :empty_reference }
@@ -168,9 +221,29 @@ pub fn draw<Record>(
     fail :nothing_matches(sample.list_unmatched(counted, List.filled(reference.size, none)))
   }
 
+  if plan is none and given.any(limit => limit is not none) {
+    panic("there's a plan if any record matches")
+  }
+
   drawn = sample.from_blocks(counted, blocks, given, plan, seed)
   prove every position, record in reference {
     (drawn.reference_cells[position] is not none) == has_counterpart(record, pool, traits)
+  }
+
+  prove every position, record in reference {
+    if plan is not none and drawn.reference_cells[position] is not none {
+      gives_share(
+        bins_of(record, traits),
+        drawn.drawn,
+        matched_total(drawn.cells),
+        reference,
+        pool,
+        traits,
+      )
+    }
+  } by {
+    tally = counted.reference_tallies[position]
+    crosstab.tally_counts_its_names(counted, tally, drawn.drawn, reference, pool, traits)
   }
 
   if not drawn.unmatched.is_empty() and not options.leave_out_unmatched {

@@ -24,6 +24,16 @@ pub data Balance {
 pub data OverLimit { trait_name: Text, limit: F64, gap: F64 }
 
 pub fn over_limits(balances: [Balance]) -> List<OverLimit> {
+  claim result.is_empty() == every balance in balances {
+    if balance.gap_limit is some(limit) { balance.gap_after <= limit }
+  }
+
+  claim every over in result {
+    not (over.gap <= over.limit) and any balance in balances {
+      balance.name == over.trait_name and identical(balance.gap_limit, some(over.limit))
+    }
+  }
+
   var over = List<OverLimit>()
   for balance in balances {
     if balance.gap_limit is some(limit) and not (balance.gap_after <= limit) {
@@ -42,6 +52,9 @@ pub fn measure(
   gap_limit: F64?,
   stopped_sample: Bool,
 ) -> Balance {
+  claim identical(result.gap_limit, gap_limit) and result.stopped_sample == stopped_sample
+  claim axis < crosstab.axes.size and result.name == crosstab.axes[axis].name
+
   var bins = crosstab.axes[axis].bins.map(bin => BinCounts { bin: bin.label })
   for tally in crosstab.tallies {
     edit counts = bins[tally.bins[axis]]

@@ -85,6 +85,18 @@ pub spec fn Crosstab.reaches_pool(self, tally: Int) -> Bool {
   }
 }
 
+// How many of the pool records at these positions have this tally.
+pub spec fn Crosstab.drawn_from(self, tally: Int, drawn: [Size]) -> Int {
+  drawn.count(position => @pool_tallies.get(position) is some(own) and own == tally)
+}
+
+// Whether no two tallies have the same names.
+pub spec fn Crosstab.has_distinct_names(self) -> Bool {
+  every a in 0..@tallies.size {
+    every b in 0..@tallies.size { a == b or @names(a) != @names(b) }
+  }
+}
+
 // Whether there's an axis for each trait, with its merges.
 pub spec fn Crosstab.has_traits<Record>(self, traits: [Trait<Record>]) -> Bool {
   @axes.size == traits.size and every at, matched in traits { @axes[at].merges == matched.merges }
@@ -109,6 +121,11 @@ pub fn tabulate<Record>(reference: [Record], pool: [Record], traits: [Trait<Reco
       and result.has_records(result.pool_tallies, pool, traits)
   }
 
+  claim if succeeds { result.has_distinct_names() }
+  claim if succeeds {
+    every at, matched in traits { result.axes[at].name == matched.name }
+  }
+
   claim if succeeds {
     every matched in traits {
       every bin: Text { times_listed(bin, matched.merges) <= 1 }
@@ -127,7 +144,9 @@ pub fn tabulate<Record>(reference: [Record], pool: [Record], traits: [Trait<Reco
 
   var axes = List<Axis>()
   for at, matched in traits {
-    invariant axes.size == at and every done in 0..at { axes[done].merges == traits[done].merges }
+    invariant axes.size == at and every done in 0..at {
+      axes[done].merges == traits[done].merges and axes[done].name == traits[done].name
+    }
 
     seen = Set.of(combinations.map((labels, _) => labels[at]))
     axes.push(Axis.new(matched.name, matched.merges, seen))
@@ -198,6 +217,10 @@ fn classify<Record>(
 ) -> List<Size> {
   proved require is_numbered(combinations)
   claim is_numbered(combinations)
+  claim every at in (old combinations).size..combinations.size {
+    combinations.entry_list()[at].key.size == traits.size
+  }
+
   claim (old combinations).entry_list().is_prefix_of(combinations.entry_list())
   claim result.size == records.size
   claim every position, record in records {

@@ -96,3 +96,39 @@ pub spec fn lists_unmatched<Record>(
     })
     and every at in 1..listed.size { listed[at - 1].position < listed[at].position }
 }
+
+pub spec fn has_limits<Record>(traits: [Trait<Record>]) -> Bool {
+  any matched in traits { matched.gap_limit is not none }
+}
+
+pub spec fn has_valid_limit<Record>(matched: Trait<Record>) -> Bool {
+  if matched.gap_limit is some(limit) { 0.0 <= limit <= 1.0 }
+}
+
+pub spec fn count_named<Record>(names: [Text], records: [Record], traits: [Trait<Record>]) -> Int {
+  records.count(record => bins_of(record, traits) == names)
+}
+
+pub spec fn count_drawn<Record>(
+  names: [Text],
+  drawn: [Size],
+  pool: [Record],
+  traits: [Trait<Record>],
+) -> Int {
+  drawn.count(position => position < pool.size and bins_of(pool[position], traits) == names)
+}
+
+// Whether the combination with these names gave its own share of the sample, rounded down, or all
+// of its pool records. Shares are taken among `matched` reference records.
+pub spec fn gives_share<Record>(
+  names: [Text],
+  drawn: [Size],
+  matched: Int,
+  reference: [Record],
+  pool: [Record],
+  traits: [Trait<Record>],
+) -> Bool {
+  given = count_drawn(names, drawn, pool, traits)
+  given == count_named(names, pool, traits)
+    or (given + 1) * matched > drawn.size * count_named(names, reference, traits)
+}

@@ -57,13 +57,14 @@ pub type Sample {
   claim every cell in @cells {
     is_proportional(cell.drawn, cell.reference, @drawn.size, matched_total(@cells))
   }
-  // Each cell's capacity is exact. With no limits, the sample is as large as the smallest of them.
+  // Each cell's capacity is exact, and the sample is as large as the smallest of them, unless a
+  // trait's limit is named as what stopped it.
   claim every cell in @cells {
     can_supply(cell.counts(), cell.capacity, matched_total(@cells))
       and not can_supply(cell.counts(), cell.capacity + 1, matched_total(@cells))
   }
   claim every cell in @cells { @drawn.size <= cell.capacity }
-  claim (any balance in @balance { balance.gap_limit is not none })
+  claim (any balance in @balance { balance.stopped_sample and balance.gap_limit is not none })
     or any cell in @cells { @drawn.size == cell.capacity }
   // Each reference record is either in a cell or listed.
   claim every position, place in @reference_cells {
@@ -77,7 +78,7 @@ pub type Sample {
     record.position < @reference_cells.size and @reference_cells[record.position] is none
   }
 
-spec fn matched_total(cells: [Cell]) -> Int { cells.sum(cell => cell.reference) }
+pub spec fn matched_total(cells: [Cell]) -> Int { cells.sum(cell => cell.reference) }
 
 fn Cell.counts(self) -> Counts { Counts { reference: @reference, pool: @pool } }
 
@@ -91,6 +92,14 @@ pub spec fn are_in_blocks(record_tallies: [Size], places: [Size?], blocks: [Bloc
       (every at, block in blocks { (places[position] == at) == block.tallies.has(tally) })
         and (places[position] is not none) == any block in blocks { block.tallies.has(tally) }
     }
+}
+
+// Whether a tally gave its own share of the sample, rounded down, or all of its pool records.
+pub spec fn gives_own_share(crosstab: Crosstab, tally: Size, drawn: [Size], matched: Int) -> Bool {
+  given = crosstab.drawn_from(tally, drawn)
+  tally < crosstab.tallies.size
+    and (given == crosstab.tallies[tally].counts.pool
+      or (given + 1) * matched > drawn.size * crosstab.tallies[tally].counts.reference)
 }
 
 // Draws from these final cells. There's a plan if any trait has a limit.
@@ -113,6 +122,20 @@ pub fn from_blocks(
       and every cell in result.cells { cell.reference > 0 and cell.pool > 0 }
   }
 
+  claim result.balance.size == crosstab.axes.size and every axis, balance in result.balance {
+    axis < limits.size
+      and identical(balance.gap_limit, limits[axis])
+      and balance.name == crosstab.axes[axis].name
+  }
+
+  claim if plan is not none {
+    every block in blocks {
+      every tally in block.tallies {
+        gives_own_share(crosstab, tally, result.drawn, matched_total(result.cells))
+      }
+    }
+  }
+
   reference_cells = place(crosstab.reference_tallies, crosstab, blocks)
   pool_cells = place(crosstab.pool_tallies, crosstab, blocks)
   in_reference = lottery.count_by_cell(reference_cells, blocks.size)
@@ -123,6 +146,10 @@ pub fn from_blocks(
 
   var rng = random.new(seed)
   (drawn, quotas) = if plan is some(planned) {
+    if not keeps_own_shares(crosstab, blocks, planned, total) {
+      panic("a plan keeps each combination's share")
+    }
+
     draw_by_combination(crosstab, planned, pool_cells, counts, total, edit rng)
   } else {
     draw_by_cell(pool_cells, counts, total, edit rng)
@@ -150,9 +177,34 @@ pub fn from_blocks(
   var shortages = List<Shortage>()
   if plan is not none {
     shortages = list_shortages(crosstab, blocks, drawn.size, total)
+    is_explained = balance.any(one => one.stopped_sample and one.gap_limit is not none)
+      or cells.any(cell => cell.capacity == drawn.size)
+    if not is_explained { panic("a limit or a cell stopped the sample") }
   }
 
   Sample { drawn, cells, balance, unmatched, shortages, reference_cells, pool_cells }
+}
+
+// Whether these records are each drawn once, and give each cell its quota, which is its share.
+spec fn fills_cells(
+  drawn: [Size],
+  quotas: [Int],
+  pool_cells: [Size?],
+  counts: [Counts],
+  total: Int,
+) -> Bool {
+  (every later in 0..drawn.size {
+    every earlier in 0..later { drawn[earlier] < drawn[later] }
+  })
+    and (every position in drawn {
+      position < pool_cells.size and pool_cells[position] is not none
+    })
+    and quotas.size == counts.size
+    and every at, cell in counts {
+      quotas[at] == drawn.count(position => pool_cells.get(position) == some(some(at)))
+        and is_proportional(quotas[at], cell.reference, drawn.size, total)
+        and can_supply(cell, drawn.size, total)
+    }
 }
 
 // Draws as many records as the cells can supply. Returns them, and how many each cell gave.
@@ -162,12 +214,17 @@ fn draw_by_cell(
   total: Size,
   edit rng: Rng,
 ) -> (List<Size>, List<Int>) {
+  proved require every at, cell in counts { cell.pool == pool_cells.count(place => place == at) }
+  claim fills_cells(result.0, result.1, pool_cells, counts, total)
+  claim any cell in counts { not can_supply(cell, result.0.size + 1, total) }
+
   size = quota.largest_size(counts, total)
   quotas = quota.apportion(counts, size, total, count => rng.below(count))
   (lottery.pick(pool_cells, quotas, edit rng), quotas)
 }
 
 // Draws what the plan says from each combination. Returns the records, and how many each cell gave.
+// The search that made the plan isn't proved, so its answer is checked here.
 fn draw_by_combination(
   crosstab: Crosstab,
   plan: Plan,
@@ -176,9 +233,35 @@ fn draw_by_combination(
   total: Size,
   edit rng: Rng,
 ) -> (List<Size>, List<Int>) {
+  claim fills_cells(result.0, result.1, pool_cells, counts, total)
+  claim result.0.size == plan.size > 0 and plan.counts.size == crosstab.tallies.size
+  claim every at, count in plan.counts { count == crosstab.drawn_from(at, result.0) }
+
+  can_be_drawn = plan.counts.sum() == plan.size > 0
+    and plan.counts.size == crosstab.tallies.size
+    and every at, tally in crosstab.tallies { 0 <= plan.counts[at] <= tally.counts.pool }
+  if not can_be_drawn { panic("a plan asks for records that the pool has") }
+
   drawn = lottery.pick(crosstab.pool_tallies.map(tally => some(tally)), plan.counts, edit rng)
-  quotas = lottery.count_by_cell(drawn.map(position => pool_cells[position]), counts.size)
-  (drawn, quotas.map(count => Int(count)))
+  places = drawn.map(position => pool_cells[position])
+  quotas = lottery.count_by_cell(places, counts.size).map(count => Int(count))
+  is_fair = places.all(place => place is not none) and every at, cell in counts {
+    (quotas[at] * total - plan.size * cell.reference).abs() < total
+      and plan.size * cell.reference <= cell.pool * total
+  }
+
+  if not is_fair { panic("a plan gives each cell its share") }
+  (drawn, quotas)
+}
+
+// Whether the plan has each combination in a cell give its own share, rounded down, or all it has.
+fn keeps_own_shares(crosstab: Crosstab, blocks: [Block], plan: Plan, total: Size) -> Bool {
+  blocks.all(block => {
+    block.tallies.all(at => {
+      counts = crosstab.tallies[at].counts
+      plan.counts[at] == counts.pool or (plan.counts[at] + 1) * total > plan.size * counts.reference
+    })
+  })
 }
 
 // Returns the cell of each record, given its tally.
@@ -266,7 +349,7 @@ pub fn Sample.stopped_by(self) -> List<Text> {
 // Returns the cells that couldn't supply their share of a sample one record larger. With no limits,
 // there's always at least one.
 pub fn Sample.bottlenecks(self) -> List<Cell> {
-  claim not result.is_empty() or any balance in @balance { balance.gap_limit is not none }
+  claim not result.is_empty() or not @stopped_by().is_empty()
   claim result
     == @cells.filter(cell => not can_supply(cell.counts(), @drawn.size + 1, matched_total(@cells)))
 

@@ -51,3 +51,44 @@ proof fn relatives_may_pair<Record>(crosstab: Crosstab, a: Size, b: Size, traits
     families_are_lists(axis, crosstab.number(a, at), crosstab.number(b, at))
   }
 }
+
+// A tally's counts are those of the records that have its names.
+pub proof fn tally_counts_its_names<Record>(
+  crosstab: Crosstab,
+  tally: Size,
+  drawn: [Size],
+  reference: [Record],
+  pool: [Record],
+  traits: [Trait<Record>],
+) {
+  require crosstab.has_distinct_names(), tally < crosstab.tallies.size
+  require crosstab.has_records(crosstab.reference_tallies, reference, traits)
+  require crosstab.has_records(crosstab.pool_tallies, pool, traits)
+
+  spec names = crosstab.names(tally)
+  claim crosstab.tallies[tally].counts.reference == rules.count_named(names, reference, traits)
+  claim crosstab.tallies[tally].counts.pool == rules.count_named(names, pool, traits)
+  claim crosstab.drawn_from(tally, drawn) == rules.count_drawn(names, drawn, pool, traits)
+
+  counts_agree(crosstab.reference_tallies, tally, reference, names, traits)
+  counts_agree(crosstab.pool_tallies, tally, pool, names, traits)
+}
+
+proof fn counts_agree<Record>(
+  tallies: [Size],
+  tally: Size,
+  records: [Record],
+  names: [Text],
+  traits: [Trait<Record>],
+) {
+  require tallies.size == records.size
+  require every at, record in records {
+    (tallies[at] == tally) == (bins_of(record, traits) == names)
+  }
+
+  claim tallies.count_of(tally) == rules.count_named(names, records, traits)
+
+  if records.size > 0 {
+    counts_agree(tallies[..records.size - 1], tally, records[..records.size - 1], names, traits)
+  }
+}
