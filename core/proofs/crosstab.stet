@@ -70,6 +70,7 @@ pub proof fn tally_counts_its_names<Record>(
   claim crosstab.tallies[tally].counts.pool == rules.count_named(names, pool, traits)
   claim crosstab.drawn_from(tally, drawn) == rules.count_drawn(names, drawn, pool, traits)
 
+  // In each group, a record has the tally exactly if it has the names.
   counts_agree(crosstab.reference_tallies, tally, reference, names, traits)
   counts_agree(crosstab.pool_tallies, tally, pool, names, traits)
 }
