@@ -120,15 +120,17 @@ fn Search.limits_for(self, aim: Aim) -> List<F64> {
 fn Search.sweep(edit self, aim: Aim, budget: Int) {
   var steps = 2
   loop {
-    var high: Int = @ceiling, refused = @ceiling + 1
+    var high: Int = @ceiling, refused = @ceiling + 1, has_skipped = false
     while @bounds.largest_open(@limits_for(aim), @found() + 1, high) is some(size) {
       if @tried.size >= budget { return }
       if @attempt(size) { @climb(refused - 1, budget) }
 
-      (high, refused) = (size - max((size - @found()) / steps, 1), size)
+      stride = max((size - @found()) / steps, 1)
+      if stride > 1 { has_skipped = true }
+      (high, refused) = (size - stride, size)
     }
 
-    if steps >= @ceiling - @found() { return }
+    if not has_skipped { return }
     steps *= 2
   }
 }
@@ -190,16 +192,15 @@ fn Search.try_size(self, size: Size, limits: [F64]) -> Trial {
 }
 
 fn Search.judge(self, candidate: Candidate, preferences: Preferences, limits: [F64]) -> Trial {
-  gaps = candidate.distances.map(
-    distance => gap_of(distance, @crosstab.reference_tallies.size, candidate.allotment.size)
-  )
+  (reference_total, size) = (@crosstab.reference_tallies.size, candidate.allotment.size)
+  gaps = candidate.distances.map(distance => gap_of(distance, reference_total, size))
   var excess = 0.0
   for axis, gap in gaps { excess += max(gap - limits[axis], 0.0) }
   Trial { preferences, allotment: candidate.allotment, gaps, excess }
 }
 
 fn Search.traits_over(self, gaps: [F64]) -> Set<Size> {
-  Set.of(finest_first(@limits).filter(axis => gaps[axis] > @limits[axis]))
+  Set.of(List<Size>.filled_by(gaps.size, axis => axis).filter(axis => gaps[axis] > @limits[axis]))
 }
 
 // Returns the traits that are over at the next size, and those that alone stand in the way of a
