@@ -54,7 +54,10 @@
 - A limit that isn't from 0 to 1 is refused after an empty reference group and a repeated bin, and
   before anything about the pool.
 - A combination's share, like a cell's, is taken among the reference records that are in cells.
-- A trait stopped the sample if it was over its limit at the next larger size that was settled, or
-  if lifting its limit alone was found to give a larger sample.
+- A trait stopped the sample if it was over its limit at the next larger size that was tried or ruled
+  out, or if lifting its limit alone was found to give a larger sample.
+- With limits, a sparse bin may join a further or larger bin than usual, if that one is short
+  elsewhere in the table and the usual merges miss the limits.
+- Within the limits, the remainder of each cell goes where it evens out the traits, limited or not.
+- The report prints a limit and its gap with as many decimal places as the limit needs.
 - The closest sample is the one whose gaps are over their limits by the least in total.
-- With no limits, no combination is listed as short.

@@ -1,7 +1,8 @@
 # subsample
 Draws the largest random subset of a pool that has a reference group's mix of traits. It
 cross-tabulates both groups, merges sparse cells in the ways that you permit, and reports which cells
-limit the size, and how well the groups were balanced before and after.
+limit the size, and how well the groups were balanced before and after. Give it
+[limits](#limits) on the imbalance, and it draws the largest sample that it finds within them.
 
 Add it to a Stet program with `stet add FOLDER research/subsample`.
 
@@ -70,7 +71,8 @@ which bins may merge, and a bin that isn't listed never does. List each bin at m
 
 Bins merge only where the table is sparse, so the west may join the south in one age band and stay
 apart in the rest. **Put the most important trait first,** since earlier traits are kept finer. In a
-very sparse table, a later trait can come out less balanced than it was in the pool, so read the gaps.
+very sparse table, a later trait can come out less balanced than it was in the pool, so read the gaps,
+or set limits on them.
 
 A cell lists every bin of its run, even the empty ones. Put a number with thousands of values in
 `Bands` before you cross it with other traits, or those lists can take more memory than the records.
@@ -79,24 +81,110 @@ A cell lists every bin of its run, even the empty ones. Put a number with thousa
 |-|-|-|
 | `min_pool` | 5 | A cell with fewer pool records is sparse. |
 | `min_reference` | 1 | A cell with fewer reference records is sparse. |
-| `target_size` | 0 | A cell that can't supply its share of a sample this large is sparse. Raise it to trade balance for size. If it's out of reach, you get the largest sample that your merges allow. |
+| `target_size` | 0 | A cell that can't supply its share of a sample this large is sparse. Raise it to trade balance for size. If it's out of reach, you get the largest sample that your merges allow. It's ignored once any trait has a limit. |
 | `leave_out_unmatched` | false | Draw even if some reference records have no counterpart. |
 
 A reference record has no counterpart if no permitted merge puts it in a cell with a pool record.
 `draw` then fails with `:unmatched`, which lists those records. With `leave_out_unmatched`, it matches
 the others, and the sample has the list. It also fails with `:nothing_matches` (and the same list),
-`:empty_reference` or `:repeated_bin`.
+`:empty_reference` or `:repeated_bin`, or for a limit, as below.
+
+## Limits
+A trait's `gap_limit` is the largest gap that you'll accept on it, from 0 to 1. That's the gap in the
+report: over the bins before merging, and against the whole reference group, left-out records
+included. A gap that's equal to its limit is within it. Any other number fails with `:invalid_limit`.
+
+**Once any trait has a limit, a trait with none counts as having a limit of 1.** The draw then gives up
+all of that trait's balance, as far as its merges permit, for a larger sample. So set a limit on every
+trait that you care about.
+
+```stet
+import research/subsample { Merge, Trait }
+
+data Customer { age: Text, region: Text }
+
+fn age_of(customer: Customer) -> Text { customer.age }
+fn region_of(customer: Customer) -> Text { customer.region }
+
+// A group has so many young northerners, and so many of each other kind.
+fn group(young_north: Size, others: Size) -> List<Customer> {
+  List.filled(young_north, Customer { age: "young", region: "north" })
+    + List.filled(others, Customer { age: "young", region: "south" })
+    + List.filled(others, Customer { age: "old", region: "north" })
+    + List.filled(others, Customer { age: "old", region: "south" })
+}
+
+fn main() {
+  ages: Merge = :neighbors(["young", "old"])
+  regions: Merge = :any_of(["north", "south"])
+  traits = [
+    Trait<Customer> { name: "age", bin_of: age_of, merges: [ages], gap_limit: 0.02 },
+    Trait<Customer> { name: "region", bin_of: region_of, merges: [regions], gap_limit: 0.05 },
+  ]
+
+  Console.print(subsample.draw(group(25, 25), group(10, 100), traits, 2027).report())
+}
+```
+The report begins:
+```text
+Drew 53 of 310 pool records, to match 100 of 100 reference records.
+
+Cells, by the largest sample that each could supply:
+age    region         reference  pool  drawn  capacity
+young  north + south         50   110     26       220
+old    north                 25   100     14       400
+old    south                 25   100     13       400
+
+Limits on the gaps:
+trait   limit   gap
+age      2.0%  0.9%
+region   5.0%  4.7%  kept the sample from being larger
+
+Combinations to recruit, whose pool is short of their share:
+age    region  share  pool
+young  north   13.25    10
+```
+With limits, the draw differs in these ways. A *combination* is one unmerged bin of each trait.
+- **Merges.** Bins merge only for a cell that's below a minimum, or can't supply its share of the size
+  that's drawn. A trait with a tighter limit is kept finer, and equal limits go by the traits' order.
+  So the looser limit can stop the draw while the tighter one still has room, as it does above.
+- **Filling a cell.** Each combination gives at least its own share, rounded down, or all of its pool
+  records if it has fewer. Only the remainder comes from the cell's other records.
+- **Chance.** The size, the cells, each combination's count and the gaps are the same for every seed
+  and every order of the records. The seed picks only which of a combination's records are drawn, and
+  they all have the same chance. Records in different combinations of one cell needn't, and shares are
+  rounded to keep the gaps small, so a rare combination may be left out for every seed.
+- **Failure.** If no sample is found within the limits, `draw` fails with `:over_limits`. That has each
+  trait that was over in the closest sample found, with its limit and its gap. Any other failure comes
+  first.
+
+### How large the sample is
+The very largest sample can be a hard search, so **it's the largest that was found.** A larger one may
+exist, and so may one where `:over_limits` says that none was found. What's promised is this:
+- Sizes that one trait alone must be over at are ruled out, and the largest size that's left is tried
+  first. If that works, as it often does with one trait, no sample can be larger.
+- Otherwise about 100 sizes are tried, or all that are left if that's fewer. A table with thousands of
+  combinations gets fewer tries, down to about 10.
+- If a trait is named as what stopped the sample, a size within about 1% above it was tried or ruled
+  out. If none is, your merges can't give a larger sample, whatever the limits.
+- At each size, the merges and the counts are found by trial, and not by trying them all.
+
+In 30,000 small random studies, none got less than a search of every size and every way to fill the
+cells that `target_size` gives. A pool of a million records took under 3 seconds with a few hundred
+combinations, and up to 20 with hundreds of thousands.
 
 ## The sample
 | Name | What it holds |
 |-|-|
 | `drawn` | The drawn records' positions in the pool, counted from 0, in rising order. |
 | `cells` | Each final cell's bins, its counts, and its `capacity`: the largest sample whose share it could supply. |
-| `bottlenecks()` | The cells with the smallest capacity, which is the sample's size. |
-| `balance` | For each trait, the counts in its bins as they were before merging, and `gap_before` and `gap_after`. A gap is the share of the pool or the sample that would have to change bins to match the whole reference group. |
+| `bottlenecks()` | The cells that couldn't supply their share of a sample one record larger. With limits, there may be none. |
+| `stopped_by()` | The names of the traits whose limits kept the sample from being larger. There's always one of these, or a bottleneck. |
+| `shortages` | With limits, whom to recruit: each combination in a cell whose pool is less than its exact share, with its `bins`, `share` and `pool`. The largest shortfall is first, and ties are in the order of their bins. |
+| `balance` | For each trait, the counts in its bins as they were before merging, `gap_before` and `gap_after`, its `gap_limit`, and whether that `stopped_sample`. A gap is the share of the pool or the sample that would have to change bins to match the whole reference group. |
 | `unmatched` | The reference records that were left out, with their positions and bins. |
 | `reference_cells`, `pool_cells` | Each record's cell, for an analysis by strata. |
-| `report()` | The cells, bottlenecks, balance and unmatched records as plain text. |
+| `report()` | The cells, bottlenecks, limits, shortages, balance and unmatched records as plain text. |
 
 ## What's proved
 These hold for every call of `draw` that returns or fails. They're stated about your own records,
@@ -111,13 +199,22 @@ traits and lists, by the claims on `draw` and `Sample`, in the terms of core/rul
 - **No record is drawn twice,** and each comes from a cell.
 - **Each cell gets less than one record more or fewer than its share.** Shares are taken among the
   reference records that are in cells.
-- **The sample is as large as its cells allow, and is never empty.** Every cell's pool holds its exact
-  share of the sample, and some cell's wouldn't if the sample had one more record. The bottlenecks
-  are exactly those cells.
+- **Every cell's pool holds its exact share, and the sample is never empty.** The bottlenecks are exactly
+  the cells whose pool wouldn't if the sample had one more record. With no limits there's always one, so
+  the sample is as large as its cells allow. With limits, there's one or a trait with a limit is named.
+- **No sample's `gap_after` is above its trait's limit,** whatever the seed. That `gap_after` is measured
+  rightly is only tested.
+- **With limits, each combination in a cell gives its own share, rounded down, or all that it has.**
 - **`draw` fails only for the reason that it gives.** It never gives a sample if the reference group
-  is empty or a trait's merges list a bin twice.
+  is empty, a trait's merges list a bin twice, or a limit isn't from 0 to 1. For `:over_limits`, what's
+  proved is that it lists some of your limits, each with a gap that isn't within it.
+
+With limits, the search itself isn't proved. The rules on each cell's and each combination's share, and
+that the records come from cells, that there are some and that something is named, are **checked on every
+call,** and `draw` would panic if its search broke one.
 
 Where the proofs stop:
+- They don't say how large a sample within limits is, or that one is ever found.
 - They don't say which of the permitted merges are made. A cell that was merged needlessly, or left
   sparse, would meet them all. So would a sample of a few records from a cell that was merged badly.
 - They're about one cell at a time. They don't say how near its share a bin is that's in many cells.
@@ -133,8 +230,12 @@ Where the proofs stop:
 | Which bins a sparse one joins, and that earlier traits are kept finer | Examples, and a lone bin's run against a search of every run |
 | That rounding and ties between merges don't lean one way across the table | Repeating and symmetric patterns in hundreds of towns |
 | That the cells don't depend on the order of the records | Random studies, shuffled |
-| Equal chances, and rounding that's right on average | How often `draw` gives each possible sample over thousands of seeds, and how evenly it draws from a million records |
+| With no limits, equal chances, and rounding that's right on average | How often `draw` gives each possible sample over thousands of seeds, and how evenly it draws from a million records |
 | That a seed repeats its sample, and that all of its bits count | Examples, and four recorded samples |
 | The balance, and that the report prints every cell, bin and unmatched record | Random studies, row by row, and a list of thousands |
 | That the report spells each name exactly, and that a long one doesn't pad other rows | Generated names, read back, and each thing that can be long |
+| With limits, the size, and that a sample is found | Examples, small studies against a search of every size and every count, and a million records |
+| With limits, the merges, that a tighter trait is kept finer, the gaps, the shortages, and when a trait is named | Random studies, against plain searches of their records |
+| Which traits are named, and which sample is the closest | Examples |
+| With limits, that no seed or order of the records changes a count, and equal chances in a combination | Random studies, shuffled, and each record's draws over a thousand seeds |
 | `Bands` | Examples, and generated edges against a plain count |

@@ -51,6 +51,12 @@ test "only the combination that's short is listed, and not the rest of its cell"
     == [Shortage { bins: ["y", "n"], share: 25.5, pool: 10 }]
 }
 
+test "the README's study with limits draws what it shows" {
+  sample = few_young_northerners(0.02, 0.05)
+  expect sample.cells.map(cell => cell.drawn) == [26, 14, 13]
+    and sample.stopped_by() == ["letter 2"]
+}
+
 test "a limit with room to spare isn't named" {
   expect few_young_northerners(0.05, 0.1).stopped_by() == ["letter 2"]
   expect few_young_northerners(0.1, 0.05).stopped_by() == ["letter 1"]
