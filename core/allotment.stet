@@ -21,13 +21,15 @@ pub type Allotment {
 // to those that are furthest below the reference group's mix, and then to all that have records to
 // spare. With one trait, no other way to fill these cells has a smaller gap.
 //
-// Every cell has to hold its share of this size. `lot` breaks ties.
+// `lot` breaks ties.
 pub fn Allotment.new(
   crosstab: Crosstab,
   cells: [List<Size>],
   size: Size,
   edit lot: Rng,
 ) -> Allotment {
+  require can_supply_all(crosstab, cells, size)
+
   matched = cells.sum(cell => crosstab.counts(cell).reference)
   var allotment = Allotment { size, portions: [], cells: [] }
   for at, cell in cells {
@@ -51,6 +53,13 @@ pub fn Allotment.new(
   allotment.round_up(crosstab, edit lot)
   allotment.fill(cells, edit lot)
   allotment
+}
+
+// Whether the cells have reference records, and each holds its exact share of this size.
+fn can_supply_all(crosstab: Crosstab, cells: [List<Size>], size: Size) -> Bool {
+  counts = cells.map(cell => crosstab.counts(cell))
+  matched = counts.sum(cell => cell.reference)
+  matched > 0 and counts.all(cell => size * cell.reference <= cell.pool * matched)
 }
 
 // How many more cells can have their shares rounded up.
