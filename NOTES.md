@@ -1,15 +1,16 @@
 # Notes
 
 ## Open questions about the spec
-- **May a tighter trait merge when that would give a larger sample?** Here it may not. The looser
-  trait merges first, so its limit can stop the draw while the tighter one still has room.
+- **What if only samples above the cap are within the limits?** A limit of 0 may need 10 records when
+  the cap is 5. Here the cap and the limits both hold, so the draw fails with `:over_limits`, and gives
+  the gaps of the closest sample within the cap. That failure doesn't say that the cap was the cause.
 
 ## Rules that must always hold
 1. Each final cell gets its proportional count to within one record.
 2. No record is drawn twice.
 3. Bins merge only in ways that I permitted, and only to help a sparse cell.
 4. Reference records with no counterpart in the pool are listed, never quietly dropped.
-5. With no limits, the sample is as large as its cells can supply. With limits or without, the
+5. With no limits, the sample is as large as its cells can supply, up to my cap. In every draw, the
    bottlenecks are the cells that couldn't supply their share of a sample one record larger.
 6. My seed gives the same sample again. With no limits, every pool record of a cell has the same
    chance. With limits, every pool record of a combination has.
@@ -17,8 +18,12 @@
 8. With limits, a combination gives its own share, rounded down, or all that it has.
 9. With limits, the size, the cells and each combination's count are the same for every seed and
    every order of the records.
-10. At least one trait or one cell is named as what stopped the sample.
-11. With no limits, every draw and report is exactly as it was before there were limits.
+10. The cap, or at least one trait or one cell, is named as what stopped the sample.
+11. With no limits and no cap, every draw and report is exactly as it was before there were limits.
+12. No sample has more records than my cap.
+13. With no cap, or one that's at least the size I would have got, every draw and report is exactly as
+    it was before there were caps.
+14. The sample says that the cap held it back exactly when the study would have drawn more without it.
 
 ## Other rules
 - Every cell has its exact share in the pool, before rounding. A sample is never made larger by
@@ -61,3 +66,11 @@
 - Within the limits, the remainder of each cell goes where it evens out the traits, limited or not.
 - The report prints a limit and its gap with as many decimal places as the limit needs.
 - The closest sample is the one whose gaps are over their limits by the least in total.
+- A tighter trait doesn't merge just to give a larger sample. The looser trait merges first, so its
+  limit can stop the draw while the tighter one still has room.
+- A cap that holds the sample back gives as many records as can be drawn up to it. A target size above
+  the cap counts as the cap, and a cell's capacity is still what its pool could supply.
+- A cap of less than 1 is refused after an empty reference group, and before any other failure.
+- A study that fails with no cap fails in the same way with any valid one, even if the closest sample
+  that `:over_limits` describes is above the cap.
+- If the limits keep a sample below a cap that held it back, those traits are named as well as the cap.
