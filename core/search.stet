@@ -36,7 +36,7 @@ type Search {
   // How many sets of cells to try for each size.
   rounds: Int,
   bounds: Bounds,
-  // The most that the pool could supply with every permitted merge.
+  // The most that the pool could supply with every permitted merge, or the cap if that's less.
   ceiling: Size,
   // The gaps at each size that's been tried.
   tried: Map<Size, List<F64>> = Map(),
@@ -57,15 +57,15 @@ pub fn finest_first(limits: [F64]) -> List<Size> {
   List<Size>.filled_by(limits.size, at => at).sorted_by(at => limits[at])
 }
 
-// Plans the largest sample that it finds within the limits, or else the closest. Returns none if no
-// reference record has a counterpart.
-pub fn plan(crosstab: Crosstab, minimum: Counts, limits: [F64]) -> Plan? {
+// Plans the largest sample that it finds within the limits, or else the closest. It tries no size
+// above the cap. Returns none if no reference record has a counterpart.
+pub fn plan(crosstab: Crosstab, minimum: Counts, limits: [F64], cap: Int? = none) -> Plan? {
   (sorted, positions) = crosstab.sorted()
-  planned = try plan_sorted(sorted, minimum, limits)
+  planned = try plan_sorted(sorted, minimum, limits, cap)
   Plan { ..planned, counts: positions.map(at => planned.counts[at]) }
 }
 
-fn plan_sorted(crosstab: Crosstab, minimum: Counts, limits: [F64]) -> Plan? {
+fn plan_sorted(crosstab: Crosstab, minimum: Counts, limits: [F64], cap: Int?) -> Plan? {
   widest = cells.widest_cells(crosstab)
   if widest.is_empty() { return none }
 
@@ -74,13 +74,14 @@ fn plan_sorted(crosstab: Crosstab, minimum: Counts, limits: [F64]) -> Plan? {
   budget = (affordable / rounds).clamp(fewest_sizes, most_sizes)
 
   available = widest.map(cell => crosstab.counts(cell))
+  supplied = quota.largest_size(available, available.sum(counts => counts.reference))
   var search = Search {
     crosstab,
     minimum,
     limits: copy limits,
     rounds,
     bounds: Bounds.new(crosstab, widest),
-    ceiling: quota.largest_size(available, available.sum(counts => counts.reference)),
+    ceiling: min(supplied, cap else supplied),
   }
 
   search.sweep(:within_limits, budget)
