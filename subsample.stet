@@ -40,6 +40,9 @@ pub data Options {
   // Whether to draw even if some reference records have no counterpart in the pool. The sample then
   // has the mix of the others, and lists those that it left out.
   leave_out_unmatched: Bool = false,
+  // The most records to draw, which must be at least 1. A target size above it counts as the cap.
+  // It changes nothing unless the study would have drawn more.
+  cap: Int? = none,
 }
 
 pub type Problem =
@@ -54,6 +57,8 @@ pub type Problem =
   | invalid_limit(Text, F64)
   // No sample was found within the limits. These traits were over in the closest one that was.
   | over_limits(List<OverLimit>)
+  // The cap is less than 1.
+  | invalid_cap(Int)
 
 Problem is Shown {
   fn text(self) -> Text {
@@ -74,13 +79,14 @@ Problem is Shown {
 
         "no sample was found within the limits: in the closest one found, {gaps.join(", and ")}"
       }
+      :invalid_cap(cap) => "the cap is {cap}, and must be at least 1"
     }
   }
 }
 
 // Draws the largest sample of the pool that has the reference group's mix of these traits, or, if
-// any has a limit, the largest that it finds within the limits. The same arguments always give the
-// same sample.
+// any has a limit, the largest that it finds within the limits. It's never larger than the cap.
+// The same arguments always give the same sample.
 pub fn draw<Record>(
   reference: [Record],
   pool: [Record],
@@ -140,9 +146,10 @@ pub fn draw<Record>(
     }
   }
 
-  // With none, the sample is as large as its cells can supply.
+  // With none, the sample is as large as its cells can supply, or as the cap.
   claim if succeeds and not has_limits(traits) {
-    any cell in result.cells { result.drawn.size == cell.capacity }
+    result.capped_at == result.drawn.size
+      or any cell in result.cells { result.drawn.size == cell.capacity }
   }
 
   // It fails only for the reason that it gives, so any other study gets its sample.
@@ -192,6 +199,15 @@ pub fn draw<Record>(
   }
 
   if reference.is_empty() { fail :empty_reference }
+  if options.cap is some(cap) {
+    if cap < 1 { fail :invalid_cap(cap) }
+
+    // A cap can change the merges and the search, so only a draw with none says if it's needed.
+    uncapped = draw(reference, pool, traits, seed, Options { ..options, cap: none })
+    if uncapped.drawn.size <= cap { return uncapped }
+  }
+
+  // From here on, a cap is one that holds the sample back.
   counted = crosstab.tabulate(reference, pool, traits) catch repeated {
     fail :repeated_bin(repeated.trait_name, repeated.bin)
   }
@@ -209,12 +225,12 @@ pub fn draw<Record>(
   given = traits.map(matched => matched.gap_limit)
   limits = given.map(limit => limit else 1.0)
   plan = if given.any(limit => limit is not none) {
-    search.plan(counted, minimum, limits)
+    search.plan(counted, minimum, limits, options.cap)
   } else {
     none
   }
 
-  size = plan?.size else options.target_size
+  size = plan?.size else min(options.target_size, options.cap else options.target_size)
   preferences = plan?.preferences else cells.Preferences(counted, search.finest_first(limits))
   blocks = cells.form(counted, minimum, size, preferences)
   if blocks.is_empty() {
@@ -225,7 +241,7 @@ pub fn draw<Record>(
     panic("there's a plan if any record matches")
   }
 
-  drawn = sample.from_blocks(counted, blocks, given, plan, seed)
+  drawn = sample.from_blocks(counted, blocks, given, plan, options.cap, seed)
   prove every position, record in reference {
     (drawn.reference_cells[position] is not none) == has_counterpart(record, pool, traits)
   }

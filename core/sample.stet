@@ -36,6 +36,8 @@ pub type Sample {
   pub readonly unmatched: List<Unmatched>,
   // The people to recruit, with the largest shortfall first. It's empty unless a trait has a limit.
   pub readonly shortages: List<Shortage>,
+  // The cap, if it held the sample back, which is when the study would have drawn more without it.
+  pub readonly capped_at: Int?,
   // For each record of a group, the position of its cell in `cells`, if it's in one.
   pub readonly reference_cells: List<Size?>,
   pub readonly pool_cells: List<Size?>,
@@ -57,14 +59,15 @@ pub type Sample {
   claim every cell in @cells {
     is_proportional(cell.drawn, cell.reference, @drawn.size, matched_total(@cells))
   }
-  // Each cell's capacity is exact, and the sample is as large as the smallest of them, unless a
-  // trait's limit is named as what stopped it.
+  // Each cell's capacity is exact, and the sample is as large as the smallest of them, unless the
+  // cap or a trait's limit is named as what stopped it.
   claim every cell in @cells {
     can_supply(cell.counts(), cell.capacity, matched_total(@cells))
       and not can_supply(cell.counts(), cell.capacity + 1, matched_total(@cells))
   }
   claim every cell in @cells { @drawn.size <= cell.capacity }
-  claim (any balance in @balance { balance.stopped_sample and balance.gap_limit is not none })
+  claim @capped_at is not none
+    or (any balance in @balance { balance.stopped_sample and balance.gap_limit is not none })
     or any cell in @cells { @drawn.size == cell.capacity }
   // Each reference record is either in a cell or listed.
   claim every position, place in @reference_cells {
@@ -102,12 +105,14 @@ pub spec fn gives_own_share(crosstab: Crosstab, tally: Size, drawn: [Size], matc
       or (given + 1) * matched > drawn.size * crosstab.tallies[tally].counts.reference)
 }
 
-// Draws from these final cells. There's a plan if any trait has a limit.
+// Draws from these final cells. There's a plan if any trait has a limit, and a cap if that holds
+// the sample back.
 pub fn from_blocks(
   crosstab: Crosstab,
   blocks: [Block],
   limits: [F64?],
   plan: Plan?,
+  capped_at: Int?,
   seed: Int,
 ) -> Sample {
   require not blocks.is_empty()
@@ -152,7 +157,7 @@ pub fn from_blocks(
 
     draw_by_combination(crosstab, planned, pool_cells, counts, total, edit rng)
   } else {
-    draw_by_cell(pool_cells, counts, total, edit rng)
+    draw_by_cell(pool_cells, counts, total, capped_at, edit rng)
   }
 
   cells = List.filled_by(blocks.size, at => Cell {
@@ -177,12 +182,13 @@ pub fn from_blocks(
   var shortages = List<Shortage>()
   if plan is not none {
     shortages = list_shortages(crosstab, blocks, drawn.size, total)
-    is_explained = balance.any(one => one.stopped_sample and one.gap_limit is not none)
+    is_explained = capped_at is not none
+      or balance.any(one => one.stopped_sample and one.gap_limit is not none)
       or cells.any(cell => cell.capacity == drawn.size)
-    if not is_explained { panic("a limit or a cell stopped the sample") }
+    if not is_explained { panic("the cap, a limit or a cell stopped the sample") }
   }
 
-  Sample { drawn, cells, balance, unmatched, shortages, reference_cells, pool_cells }
+  Sample { drawn, cells, balance, unmatched, shortages, capped_at, reference_cells, pool_cells }
 }
 
 // Whether these records are each drawn once, and give each cell its quota, which is its share.
@@ -207,18 +213,22 @@ spec fn fills_cells(
     }
 }
 
-// Draws as many records as the cells can supply. Returns them, and how many each cell gave.
+// Draws as many records as the cells can supply, up to the cap. Returns them, and how many each
+// cell gave.
 fn draw_by_cell(
   pool_cells: [Size?],
   counts: [Counts],
   total: Size,
+  cap: Int?,
   edit rng: Rng,
 ) -> (List<Size>, List<Int>) {
   proved require every at, cell in counts { cell.pool == pool_cells.count(place => place == at) }
   claim fills_cells(result.0, result.1, pool_cells, counts, total)
-  claim any cell in counts { not can_supply(cell, result.0.size + 1, total) }
+  claim cap == result.0.size
+    or any cell in counts { not can_supply(cell, result.0.size + 1, total) }
 
-  size = quota.largest_size(counts, total)
+  supplied = quota.largest_size(counts, total)
+  size = min(supplied, cap else supplied)
   quotas = quota.apportion(counts, size, total, count => rng.below(count))
   (lottery.pick(pool_cells, quotas, edit rng), quotas)
 }
@@ -341,15 +351,15 @@ fn list_shortages(crosstab: Crosstab, blocks: [Block], size: Size, total: Size) 
 }
 
 // Returns the names of the traits whose limits kept the sample from being larger. If there are
-// none, there's a bottleneck.
+// none, there's a bottleneck, or the cap held the sample back.
 pub fn Sample.stopped_by(self) -> List<Text> {
   @balance.filter(balance => balance.stopped_sample).map(balance => balance.name)
 }
 
 // Returns the cells that couldn't supply their share of a sample one record larger. With no limits,
-// there's always at least one.
+// there's always at least one, unless the cap held the sample back.
 pub fn Sample.bottlenecks(self) -> List<Cell> {
-  claim not result.is_empty() or not @stopped_by().is_empty()
+  claim not result.is_empty() or not @stopped_by().is_empty() or @capped_at is not none
   claim result
     == @cells.filter(cell => not can_supply(cell.counts(), @drawn.size + 1, matched_total(@cells)))
 

@@ -84,6 +84,10 @@ test "a problem with limits gives them in full, and says that its gaps are the c
       + `and "" has a gap of 0.02001, over its limit of 0.02`
 }
 
+test "a problem with the cap gives it" {
+  expect message(:invalid_cap(-3)) == "the cap is -3, and must be at least 1"
+}
+
 test "the report has a row for each of hundreds of cells, and marks every bottleneck" {
   records = List.filled_by(300, number => number)
   report = draw(records, records, [Trait<Int> { name: "number", bin_of: digits }], 1).report()

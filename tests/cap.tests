@@ -1,0 +1,128 @@
+// Draws with a cap on the sample's size.
+
+import subsample { Options, OverLimit, Sample, Unmatched, draw }
+import ./helpers { any_of, group, letter_trait, neighbors, outline }
+
+const scarce_a = group("a*20 b*200 c*200")
+
+// With no cap, target size or limit, this draws 40.
+fn three_bins(cap: Int?, seed: Int, target_size: Size = 0, limit: F64? = none) -> Sample {
+  traits = [letter_trait(0, [neighbors("abc")], limit)]
+  draw(group("a*50 b*30 c*20"), scarce_a, traits, seed, Options { target_size, cap })
+}
+
+fn drawn_from(sample: Sample) -> List<Text> { sample.drawn.map(at => scarce_a[at]) }
+
+test "a cap holds the sample back, and leaves each cell's capacity as it was" {
+  sample = three_bins(30, each(0..20))
+  expect drawn_from(sample) == group("a*15 b*9 c*6")
+  expect sample.cells.map(cell => (cell.drawn, cell.capacity)) == [(15, 40), (9, 666), (6, 1_000)]
+  expect sample.capped_at == 30 and sample.bottlenecks().is_empty()
+}
+
+test "under a cap, the records of a cell have the same chance" {
+  var times = List<Int>.filled(scarce_a.size, 0)
+  for seed in 0..1_000 {
+    for at in three_bins(30, seed).drawn { times[at] += 1 }
+  }
+
+  // The standard deviation is 14.
+  expect times[..20].all(count => 700 <= count <= 800)
+}
+
+test "a cap that's at least the size changes nothing" {
+  seed = each(0..5)
+  (sample, uncapped) = (three_bins(each(40, 1_000, Int.max_value()), seed), three_bins(none, seed))
+  expect sample.drawn.size == 40 and sample.drawn == uncapped.drawn
+  expect sample.report() == uncapped.report()
+  expect sample.capped_at is none and sample.bottlenecks().map(cell => cell.bins) == [[["a"]]]
+}
+
+test "the shares of a cap are rounded at random" {
+  // The standard deviation is 10.
+  samples = List.filled_by(400, seed => drawn_from(three_bins(25, seed)))
+  more_a = samples.count(drawn => drawn == group("a*13 b*7 c*5"))
+  expect 165 <= more_a <= 235
+  expect samples.count(drawn => drawn == group("a*12 b*8 c*5")) == 400 - more_a
+}
+
+test "a cap of 1 draws one record, from a cell as often as its share says" {
+  samples = List.filled_by(400, seed => drawn_from(three_bins(1, seed)))
+  expect samples.all(drawn => drawn.size == 1)
+  expect 165 <= samples.count(drawn => drawn[0] == "a") <= 235
+}
+
+test "a target size above the cap counts as the cap" {
+  merged = three_bins(100, 1, target_size: 400)
+  expect outline(merged) == ["ab 80/220", "c 20/200"]
+  expect merged.cells.map(cell => cell.drawn) == [80, 20] and merged.capped_at == 100
+
+  unmerged = three_bins(40, 1, target_size: 400)
+  expect outline(unmerged) == ["a 50/20", "b 30/200", "c 20/200"]
+  expect drawn_from(unmerged) == group("a*20 b*12 c*8")
+  expect unmerged.capped_at == 40 and unmerged.bottlenecks() == [unmerged.cells[0]]
+}
+
+test "a cap between a target that's out of reach and the size that it gives changes nothing" {
+  sample = three_bins(420, 1, target_size: 1_000)
+  expect sample.drawn.size == 420 and sample.capped_at is none
+}
+
+test "with a limit, a cap holds the sample back only if the limit allowed more" {
+  capped = three_bins(30, 1, limit: 0.1)
+  expect drawn_from(capped) == group("a*15 b*9 c*6")
+  expect capped.capped_at == 30 and capped.stopped_by().is_empty()
+
+  sample = three_bins(50, 1, limit: 0.1)
+  expect drawn_from(sample) == group("a*20 b*20 c*10")
+  expect sample.capped_at is none and sample.report() == three_bins(none, 1, limit: 0.1).report()
+}
+
+test "a limit that keeps the sample below the cap is named with it" {
+  sample = three_bins(39, 1, limit: 0.0)
+  expect drawn_from(sample) == group("a*15 b*9 c*6")
+  expect sample.capped_at == 39 and sample.stopped_by() == ["letter 1"]
+}
+
+test "a cap that's too small for a limit fails with the closest sample within the cap" {
+  over: List<OverLimit> = [OverLimit { trait_name: "letter 1", limit: 0.0, gap: 0.05 }]
+  expect three_bins(5, 1, limit: 0.0) fails :over_limits(over)
+}
+
+test "a study that's over its limits with no cap fails with the same gaps" {
+  // The closest sample has 2 records or more. One record would have a gap of 0.6.
+  traits = [letter_trait(0, [any_of("ab")], 0.1)]
+  options = Options { leave_out_unmatched: true, cap: each<Int?>(none, 1) }
+  over: List<OverLimit> = [OverLimit { trait_name: "letter 1", limit: 0.1, gap: 0.2 }]
+  expect draw(group("a*2 b*2 z"), group("a*9 b*9"), traits, 1, options) fails :over_limits(over)
+}
+
+test "a cap doesn't hide the records that have no counterpart" {
+  (reference, pool, traits) = (group("a*90 z*10"), group("a*50"), [letter_trait(0)])
+  listed = List.filled_by(10, at => Unmatched { position: 90 + at, bins: ["z"] })
+  expect draw(reference, pool, traits, 1, Options { cap: 20 }) fails :unmatched(listed)
+
+  sample = draw(reference, pool, traits, 1, Options { cap: 20, leave_out_unmatched: true })
+  expect sample.drawn.size == 20 and sample.unmatched == listed
+}
+
+test "with no traits, every record has the same chance of being within the cap" {
+  var times = List<Int>.filled(100, 0)
+  for seed in 0..2_000 {
+    drawn = draw(group("a"), group("a*100"), [], seed, Options { cap: 10 }).drawn
+    expect drawn.size == 10
+    for at in drawn { times[at] += 1 }
+  }
+
+  // The standard deviation is 13.
+  expect times.all(count => 150 <= count <= 250)
+}
+
+test "a cap of less than 1 is refused, after an empty reference group and before the rest" {
+  cap = each(0, -1, Int.min_value())
+  expect three_bins(cap, 1) fails :invalid_cap(cap)
+
+  traits = [letter_trait(0, [any_of("aa")], 1.5)]
+  expect draw(group(""), group("b"), traits, 1, Options { cap }) fails :empty_reference
+  expect draw(group("a"), group("b"), traits, 1, Options { cap }) fails :invalid_cap(cap)
+}
