@@ -19,8 +19,10 @@ pub fn describe(sample: Sample) -> Text {
 
 fn summary(sample: Sample) -> Text {
   all = sample.reference_cells.size
+  capped = sample.capped_at.map(cap => "The cap of {cap} held the sample back.\n") else ""
   "Drew {sample.drawn.size} of {sample.pool_cells.size} pool records, "
     + "to match {all - sample.unmatched.size} of {all} reference records.\n"
+    + capped
 }
 
 fn cell_table(sample: Sample) -> Text {

@@ -20,6 +20,26 @@ test "a cap holds the sample back, and leaves each cell's capacity as it was" {
   expect sample.capped_at == 30 and sample.bottlenecks().is_empty()
 }
 
+test "the report says that the cap held the sample back, and describes what was drawn" {
+  expect three_bins(30, 1).report() == """
+    Drew 30 of 420 pool records, to match 100 of 100 reference records.
+    The cap of 30 held the sample back.
+
+    Cells, by the largest sample that each could supply:
+    letter 1  reference  pool  drawn  capacity
+    a                50    20     15        40
+    b                30   200      9       666
+    c                20   200      6      1000
+
+    letter 1  reference   pool  sample
+    a             50.0%   4.8%   50.0%
+    b             30.0%  47.6%   30.0%
+    c             20.0%  47.6%   20.0%
+    (gap)                45.2%    0.0%
+
+    """
+}
+
 test "under a cap, the records of a cell have the same chance" {
   var times = List<Int>.filled(scarce_a.size, 0)
   for seed in 0..1_000 {
@@ -82,6 +102,7 @@ test "a limit that keeps the sample below the cap is named with it" {
   sample = three_bins(39, 1, limit: 0.0)
   expect drawn_from(sample) == group("a*15 b*9 c*6")
   expect sample.capped_at == 39 and sample.stopped_by() == ["letter 1"]
+  expect sample.report().lines()[1] == "The cap of 39 held the sample back."
 }
 
 test "a cap that's too small for a limit fails with the closest sample within the cap" {
