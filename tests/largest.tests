@@ -110,22 +110,27 @@ fn Study.keeps_rules(self, cells: [Cell], choices: [Choice], size: Size, counts:
   true
 }
 
-fn Study.largest(self) -> Int {
-  for size in reverse 1..=@pool.size {
+fn Study.largest(self, most: Size) -> Int {
+  for size in reverse 1..=most {
     if @has_sample(size) { return size }
   }
 
   0
 }
 
-fn Study.drawn(self) -> Int {
+fn Study.drawn(self, cap: Int? = none) -> Int {
   traits = List.filled_by(@merges.size, at => letter_trait(at, @merges[at], @limits[at]))
-  options = Options { min_pool: @min_pool, leave_out_unmatched: true }
+  options = Options { min_pool: @min_pool, leave_out_unmatched: true, cap }
   draw(@reference, @pool, traits, 1, options).drawn.size catch _ { 0 }
 }
 
 // A draw can do better, with other merges than a target size makes. rules.tests checks those.
 test "small studies get at least the largest sample that a target size's cells allow" {
   study = random_study(each(0..400))
-  expect study.drawn() >= study.largest()
+  expect study.drawn() >= study.largest(study.pool.size)
+}
+
+test "under any cap, small studies get at least the largest such sample that's within it" {
+  study = random_study(each(0..150))
+  for cap in 1..study.drawn() { expect study.largest(cap) <= study.drawn(cap) <= cap }
 }

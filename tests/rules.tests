@@ -89,10 +89,10 @@ fn Study.in_reach(self, records: [Text], member: Str) -> Int {
   records.count(record => @could_pair(record, member))
 }
 
-// The target size, or the most that the pool could supply with every permitted merge, if that's
-// less.
+// The least of the target size, the cap, and what the pool could supply with every permitted merge.
 fn Study.reachable_size(self, matched: Int) -> Int {
   var size: Int = @options.target_size
+  if @options.cap is some(cap) and cap < size { size = cap }
   for member in @reference {
     supply = @in_reach(@pool, member)
     if supply > 0 {
@@ -186,11 +186,11 @@ fn Study.check_report(self, sample: Sample) {
   (size, matched) = (sample.drawn.size, @reference.size - sample.unmatched.size)
   var rows: List<Text> = [
     "Drew {size} of {@pool.size} pool records, to match {matched} of {@reference.size} reference records.",
-    "",
-    "Cells, by the largest sample that each could supply:",
-    "{names.join(" ")} reference pool drawn capacity",
   ]
 
+  if sample.capped_at is some(cap) { rows.push("The cap of {cap} held the sample back.") }
+  rows.append(["", "Cells, by the largest sample that each could supply:"])
+  rows.push("{names.join(" ")} reference pool drawn capacity")
   for cell in sample.cells.sorted_by(cell => cell.capacity) {
     bins = cell.bins.map(merged => merged.join(" + ")).join(" ")
     mark = if sample.bottlenecks().has(cell) { " bottleneck" } else { "" }
@@ -407,10 +407,12 @@ fn Study.check_limited(self) -> Sample? {
   @check_balance(sample)
   @check_report(sample)
 
-  // A trait is named exactly if the merges could have given more, and its limit is a real one.
+  // A trait is named exactly if the merges and the cap allowed more, and its limit is a real one.
   greedy = Study { ..self, options: Options { ..@options, target_size: @pool.size } }
   expect sample.stopped_by().is_empty() == (drawn.size == greedy.reachable_size(matched))
-  expect not sample.stopped_by().is_empty() or not sample.bottlenecks().is_empty()
+  expect not sample.stopped_by().is_empty()
+    or not sample.bottlenecks().is_empty()
+    or sample.capped_at is not none
   for at, balance in sample.balance {
     expect not balance.stopped_sample or (@limit(at) else 1.0) < 1.0
   }
@@ -441,10 +443,55 @@ fn Study.outcome(self, seed: Int) -> (List<Text>, List<Cell>, List<Shortage>, Li
 test "with limits, neither the seed nor the order of the records changes any count" (
   seed: Int,
   shape: Shape,
+  is_capped: Bool,
 ) {
   var study = limited_study(seed, shape), rng = random.new(seed)
+  if is_capped { study.options.cap = rng.between(1, 30) }
   outcome = study.outcome(7)
   rng.shuffle(edit study.reference)
   rng.shuffle(edit study.pool)
   expect study.outcome(seed) == outcome
+}
+
+// Gives a study a cap near the size that it draws with none, and checks all of the rules under it.
+// Returns its sample, if it has one.
+fn Study.check_capped(self, seed: Int) -> Sample? {
+  var study = copy self, rng = random.stream(seed, 2)
+  uncapped = @run() catch problem {
+    study.options.cap = rng.between(1, 30)
+    expect study.run() fails problem
+    return none
+  }
+
+  cap = rng.between(1, uncapped.drawn.size + 3)
+  study.options.cap = cap
+  if cap >= uncapped.drawn.size {
+    sample = study.run()
+    expect sample.capped_at is none
+    expect sample.drawn == uncapped.drawn and sample.report() == uncapped.report()
+    return sample
+  }
+
+  sample = try (if @limits.is_empty() { study.check() } else { study.check_limited() })
+  expect sample.capped_at == cap and sample.drawn.size <= cap
+  if @limits.is_empty() { expect sample.drawn.size == cap }
+  sample
+}
+
+test "any study with a cap keeps the rules" (seed: Int, shape: Shape, has_limits: Bool) {
+  study = if has_limits { limited_study(seed, shape) } else { random_study(seed, shape) }
+  _ = study.check_capped(seed)
+}
+
+test "studies with a cap and every kind of outcome keep the rules" {
+  plain = List.filled_by(200, seed => random_study(seed).check_capped(seed)).filter_map(it => it)
+  expect plain.count(sample => sample.capped_at is none) > 20
+  expect plain.count(sample => sample.capped_at is not none and sample.bottlenecks().is_empty())
+    > 20
+  expect plain.any(sample => sample.capped_at is not none and not sample.bottlenecks().is_empty())
+
+  limited = List.filled_by(300, seed => limited_study(seed).check_capped(seed)).filter_map(it => it)
+  expect limited.count(sample => sample.capped_at is none) > 20
+  expect limited.count(sample => sample.capped_at == sample.drawn.size) > 20
+  expect limited.any(sample => sample.capped_at is some(cap) and sample.drawn.size < cap)
 }
