@@ -20,7 +20,8 @@ fn is_spread_evenly(drawn: [Size], pool_size: Size) -> Bool {
   tenths.all(count => (count - drawn.size / 10).abs() < 750)
 }
 
-fn check(shape: Str, bin_counts: [Size], merge: fn(List<Text>) -> Merge) {
+// A cap is one that holds the sample back.
+fn check(shape: Str, bin_counts: [Size], merge: fn(List<Text>) -> Merge, cap: Int? = none) {
   var rng = random.new(1), reference = List<Record>(), pool = List<Record>()
   for made in 0..1_200_000 {
     var record = [0; 4]
@@ -36,13 +37,14 @@ fn check(shape: Str, bin_counts: [Size], merge: fn(List<Text>) -> Merge) {
 
   for target_size in [Size(0), 500_000] {
     start = Clock.monotonic()
-    sample = subsample.draw(reference, pool, traits, 1, Options { min_pool: 20, target_size })
+    sample = subsample.draw(reference, pool, traits, 1, Options { min_pool: 20, target_size, cap })
     size = sample.drawn.size
     Console.print(
       "{shape}: drew {size} from {sample.cells.size} cells in {Clock.monotonic() - start}"
     )
 
-    is_right = size >= target_size
+    is_right = (if cap is none { size >= target_size } else { cap == size })
+      and sample.capped_at == cap
       and Set.of(sample.drawn).size == size
       and is_spread_evenly(sample.drawn, pool.size)
       and sample.report().size < 300 * (sample.cells.size + bin_counts.sum())
@@ -61,4 +63,5 @@ fn main() {
   check("mostly sparse, in no order", [100, 50, 20, 10], listed => :any_of(listed))
   check("one trait of many bins, in order", [200_000], listed => :neighbors(listed))
   check("one trait of many bins, in no order", [200_000], listed => :any_of(listed))
+  check("a cap far below the number of cells", [200_000], listed => :any_of(listed), cap: 300)
 }

@@ -2,7 +2,7 @@
 // gaps and each combination's count against the records themselves.
 
 import random
-import subsample { Merge, Trait }
+import subsample { Merge, Options, Trait }
 
 type Record = [Int; 4]
 
@@ -34,7 +34,14 @@ fn gives_own_shares(drawn: [Record], reference: [Record], pool: [Record]) -> Boo
 }
 
 // Each trait is given as its number of bins and its limit. `least` is a size that's been reached.
-fn check(shape: Str, limits: [(Size, F64)], merge: fn(List<Text>) -> Merge, least: Size) {
+// A cap is one that holds the sample back.
+fn check(
+  shape: Str,
+  limits: [(Size, F64)],
+  merge: fn(List<Text>) -> Merge,
+  least: Size,
+  cap: Int? = none,
+) {
   var rng = random.new(1), reference = List<Record>(), pool = List<Record>()
   for made in 0..1_200_000 {
     var record = [0; 4]
@@ -54,12 +61,13 @@ fn check(shape: Str, limits: [(Size, F64)], merge: fn(List<Text>) -> Merge, leas
   })
 
   start = Clock.monotonic()
-  sample = subsample.draw(reference, pool, traits, 1)
+  sample = subsample.draw(reference, pool, traits, 1, Options { cap })
   Console.print("{shape}: drew {sample.drawn.size} in {Clock.monotonic() - start}")
 
   drawn = sample.drawn.map(at => pool[at])
   is_right = drawn.size >= least
-    and not sample.stopped_by().is_empty()
+    and sample.capped_at == cap
+    and (if cap is some(most) { drawn.size <= most } else { not sample.stopped_by().is_empty() })
     and gives_own_shares(drawn, reference, pool)
     and every at, (_, limit) in limits { gap(drawn, reference, at) <= limit }
   if not is_right { fail Wrong { shape } }
@@ -80,4 +88,5 @@ fn main() {
     195_000,
   )
   check("one trait of many bins", [(200_000, 0.2)], listed => :any_of(listed), 415_000)
+  check("a cap", [(8, 0.02), (12, 0.05), (2, 0.05)], listed => :neighbors(listed), 300, cap: 300)
 }
