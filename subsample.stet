@@ -152,6 +152,24 @@ pub fn draw<Record>(
       or any cell in result.cells { result.drawn.size == cell.capacity }
   }
 
+  // No sample has more records than the cap, and it's only the caller's cap that holds one back.
+  claim if succeeds and options.cap is some(cap) { result.drawn.size <= cap }
+  claim if succeeds { result.capped_at is none or result.capped_at == options.cap }
+
+  // A cap holds a sample back exactly if the study would have drawn more without it. Otherwise the
+  // sample is the same in every way.
+  spec no_cap = Options { ..options, cap: none }
+  claim if not reference.is_empty()
+      and options.cap is some(cap)
+      and cap >= 1
+      and draw(reference, pool, traits, seed, no_cap) succeeds {
+    if draw(reference, pool, traits, seed, no_cap).drawn.size <= cap {
+      succeeds and identical(result, draw(reference, pool, traits, seed, no_cap))
+    } else if succeeds {
+      result.capped_at == cap
+    }
+  }
+
   // It fails only for the reason that it gives, so any other study gets its sample.
   claim (fails :empty_reference) == reference.is_empty()
   claim if fails :repeated_bin(name, bin) {
@@ -184,6 +202,9 @@ pub fn draw<Record>(
     any matched in traits { matched.name == name and not has_valid_limit(matched) }
   }
 
+  claim (fails :invalid_cap(_))
+    == (not reference.is_empty() and options.cap is some(cap) and cap < 1)
+
   claim if fails :over_limits(listed) {
     not listed.is_empty() and every over in listed {
       not (over.gap <= over.limit) and any matched in traits {
@@ -197,6 +218,9 @@ pub fn draw<Record>(
     options.leave_out_unmatched
       or every record in reference { has_counterpart(record, pool, traits) }
   }
+
+  // It calls itself only to draw with no cap.
+  decreases Int(options.cap is not none)
 
   if reference.is_empty() { fail :empty_reference }
   if options.cap is some(cap) {
@@ -263,6 +287,10 @@ pub fn draw<Record>(
   }
 
   if not drawn.unmatched.is_empty() and not options.leave_out_unmatched {
+    // The first cell has a reference record, so not all of them are unmatched.
+    prove drawn.cells[0].reference > 0
+    prove any place in drawn.reference_cells { place == 0 }
+    prove any record in reference { has_counterpart(record, pool, traits) }
     fail :unmatched(drawn.unmatched)
   }
 

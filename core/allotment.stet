@@ -29,6 +29,7 @@ pub fn Allotment.new(
   edit lot: Rng,
 ) -> Allotment {
   require can_supply_all(crosstab, cells, size)
+  claim result.size == size
 
   matched = cells.sum(cell => crosstab.counts(cell).reference)
   var allotment = Allotment { size, portions: [], cells: [] }

@@ -40,6 +40,8 @@ const patience = 1_000
 
 // Returns the first counts that it finds within the allowed distances, or else the closest.
 pub fn repair(crosstab: Crosstab, take allotment: Allotment, allowed: [Int]) -> Candidate {
+  claim result.allotment.size == allotment.size
+
   var (layout, current) = lay_out(crosstab, allotment, allowed)
   var best = copy current, lot = random.new(0), idle = 0
   while layout.excess(best) > 0 and idle < patience and not layout.movable.is_empty() {
@@ -58,6 +60,8 @@ pub fn repair(crosstab: Crosstab, take allotment: Allotment, allowed: [Int]) -> 
 
 // Evens out the bins of every trait, limited or not, and stays within the allowed distances.
 pub fn polish(crosstab: Crosstab, take allotment: Allotment, allowed: [Int]) -> Candidate {
+  claim result.allotment.size == allotment.size
+
   var (layout, current) = lay_out(crosstab, allotment, allowed)
   var lot = random.new(0), idle = 0
   while idle < patience and not layout.movable.is_empty() {

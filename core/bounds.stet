@@ -47,6 +47,7 @@ pub fn Bounds.allowed(self, limit: F64, size: Size) -> Int {
 // Returns the largest size from `low` to `high` that these limits leave open, if there is one.
 pub fn Bounds.largest_open(self, limits: [F64], low: Size, high: Int) -> Size? {
   require low > 0
+  claim if result is some(size) { size <= high }
 
   var size = @largest_supplied(limits, low, high)
   while size >= low {

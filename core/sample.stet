@@ -117,10 +117,20 @@ pub fn from_blocks(
 ) -> Sample {
   require not blocks.is_empty()
   proved require are_apart(blocks)
+  proved require if capped_at is some(cap) { cap > 0 }
   claim result.cells.size == blocks.size
     and every at, block in blocks { result.cells[at].bins == block.bins }
   claim are_in_blocks(crosstab.reference_tallies, result.reference_cells, blocks)
   claim are_in_blocks(crosstab.pool_tallies, result.pool_cells, blocks)
+  claim result.capped_at == capped_at
+  claim if plan is some(planned) {
+    result.drawn.size == planned.size
+  } else {
+    (if capped_at is some(cap) { result.drawn.size <= cap })
+      and (capped_at == result.drawn.size
+        or any cell in result.cells { result.drawn.size == cell.capacity })
+  }
+
   claim lists_unplaced(crosstab, result.reference_cells, result.unmatched)
   claim if every block in blocks { has_pool(crosstab, block.tallies) } {
     not result.drawn.is_empty()
@@ -224,6 +234,8 @@ fn draw_by_cell(
 ) -> (List<Size>, List<Int>) {
   proved require every at, cell in counts { cell.pool == pool_cells.count(place => place == at) }
   claim fills_cells(result.0, result.1, pool_cells, counts, total)
+  claim if cap is some(most) { result.0.size <= most }
+  claim if cap != 0 and every cell in counts { cell.pool > 0 } { not result.0.is_empty() }
   claim cap == result.0.size
     or any cell in counts { not can_supply(cell, result.0.size + 1, total) }
 

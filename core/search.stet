@@ -43,6 +43,7 @@ type Search {
   // The largest trial that's within the limits, or else the closest.
   best: Trial? = none,
 }
+  claim if @best is some(best) { best.allotment.size <= @ceiling }
 
 // How many sizes a search tries, and how many sets of cells for each. A larger table gets fewer,
 // since they take longer. The budget is counted in tallies and bins, and not in time, so that every
@@ -60,12 +61,16 @@ pub fn finest_first(limits: [F64]) -> List<Size> {
 // Plans the largest sample that it finds within the limits, or else the closest. It tries no size
 // above the cap. Returns none if no reference record has a counterpart.
 pub fn plan(crosstab: Crosstab, minimum: Counts, limits: [F64], cap: Int? = none) -> Plan? {
+  claim if result is some(planned) and cap is some(most) { planned.size <= most }
+
   (sorted, positions) = crosstab.sorted()
   planned = try plan_sorted(sorted, minimum, limits, cap)
   Plan { ..planned, counts: positions.map(at => planned.counts[at]) }
 }
 
 fn plan_sorted(crosstab: Crosstab, minimum: Counts, limits: [F64], cap: Int?) -> Plan? {
+  claim if result is some(planned) and cap is some(most) { planned.size <= most }
+
   widest = cells.widest_cells(crosstab)
   if widest.is_empty() { return none }
 
@@ -139,6 +144,8 @@ fn Search.sweep(edit self, aim: Aim, budget: Int) {
 // Bisects the sizes from what's been found up to this one. When the budget is spent, it still goes
 // on until they're within 1% of each other.
 fn Search.climb(edit self, top: Int, budget: Int) {
+  proved require top <= @ceiling
+
   var low = @found() + 1, high = top
   while low <= high and (@tried.size < budget or high - low >= low / 100) {
     middle = (low + high).ceil_div(2)
@@ -152,6 +159,8 @@ fn Search.climb(edit self, top: Int, budget: Int) {
 
 // Tries a size that's above what's been found, and returns whether it's within the limits.
 fn Search.attempt(edit self, size: Size) -> Bool {
+  proved require size <= @ceiling
+
   if @tried.has(size) { return false }
 
   trial = @try_size(size, @limits)
@@ -166,6 +175,8 @@ fn Search.attempt(edit self, size: Size) -> Bool {
 // A bin that's short in one part of the table may have records to spare in another. So after each
 // miss, the bins that came out short are preferred as stand-ins, and the cells are formed again.
 fn Search.try_size(self, size: Size, limits: [F64]) -> Trial {
+  claim result.allotment.size == size
+
   var preferences = Preferences(@crosstab, finest_first(@limits))
   var closest: Trial? = none, last_cells = List<List<Size>>()
   for _ in 0..@rounds {
