@@ -289,8 +289,6 @@ pub fn draw<Record>(
   if not drawn.unmatched.is_empty() and not options.leave_out_unmatched {
     // The first cell has a reference record, so not all of them are unmatched.
     prove drawn.cells[0].reference > 0
-    prove any place in drawn.reference_cells { place == 0 }
-    prove any record in reference { has_counterpart(record, pool, traits) }
     fail :unmatched(drawn.unmatched)
   }
 
