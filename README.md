@@ -147,7 +147,10 @@ young  north   13.25    10
 With limits, the draw differs in these ways. A *combination* is one unmerged bin of each trait.
 - **Merges.** Bins merge only for a cell that's below a minimum, or can't supply its share of the size
   that's drawn. A trait with a tighter limit is kept finer, and equal limits go by the traits' order.
-  So the looser limit can stop the draw while the tighter one still has room, as it does above.
+  So the looser limit can stop the draw while the tighter one still has room, as it does above. A tighter
+  trait doesn't merge just to give a larger sample. **Loosening one limit can therefore give a smaller
+  sample,** if it changes which trait is the tighter. In one study, limits of 0.2 and 0.2 give 143
+  records, and 0.21 and 0.2 give 41.
 - **Filling a cell.** Each combination gives at least its own share, rounded down, or all of its pool
   records if it has fewer. Only the remainder comes from the cell's other records.
 - **Chance.** The size, the cells, each combination's count and the gaps are the same for every seed
