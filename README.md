@@ -2,7 +2,8 @@
 Draws the largest random subset of a pool that has a reference group's mix of traits. It
 cross-tabulates both groups, merges sparse cells in the ways that you permit, and reports which cells
 limit the size, and how well the groups were balanced before and after. Give it
-[limits](#limits) on the imbalance, and it draws the largest sample that it finds within them.
+[limits](#limits) on the imbalance, and it draws the largest sample that it finds within them. Give it
+a [cap](#a-cap), and it draws no more than you can afford.
 
 Add it to a Stet program with `stet add FOLDER research/subsample`.
 
@@ -83,11 +84,44 @@ A cell lists every bin of its run, even the empty ones. Put a number with thousa
 | `min_reference` | 1 | A cell with fewer reference records is sparse. |
 | `target_size` | 0 | A cell that can't supply its share of a sample this large is sparse. Raise it to trade balance for size. If it's out of reach, you get the largest sample that your merges allow. It's ignored once any trait has a limit. |
 | `leave_out_unmatched` | false | Draw even if some reference records have no counterpart. |
+| `cap` | none | The most records to draw. A cap of less than 1 fails with `:invalid_cap`. |
 
 A reference record has no counterpart if no permitted merge puts it in a cell with a pool record.
 `draw` then fails with `:unmatched`, which lists those records. With `leave_out_unmatched`, it matches
 the others, and the sample has the list. It also fails with `:nothing_matches` (and the same list),
-`:empty_reference` or `:repeated_bin`, or for a limit, as below.
+`:empty_reference` or `:repeated_bin`, or for a cap or a limit, as below.
+
+## A cap
+If your budget covers only 10 people, change the first example's draw to:
+```stet
+sample = subsample.draw(reference, pool, traits, seed, Options { cap: 10 })
+```
+The report begins:
+```text
+Drew 10 of 94 pool records, to match 10 of 10 reference records.
+The cap of 10 held the sample back.
+
+Cells, by the largest sample that each could supply:
+age             region        reference  pool  drawn  capacity
+under 30        north                 6    12      6        20
+30 to under 60  south + west          4    82      4       205
+```
+If the study would have drawn more than the cap, it draws as many as it can up to the cap, and
+`sample.capped_at` has the cap. The counts, the balance and the report describe the records that were
+drawn, and a cell's capacity is still what its pool could supply. Otherwise the cap changes nothing: you
+get the same sample or the same failure, and `capped_at` is none.
+
+**`target_size` asks for at least so many records, and `cap` allows at most so many.** A target merges
+bins to reach its size, and the sample may come out larger. A cap only holds the sample back, and never
+asks for a merge. A target above the cap counts as the cap. So with no limits, set both to 300 to get
+exactly 300, if your merges can supply them.
+
+With limits, a sample that's held back can be smaller than the cap, since not every size is within the
+limits. It can be much smaller, if the larger sample came from merges that only its size called for. The
+traits that kept it below the cap are then named too. A small sample has larger gaps from rounding alone,
+and if none is found within both the cap and the limits, `draw` fails with `:over_limits`.
+
+A cap that holds the sample back takes up to about twice as long, since the study is first drawn without it.
 
 ## Limits
 A trait's `gap_limit` is the largest gap that you'll accept on it, from 0 to 1. That's the gap in the
@@ -169,7 +203,7 @@ exist, and so may one where `:over_limits` says that none was found. What's prom
 - Otherwise about 100 sizes are tried, or all that are left if that's fewer. A table with thousands of
   combinations gets fewer tries, down to about 10.
 - If a trait is named as what stopped the sample, a size within about 1% above it was tried or ruled
-  out. If none is, your merges can't give a larger sample, whatever the limits.
+  out. If none is, the sample is at your cap, or your merges can't give a larger one, whatever the limits.
 - At each size, the merges and the counts are found by trial, and not by trying them all.
 
 In 30,000 small random studies, none got less than a search of every size and every way to fill the
@@ -181,13 +215,14 @@ combinations, and up to 20 with hundreds of thousands.
 |-|-|
 | `drawn` | The drawn records' positions in the pool, counted from 0, in rising order. |
 | `cells` | Each final cell's bins, its counts, and its `capacity`: the largest sample whose share it could supply. |
-| `bottlenecks()` | The cells that couldn't supply their share of a sample one record larger. With limits, there may be none. |
-| `stopped_by()` | The names of the traits whose limits kept the sample from being larger. There's always one of these, or a bottleneck. |
+| `bottlenecks()` | The cells that couldn't supply their share of a sample one record larger. With limits or a cap, there may be none. |
+| `stopped_by()` | The names of the traits whose limits kept the sample from being larger. There's always one of these, or a bottleneck, unless the cap held the sample back. |
+| `capped_at` | The cap, if it held the sample back, which is when the study would have drawn more without it. Otherwise none. |
 | `shortages` | With limits, whom to recruit: each combination in a cell whose pool is less than its exact share, with its `bins`, `share` and `pool`. The largest shortfall is first, and ties are in the order of their bins. |
 | `balance` | For each trait, the counts in its bins as they were before merging, `gap_before` and `gap_after`, its `gap_limit`, and whether that `stopped_sample`. A gap is the share of the pool or the sample that would have to change bins to match the whole reference group. |
 | `unmatched` | The reference records that were left out, with their positions and bins. |
 | `reference_cells`, `pool_cells` | Each record's cell, for an analysis by strata. |
-| `report()` | The cells, bottlenecks, limits, shortages, balance and unmatched records as plain text. |
+| `report()` | Any cap that held the sample back, and the cells, bottlenecks, limits, shortages, balance and unmatched records as plain text. |
 
 ## What's proved
 These hold for every call of `draw` that returns or fails. They're stated about your own records,
@@ -203,18 +238,24 @@ traits and lists, by the claims on `draw` and `Sample`, in the terms of core/rul
 - **Each cell gets less than one record more or fewer than its share.** Shares are taken among the
   reference records that are in cells.
 - **Every cell's pool holds its exact share, and the sample is never empty.** The bottlenecks are exactly
-  the cells whose pool wouldn't if the sample had one more record. With no limits there's always one, so
-  the sample is as large as its cells allow. With limits, there's one or a trait with a limit is named.
+  the cells whose pool wouldn't if the sample had one more record. With no limits, there's one or the
+  sample is at your cap, so it's as large as its cells and the cap allow. With limits, there's one, or a
+  trait with a limit is named, or the cap held the sample back.
+- **No sample has more records than your cap.**
+- **A cap that's at least the size you'd have got gives the very same sample as no cap.** A sample says
+  that the cap held it back exactly if it would have been larger without it. That a study which fails
+  with no cap fails in the same way with one is only tested.
 - **No sample's `gap_after` is above its trait's limit,** whatever the seed. That `gap_after` is measured
   rightly is only tested.
 - **With limits, each combination in a cell gives its own share, rounded down, or all that it has.**
 - **`draw` fails only for the reason that it gives.** It never gives a sample if the reference group
-  is empty, a trait's merges list a bin twice, or a limit isn't from 0 to 1. For `:over_limits`, what's
-  proved is that it lists some of your limits, each with a gap that isn't within it.
+  is empty, a trait's merges list a bin twice, a limit isn't from 0 to 1, or the cap is less than 1. For
+  `:over_limits`, what's proved is that it lists some of your limits, each with a gap that isn't within it.
 
-With limits, the search itself isn't proved. The rules on each cell's and each combination's share, and
-that the records come from cells, that there are some and that something is named, are **checked on every
-call,** and `draw` would panic if its search broke one.
+With limits, all that's proved of the search is that the size it picks is within the cap. The rules on each
+cell's and each combination's share, and that the counts add up to that size, that the records come from
+cells, that there are some and that something is named, are **checked on every call,** and `draw` would
+panic if its search broke one.
 
 Where the proofs stop:
 - They don't say how large a sample within limits is, or that one is ever found.
@@ -241,4 +282,6 @@ Where the proofs stop:
 | With limits, the merges, that a tighter trait is kept finer, the gaps, the shortages, and when a trait is named | Random studies, against plain searches of their records |
 | Which traits are named, and which sample is the closest | Examples |
 | With limits, that no seed or order of the records changes a count, and equal chances in a combination | Random studies, shuffled, and each record's draws over a thousand seeds |
+| Under a cap, that the size is the cap itself if there are no limits, that a target above it counts as the cap, and the report's line | Examples, random studies against plain searches of their records, and a million records |
+| Under a cap, equal chances, and the size within limits | Each record's draws over a thousand seeds, and small studies at every cap against a search of every size and count |
 | `Bands` | Examples, and generated edges against a plain count |
