@@ -225,8 +225,8 @@ combinations, and up to 20 with hundreds of thousands.
 | `report()` | Any cap that held the sample back, and the cells, bottlenecks, limits, shortages, balance and unmatched records as plain text. |
 
 ## What's proved
-These hold for every call of `draw` that returns or fails. They're stated about your own records,
-traits and lists, by the claims on `draw` and `Sample`, in the terms of core/rules.stet.
+These hold for every call of `draw` that returns or fails. The claims on `draw` and `Sample` state them
+about your own records, traits and lists, in the terms of core/rules.stet.
 - **Bins merge only as you permitted.** For each trait, a cell has one bin, or an unbroken run of one
   `:neighbors` list, or bins from one `:any_of` list.
 - **A record is in a cell exactly if that cell covers its bins,** as your `bin_of` spelled them. No
@@ -234,38 +234,42 @@ traits and lists, by the claims on `draw` and `Sample`, in the terms of core/rul
 - **A reference record is listed exactly if it has no counterpart.** Each is listed once, in order and
   with its own bins, in `sample.unmatched`, `:unmatched` and `:nothing_matches` alike. Every other
   one is in a cell, and none is left out unless you asked for that.
-- **No record is drawn twice,** and each comes from a cell.
-- **Each cell gets less than one record more or fewer than its share.** Shares are taken among the
-  reference records that are in cells.
-- **Every cell's pool holds its exact share, and the sample is never empty.** The bottlenecks are exactly
-  the cells whose pool wouldn't if the sample had one more record. With no limits, there's one or the
-  sample is at your cap, so it's as large as its cells and the cap allow. With limits, there's one, or a
-  trait with a limit is named, or the cap held the sample back.
+- **No record is drawn twice.** Each comes from a cell, and the sample is never empty.
+- **Each cell gets its share to within one record,** and its pool holds the whole share. Shares are
+  taken among the reference records that are in cells.
+- **The bottlenecks are exactly the cells that couldn't supply their share of a sample one record larger.**
+- **With no limits, the sample is as large as its cells and your cap allow.**
 - **No sample has more records than your cap.**
 - **A cap that's at least the size you'd have got gives the very same sample as no cap.** A sample says
-  that the cap held it back exactly if it would have been larger without it. That a study which fails
-  with no cap fails in the same way with one is only tested.
-- **No sample's `gap_after` is above its trait's limit,** whatever the seed. That `gap_after` is measured
-  rightly is only tested.
+  that the cap held it back exactly if it would have been larger without it. Both are proved for studies
+  that have a sample with no cap. That the others fail in the same way with one is only tested.
+- **No sample's `gap_after` is above its trait's limit,** whatever the seed. This is checked on every
+  call: `draw` measures the gaps, and fails with `:over_limits` if one is over. The measuring is only tested.
 - **With limits, each combination in a cell gives its own share, rounded down, or all that it has.**
-- **`draw` fails only for the reason that it gives.** It never gives a sample if the reference group
-  is empty, a trait's merges list a bin twice, a limit isn't from 0 to 1, or the cap is less than 1. For
-  `:over_limits`, what's proved is that it lists some of your limits, each with a gap that isn't within it.
+- **With limits, something is named as what stopped the sample:** a bottleneck, the cap, or a trait with
+  a limit. That it's the right trait is only tested.
+- **Bad input never gives a sample.** That's an empty reference group, a bin that a trait's merges list
+  twice, a limit that isn't from 0 to 1, or a cap of less than 1.
+- **A failure's reason is true, except perhaps for `:over_limits`.** That one is proved only to list some
+  of your limits, each with a gap above it. A sample within them may still exist.
 
-With limits, all that's proved of the search is that the size it picks is within the cap. The rules on each
-cell's and each combination's share, and that the counts add up to that size, that the records come from
-cells, that there are some and that something is named, are **checked on every call,** and `draw` would
-panic if its search broke one.
+With limits, a search picks the size and the counts, and all that's proved of it is that the size is
+within the cap. Its answer is **checked on every call,** and `draw` panics if it fails the check. So
+with limits, these rest on that check: the shares of cells and combinations, the cap, that the sample
+comes from cells and isn't empty, and that something is named.
 
 Where the proofs stop:
-- They don't say how large a sample within limits is, or that one is ever found.
+- They don't say how large a sample within limits is, or that one is ever found. With both
+  limits and a cap, a study may draw far fewer than the cap, or fail though it succeeds with no cap.
 - They don't say which of the permitted merges are made. A cell that was merged needlessly, or left
   sparse, would meet them all. So would a sample of a few records from a cell that was merged badly.
-- They're about one cell at a time. They don't say how near its share a bin is that's in many cells.
+- They're about one cell at a time. A bin that's spread over many cells may be further from its share.
+- They don't say that the draw is random, or that `report()` prints the sample rightly.
 - They don't say that `draw` ends, or that it can't panic. Indexes, overflow and a few of the
   package's own assumptions are checked at run time, as is that an edge of `Bands` isn't NaN.
-- They take your `bin_of` as it is, even if it uses `Bands`. They're run for this package's own record
-  types, so put a claim on your call of `draw` to have one proved for yours.
+- They take your `bin_of` as it is, even if it uses `Bands`.
+- The prover has checked them for the record types that this package itself uses. To have one proved
+  for your type, put a claim on your call of `draw`.
 
 ## What's only tested
 | What | How |
