@@ -75,3 +75,73 @@ README.md or NOTES.md names each of these, so I don't count them as bugs. Each c
 5. **With no limits, the defaults can give a useless sample, and only its gap says so.**
    `a 100/4, b 0/1000`, which may merge, draws all 1,004 with a gap of 99.6%. And 2,000 `:any_of` bins of
    one reference record each, with 5 pool records in each of the first 1,000, draw 9 with a gap of 99.75%.
+
+## 2027-01-08, second review, at 94d6399
+I found one new bug, in draws with limits, and none in draws without. The code is as it was for the
+review above, so its two bugs are still open. Tables are written as they are there.
+
+**What I tried,** through callers that aren't committed. Nothing panicked.
+- About 190,000 draws, mostly in pairs that differ in one thing: the order of a list, `:any_of` for
+  `:neighbors`, a target size that's already met, or limits that the draw without them already meets.
+- Acting on what the package says: setting the limits to the gaps in an `:over_limits`, and loosening
+  the trait that's named as what stopped the sample, and then the one that isn't.
+- 34 large tables shaped to be slow, with up to 100,000 bins. None took over about 3 seconds.
+- Adding the package to a new program by `stet add`, running the README's two programs, and proving a
+  claim there about another record type. Also the most extreme seeds and options, and the overlap
+  between the samples of 40,000 consecutive seeds.
+
+### Bug 3: with limits, the order of an `:any_of` list can cut the sample to a sixth, or make it fail
+The table is `ax 12/70, ay 0/8, az 0/290, bw 11/40, bx 0/80, by 0/100, bz 20/80, cw 0/100, cx 17/150,
+cy 15/10, cz 0/10`. The first trait has `:neighbors` a, b, c and a limit of 0.02, and the second has a
+limit of 0.1.
+
+| The second trait's `:any_of` list | Drawn | Gaps |
+|-|-|-|
+| w, y, x, z (and 15 other orders) | 632 | 0.1% and 9.96% |
+| w, x, y, z (and 7 other orders) | **100** | 0.3% and 10% |
+
+Another is `aw 17/0, az 10/80, bw 15/40, bx 0/30, by 0/70, bz 16/0, cw 6/0, cx 0/80, cy 0/70, cz 9/40`,
+with `:any_of` and a limit of 0.05 for both traits.
+
+| The lists | Drawn | Gaps |
+|-|-|-|
+| b, c, a and z, y, x, w | 19 | 4.9% and 4.7% |
+| a, b, c and w, x, y, z | **fails with `:over_limits`** | |
+
+The right answer in each second row is about the first row's size. `:any_of` permits "any of these bins
+with any of the others", so both rows are the same study, and the package's own sample from the first
+is an answer to the second. README.md allows that a larger sample may exist, but 100 isn't close to 632,
+and nothing warns that this order matters. The report blames the second trait's limit.
+
+This isn't bug 1 again: a scratch copy whose search has no budget also draws 100, and also fails.
+
+It's rare. Reordering the lists once changed the size by over 20% in 12 of 10,655 small studies, and
+10 of those were still short by that much with no budget. With 6 by 10 bins, 500 reference records and
+a pool of 5,000, it changed the size by over 10% in 9 of 600.
+
+### Another case of bug 1
+`ax 17/0, ay 22/369, bx 0/247, by 17/117` has `:any_of` for both traits, and a limit of 0.03 on the
+first. With 0.1 on the second it fails, and gives a closest gap of 0.2217. With 0.222 it **fails again,**
+and now gives 0.22296. With 0.223 it draws 529, with a gap of 0.2204, which is within 0.222.
+
+### For the owner to decide
+Each of these follows from a rule or a warning in README.md or NOTES.md, but could hurt a user.
+1. **With limits, permitting more merges can give a far smaller sample.**
+   `ax 0/210, ay 17/200, az 15/0, bx 6/5, by 9/0, bz 19/290`, with `:neighbors` for both and limits of
+   0.02 and 0.05, draws 569. Change the second list to `:any_of`, and it draws 8. The larger sample needs
+   wider cells than the shortages alone call for. Milder cases are common: with 6 by 10 bins, `:any_of`
+   for both drew over 5% fewer than `:neighbors` in 76 of 600 studies. Should a cell be allowed to stay
+   merged in order to meet a limit?
+2. **Limits that a sample already meets can shrink it.** `ax 0/105, ay 11/2, bx 7/4, by 0/252`, with
+   `:neighbors` and then `:any_of`, draws 175 with no limits, and both gaps were under 0.22 for 8 seeds
+   of 10. With limits of 0.22 it draws 7, since `bx` must then give all of its 4 records.
+3. **The gaps in `:over_limits` aren't a safe guide to new limits.** `ax 6/122, ay 0/51, bx 2/335, by 5/0`,
+   with `:neighbors` for both and limits of 0.02 and 0.01, fails with gaps of 0.038 and 0.115. Limits of
+   0.05 and 0.15 then fail with a gap of 0.25, as the other trait is now the tighter. Limits of 0.12 and
+   0.116 do give those gaps, but with 2 records, and the failure never says how small its closest sample is.
+4. **A limit that's in the way may not be named.**
+   `ax 13/0, ay 0/2, az 25/368, bw 4/83, bx 0/130, by 0/155, bz 21/1`, with `:any_of` for both and limits
+   of 0.1 and 0.02, draws 67 and names only the first trait. Raising only the second limit, to 0.03, draws 527.
+5. **A number that isn't put in `Bands` can take gigabytes.** With no limits, 20,000 reference records and
+   a pool of 200,000, spread evenly over 3,000 `:any_of` bins and then 20,000 `:neighbors` (such as
+   counties and dates of birth), took 1.3 GB. With 100,000 neighbors it took 6.2 GB.
