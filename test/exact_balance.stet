@@ -1,0 +1,43 @@
+// Draws from a million records with a limit of 0, which rules out nearly every size, and checks
+// that it takes seconds.
+
+import subsample { Trait }
+
+type Record = [Int; 2]
+
+data Wrong { shape: Text }
+
+fn bin(record: Record, at: Size) -> Text { "{record[at]}" }
+
+fn any_of_trait(at: Size, bins: Size, gap_limit: F64) -> Trait<Record> {
+  Trait<Record> {
+    name: "trait {at}",
+    bin_of: bin(_, at),
+    merges: [:any_of(List.filled_by(bins, number => "{number}"))],
+    gap_limit,
+  }
+}
+
+fn check(shape: Str, reference: [Record], pool: [Record], traits: [Trait<Record>], least: Size) {
+  start = Clock.monotonic()
+  size = subsample.draw(reference, pool, traits, 1).drawn.size
+  time = Clock.monotonic() - start
+  Console.print("{shape}: drew {size} in {time}")
+  if size < least or time > 10s { fail Wrong { shape } }
+}
+
+fn check_counties() {
+  var reference = List<Record>(), pool = List<Record>()
+  for county in 0..3_000 {
+    for sex in 0..2 {
+      reference.grow_by(5 + (7 * county + 3 * sex) % 61, [county, sex])
+      pool.grow_by(20 + (13 * county + 50 * sex) % 293, [county, sex])
+    }
+  }
+
+  (by_county, by_sex) = (any_of_trait(0, 3_000, 0.05), any_of_trait(1, 2, 0.0))
+  check("sex, then county", reference, pool, [by_sex, by_county], 209_899)
+  check("county, then sex", reference, pool, [by_county, by_sex], 209_899)
+}
+
+fn main() { check_counties() }
