@@ -1,6 +1,8 @@
 // Draws from a million records with a limit of 0, which rules out nearly every size, and checks
 // that it takes seconds.
 
+import arrays
+import random
 import subsample { Trait }
 
 type Record = [Int; 2]
@@ -40,4 +42,28 @@ fn check_counties() {
   check("county, then sex", reference, pool, [by_county, by_sex], 209_899)
 }
 
-fn main() { check_counties() }
+// Each trait in turn is to be exact, and is listed first and then last. The pool holds a copy of
+// the reference group, so there's always a sample that large. Its size is prime, so no smaller one
+// is exact.
+fn check_every_order(bins: [Size; 2]) {
+  var rng = random.new(1)
+  reference = List<Record>.filled_by(200_003, _ => {
+    arrays.map(bins, count => min(rng.below(count), rng.below(count)))
+  })
+
+  pool =
+    reference + List<Record>.filled_by(800_000, _ => arrays.map(bins, count => rng.below(count)))
+  for exact in 0..2 {
+    traits =
+      List.filled_by(2, at => any_of_trait(at, bins[at], if at == exact { 0.0 } else { 0.05 }))
+    shape = "{bins[0]} by {bins[1]} bins, exact on the {bins[exact]}"
+    check(shape, reference, pool, traits, reference.size)
+    check("{shape}, swapped", reference, pool, traits.reversed(), reference.size)
+  }
+}
+
+fn main() {
+  check_counties()
+  check_every_order([500, 2])
+  check_every_order([2_000, 7])
+}
