@@ -12,6 +12,9 @@ pub type Bounds {
   // For each trait, how many of its bins have each pair of counts. Even among very many bins there
   // are few pairs, so thousands of sizes can be checked.
   kinds: List<Map<Counts, Int>>,
+  // The traits' positions, beginning with the one that has the fewest pairs. A trait with few bins
+  // rules out sizes one at a time, so it mustn't wait at each for a trait with thousands.
+  quickest_first: List<Size>,
 }
 
 // Only the pool records of these cells can be drawn.
@@ -30,7 +33,9 @@ pub fn Bounds.new(crosstab: Crosstab, cells: [List<Size>]) -> Bounds {
     kind_counts
   })
 
-  Bounds { reference_total: crosstab.reference_tallies.size, kinds }
+  quickest_first =
+    List<Size>.filled_by(kinds.size, axis => axis).sorted_by(axis => kinds[axis].size)
+  Bounds { reference_total: crosstab.reference_tallies.size, kinds, quickest_first }
 }
 
 // Returns the greatest distance whose gap is within a limit, in a sample of this size.
@@ -102,9 +107,9 @@ fn Bounds.is_supplied(self, limits: [F64], size: Size) -> Bool {
 
 // How far over its limit the first trait that has to be over is, or 0 if none has to be.
 fn Bounds.first_excess(self, limits: [F64], size: Size) -> Int {
-  for axis, limit in limits {
-    if limit >= 1.0 { continue }
-    excess = @least_distance(axis, size) - @allowed(limit, size)
+  for axis in @quickest_first {
+    if limits[axis] >= 1.0 { continue }
+    excess = @least_distance(axis, size) - @allowed(limits[axis], size)
     if excess > 0 { return excess }
   }
 
