@@ -1,9 +1,7 @@
 # Notes
 
 ## Open questions about the spec
-- **What if only samples above the cap are within the limits?** A limit of 0 may need 10 records when
-  the cap is 5. Here the cap and the limits both hold, so the draw fails with `:over_limits`, and gives
-  the gaps of the closest sample within the cap. That failure doesn't say that the cap was the cause.
+None.
 
 ## Rules that must always hold
 1. Each final cell gets its proportional count to within one record.
@@ -24,6 +22,7 @@
 13. With no cap, or one that's at least the size I would have got, every draw and report is exactly as
     it was before there were caps.
 14. The sample says that the cap held it back exactly when the study would have drawn more without it.
+15. A failure for my limits blames the cap exactly when the study has a sample without it.
 
 ## Other rules
 - Every cell has its exact share in the pool, before rounding. A sample is never made larger by

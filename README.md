@@ -119,7 +119,9 @@ exactly 300, if your merges can supply them.
 With limits, a sample that's held back can be smaller than the cap, since not every size is within the
 limits. It can be much smaller, if the larger sample came from merges that only its size called for. The
 traits that kept it below the cap are then named too. A small sample has larger gaps from rounding alone,
-and if none is found within both the cap and the limits, `draw` fails with `:over_limits`.
+and if none is found within both the cap and the limits, `draw` fails with `:over_limits`. That
+failure then has a `TightCap`, with the `cap` and the `uncapped_size` that the study draws without it, and
+its message says that the cap was the cause.
 
 A cap that holds the sample back takes up to about twice as long, since the study is first drawn without it.
 
@@ -192,8 +194,8 @@ With limits, the draw differs in these ways. A *combination* is one unmerged bin
   they all have the same chance. Records in different combinations of one cell needn't, and shares are
   rounded to keep the gaps small, so a rare combination may be left out for every seed.
 - **Failure.** If no sample is found within the limits, `draw` fails with `:over_limits`. That has each
-  trait that was over in the closest sample found, with its limit and its gap. Any other failure comes
-  first.
+  trait that was over in the closest sample found, with its limit and its gap, and then the cap, if
+  [that was the cause](#a-cap). Any other failure comes first.
 
 ### How large the sample is
 The very largest sample can be a hard search, so **it's the largest that was found.** A larger one may

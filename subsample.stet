@@ -45,6 +45,9 @@ pub data Options {
   cap: Int? = none,
 }
 
+// A cap that left no sample within the limits, and how many records the study draws without it.
+pub data TightCap { cap: Int, uncapped_size: Size }
+
 pub type Problem =
   | empty_reference
   // A trait's merges list a bin twice. This has the trait's name, and then the bin's.
@@ -56,7 +59,8 @@ pub type Problem =
   // A trait's limit isn't a number from 0 to 1. This has the trait's name, and then the limit.
   | invalid_limit(Text, F64)
   // No sample was found within the limits. These traits were over in the closest one that was.
-  | over_limits(List<OverLimit>)
+  // If the study has a sample with no cap, then the cap was the cause, and this has it too.
+  | over_limits(List<OverLimit>, TightCap?)
   // The cap is less than 1.
   | invalid_cap(Int)
 
@@ -72,12 +76,17 @@ Problem is Shown {
       }
       :invalid_limit(name, limit) =>
         "the limit for {spell(name)} is {limit}, and must be from 0 to 1"
-      :over_limits(traits) => {
+      :over_limits(traits, tight_cap) => {
         gaps = traits.map(over => {
           "{spell(over.trait_name)} has a gap of {over.gap}, over its limit of {over.limit}"
         })
 
-        "no sample was found within the limits: in the closest one found, {gaps.join(", and ")}"
+        cause = tight_cap.map(tight => {
+          " because of the cap of {tight.cap} (the study draws {tight.uncapped_size} without it)"
+        }) else ""
+
+        "no sample was found within the limits{cause}: "
+          + "in the closest one found, {gaps.join(", and ")}"
       }
       :invalid_cap(cap) => "the cap is {cap}, and must be at least 1"
     }
@@ -205,7 +214,7 @@ pub fn draw<Record>(
   claim (fails :invalid_cap(_))
     == (not reference.is_empty() and options.cap is some(cap) and cap < 1)
 
-  claim if fails :over_limits(listed) {
+  claim if fails :over_limits(listed, _) {
     not listed.is_empty() and every over in listed {
       not (over.gap <= over.limit) and any matched in traits {
         matched.name == over.trait_name and identical(matched.gap_limit, some(over.limit))
@@ -213,8 +222,18 @@ pub fn draw<Record>(
     }
   }
 
+  // It blames the cap exactly if the study has a sample without it.
+  claim if fails :over_limits(_, blamed) {
+    if options.cap is some(cap) and draw(reference, pool, traits, seed, no_cap) succeeds {
+      blamed
+        == TightCap { cap, uncapped_size: draw(reference, pool, traits, seed, no_cap).drawn.size }
+    } else {
+      blamed is none
+    }
+  }
+
   // A missed limit never hides a record that has no counterpart.
-  claim if fails :over_limits(_) {
+  claim if fails :over_limits(_, _) {
     options.leave_out_unmatched
       or every record in reference { has_counterpart(record, pool, traits) }
   }
@@ -223,12 +242,15 @@ pub fn draw<Record>(
   decreases Int(options.cap is not none)
 
   if reference.is_empty() { fail :empty_reference }
+
+  var tight_cap: TightCap? = none
   if options.cap is some(cap) {
     if cap < 1 { fail :invalid_cap(cap) }
 
     // A cap can change the merges and the search, so only a draw with none says if it's needed.
     uncapped = draw(reference, pool, traits, seed, Options { ..options, cap: none })
     if uncapped.drawn.size <= cap { return uncapped }
+    tight_cap = TightCap { cap, uncapped_size: uncapped.drawn.size }
   }
 
   // From here on, a cap is one that holds the sample back.
@@ -294,6 +316,6 @@ pub fn draw<Record>(
 
   // The search only proposes. It's the gaps of the records that were drawn that decide.
   over = balance.over_limits(drawn.balance)
-  if not over.is_empty() { fail :over_limits(over) }
+  if not over.is_empty() { fail :over_limits(over, tight_cap) }
   drawn
 }

@@ -1,6 +1,6 @@
 // Draws with a cap on the sample's size.
 
-import subsample { Options, OverLimit, Sample, Unmatched, draw }
+import subsample { Options, OverLimit, Sample, TightCap, Unmatched, draw }
 import ./helpers { any_of, group, letter_trait, neighbors, outline }
 
 const scarce_a = group("a*20 b*200 c*200")
@@ -107,7 +107,22 @@ test "a limit that keeps the sample below the cap is named with it" {
 
 test "a cap that's too small for a limit fails with the closest sample within the cap" {
   over: List<OverLimit> = [OverLimit { trait_name: "letter 1", limit: 0.0, gap: 0.05 }]
-  expect three_bins(5, 1, limit: 0.0) fails :over_limits(over)
+  expect three_bins(5, 1, limit: 0.0) fails :over_limits(over, TightCap {
+    cap: 5,
+    uncapped_size: 40,
+  })
+}
+
+test "a failure that the cap caused gives the cap, and the size without it" {
+  expect drawn_from(three_bins(10, 1, limit: 0.0)) == group("a*5 b*3 c*2")
+  expect three_bins(9, 1, limit: 0.0) fails :over_limits(_, TightCap { cap: 9, uncapped_size: 40 })
+}
+
+test "a failure that the cap didn't cause doesn't mention it" {
+  traits = [letter_trait(0, [], 0.05)]
+  options = Options { leave_out_unmatched: true, cap: each<Int?>(none, 9) }
+  over: List<OverLimit> = [OverLimit { trait_name: "letter 1", limit: 0.05, gap: 0.1 }]
+  expect draw(group("a*90 z*10"), group("a*50"), traits, 1, options) fails :over_limits(over, none)
 }
 
 test "a study that's over its limits with no cap fails with the same gaps" {
@@ -115,7 +130,9 @@ test "a study that's over its limits with no cap fails with the same gaps" {
   traits = [letter_trait(0, [any_of("ab")], 0.1)]
   options = Options { leave_out_unmatched: true, cap: each<Int?>(none, 1) }
   over: List<OverLimit> = [OverLimit { trait_name: "letter 1", limit: 0.1, gap: 0.2 }]
-  expect draw(group("a*2 b*2 z"), group("a*9 b*9"), traits, 1, options) fails :over_limits(over)
+  expect draw(group("a*2 b*2 z"), group("a*9 b*9"), traits, 1, options) fails :over_limits(
+    over, none,
+  )
 }
 
 test "a cap doesn't hide the records that have no counterpart" {

@@ -107,7 +107,7 @@ test "records that are left out count toward the gap" {
   listed = List.filled_by(10, at => Unmatched { position: 90 + at, bins: ["z"] })
   expect without_z(0.05, false) fails :unmatched(listed)
   over: List<OverLimit> = [OverLimit { trait_name: "letter 1", limit: 0.05, gap: 0.1 }]
-  expect without_z(0.05, true) fails :over_limits(over)
+  expect without_z(0.05, true) fails :over_limits(over, none)
 
   sample = without_z(0.1, true)
   expect sample.drawn.size == 50 and sample.unmatched == listed
@@ -140,13 +140,13 @@ test "a failure gives only the traits that were over" {
     OverLimit { trait_name: "letter 3", limit: 0.25, gap: 1.0 },
   ]
 
-  expect draw(group("axp"), group("bxq*9"), traits, 1) fails :over_limits(over)
+  expect draw(group("axp"), group("bxq*9"), traits, 1) fails :over_limits(over, none)
 }
 
 test "a limit of 0 fails with a gap of 1 if the groups share no bin" {
   over: List<OverLimit> = [OverLimit { trait_name: "letter 1", limit: 0.0, gap: 1.0 }]
   expect draw(group("a"), group("b"), [letter_trait(0, [any_of("ab")], 0.0)], 1) fails :over_limits(
-    over
+    over, none,
   )
 }
 
@@ -162,7 +162,7 @@ fn half_of_the_bins(gap_limit: F64) -> Sample {
 test "a pool with half of the bins is drawn whole, or not at all" {
   expect half_of_the_bins(0.5).drawn.size == 5_000
   over: List<OverLimit> = [OverLimit { trait_name: "number", limit: 0.4, gap: 0.5 }]
-  expect half_of_the_bins(0.4) fails :over_limits(over)
+  expect half_of_the_bins(0.4) fails :over_limits(over, none)
 }
 
 test "a limit that isn't from 0 to 1 is refused" {

@@ -1,4 +1,4 @@
-import subsample { Merge, Options, OverLimit, Problem, Trait, Unmatched, draw }
+import subsample { Merge, Options, OverLimit, Problem, TightCap, Trait, Unmatched, draw }
 import ./helpers { any_of, group, letter_trait }
 
 test "the report shows the bottlenecks, the balance and who was left out" {
@@ -78,10 +78,17 @@ test "a problem with limits gives them in full, and says that its gaps are the c
     OverLimit { trait_name: "", limit: 0.02, gap: 0.02001 },
   ]
 
-  expect message(:over_limits(over))
+  expect message(:over_limits(over, none))
     == "no sample was found within the limits: in the closest one found, "
       + "age has a gap of 0.1, over its limit of 0.05, "
       + `and "" has a gap of 0.02001, over its limit of 0.02`
+}
+
+test "a missed limit says if the cap was the cause, with both numbers" {
+  over: List<OverLimit> = [OverLimit { trait_name: "age", limit: 0.0, gap: 0.05 }]
+  expect message(:over_limits(over, TightCap { cap: 9, uncapped_size: 40 }))
+    == "no sample was found within the limits because of the cap of 9 (the study draws 40 without it): "
+      + "in the closest one found, age has a gap of 0.05, over its limit of 0"
 }
 
 test "a problem with the cap gives it" {

@@ -1,7 +1,7 @@
 // Checks draws from random studies against the rules, by plain searches of the records themselves.
 
 import random
-import subsample { Cell, Merge, Options, Problem, Sample, Shortage, Unmatched, draw }
+import subsample { Cell, Merge, Options, Problem, Sample, Shortage, TightCap, Unmatched, draw }
 import ./helpers { letter_trait, letters }
 
 data Study {
@@ -370,8 +370,17 @@ fn Study.check_fineness(self, cell: Cell, goal: Goal) {
   })
 }
 
+// The cap, if the study draws more without it.
+fn Study.tight_cap(self) -> TightCap? {
+  cap = try @options.cap
+  uncapped = Study { ..self, options: Options { ..@options, cap: none } }
+  uncapped_size = uncapped.run().drawn.size catch _ { return none }
+  if uncapped_size > cap { TightCap { cap, uncapped_size } } else { none }
+}
+
 fn Study.check_failure(self, problem: Problem) {
-  :over_limits(traits) = problem else panic("some record matches, and the limits are valid")
+  :over_limits(traits, blamed) = problem else panic("some record matches, and the limits are valid")
+  expect blamed == @tight_cap()
   expect not traits.is_empty()
   for over in traits {
     expect any at in 0..@merges.size {
