@@ -504,3 +504,23 @@ test "studies with a cap and every kind of outcome keep the rules" {
   expect limited.count(sample => sample.capped_at == sample.drawn.size) > 20
   expect limited.any(sample => sample.capped_at is some(cap) and sample.drawn.size < cap)
 }
+
+// Each combination's count, the number of cells and the traits that are named, or else the failure.
+fn Study.counts(self) -> (List<Text>, Size, List<Text>) {
+  (drawn, cells, _, named) = @outcome(7)
+  (drawn, cells.size, named)
+}
+
+test "with limits, the order of an any-of list changes no count" {
+  seed = each(0..150)
+  var study = limited_study(seed, each(Shape.ordinary, Shape.many_bins)), rng = random.new(seed)
+  if rng.chance(0.5) { study.options.cap = rng.between(1, 30) }
+  counts = study.counts()
+  for edit merges in study.merges {
+    for edit merge in merges {
+      if edit merge is :any_of(listed) { rng.shuffle(edit listed) }
+    }
+  }
+
+  expect study.counts() == counts
+}
