@@ -276,9 +276,14 @@ pub fn draw<Record>(
     none
   }
 
-  size = plan?.size else min(options.target_size, options.cap else options.target_size)
-  preferences = plan?.preferences else cells.Preferences(counted, search.finest_first(limits))
-  blocks = cells.form(counted, minimum, size, preferences)
+  size = min(options.target_size, options.cap else options.target_size)
+  guide: cells.Guide = if plan is some(planned) {
+    :planned(planned.cell_of)
+  } else {
+    :finest(cells.Preferences(counted, search.finest_first(limits)))
+  }
+
+  blocks = cells.form(counted, minimum, size, guide)
   if blocks.is_empty() {
     fail :nothing_matches(sample.list_unmatched(counted, List.filled(reference.size, none)))
   }

@@ -4,6 +4,7 @@
 // no part would be sparse. Working downward keeps each cell a whole block of the table, with some
 // bins of each trait, and it merges bins only in the corner of the table that needs it.
 
+import graph { UnionFind }
 import random { Rng }
 import ./axis { family_is_unbroken }
 import ./crosstab { Crosstab }
@@ -11,7 +12,7 @@ import ./cuts { Needs, Slab, can_stand, unpeeled }
 import ./quota { Counts }
 import ./rules { covers, is_permitted }
 
-part cells/widest, cells/splits, cells/names, proofs/cells
+part cells/widest, cells/splits, cells/planned, cells/names, proofs/cells
 
 // The tallies of one final cell, and the names of its bins for each trait.
 pub data Block { tallies: List<Size>, bins: List<List<Text>> }
@@ -31,6 +32,9 @@ pub fn Preferences.new(crosstab: Crosstab, take finest_first: List<Size>) -> Pre
     demand: crosstab.axes.map(axis => List<Int>.filled(axis.bins.size, 0)),
   }
 }
+
+// Cells are divided as far as they can be, or else as a plan says, by giving each tally's cell.
+pub type Guide = finest(Preferences) | planned(List<Size?>)
 
 // Whether a block's bins are a permitted merge, and cover its own tallies and no others.
 pub spec fn is_named_rightly(crosstab: Crosstab, tallies: [Size], bins: [List<Text>]) -> Bool {
@@ -57,12 +61,7 @@ pub spec fn has_pool(crosstab: Crosstab, cell: [Size]) -> Bool {
 }
 
 // Returns the final cells, in the order of their bins. Each has records of both groups.
-pub fn form(
-  crosstab: Crosstab,
-  minimum: Counts,
-  target_size: Size,
-  preferences: Preferences,
-) -> List<Block> {
+pub fn form(crosstab: Crosstab, minimum: Counts, target_size: Size, guide: Guide) -> List<Block> {
   claim every block in result { is_named_rightly(crosstab, block.tallies, block.bins) }
   claim are_apart(result)
   claim if minimum.pool > 0 {
@@ -75,7 +74,7 @@ pub fn form(
     }
   }
 
-  var finished = final_cells(crosstab, minimum, target_size, preferences)
+  var finished = final_cells(crosstab, minimum, target_size, guide)
   finished.sort_by(tallies => crosstab.tallies[tallies[0]].bins[..])
 
   var blocks = List<Block>()
@@ -87,12 +86,12 @@ pub fn form(
   blocks
 }
 
-// Divides each of the widest cells as far as it can.
+// Divides each of the widest cells.
 pub fn final_cells(
   crosstab: Crosstab,
   minimum: Counts,
   target_size: Size,
-  preferences: Preferences,
+  guide: Guide,
 ) -> List<List<Size>> {
   claim if minimum.pool > 0 {
     every cell in result { has_pool(crosstab, cell) }
@@ -134,18 +133,18 @@ pub fn final_cells(
     }
 
     prove available[at].pool > 0
-    finished.append(refine(crosstab, cell, needs, preferences, edit ties))
+    finished.append(refine(crosstab, cell, needs, guide, edit ties))
   }
 
   finished
 }
 
-// Divides a cell as far as it can, and returns the parts that have reference records.
+// Divides a cell as the guide says, and returns the parts that have reference records.
 fn refine(
   crosstab: Crosstab,
   widest: [Size],
   needs: Needs,
-  preferences: Preferences,
+  guide: Guide,
   edit ties: Rng,
 ) -> List<List<Size>> {
   proved require is_block(crosstab, widest), has_pool(crosstab, widest)
@@ -176,11 +175,12 @@ fn refine(
     }
 
     if crosstab.counts(cell).reference == 0 { continue }
-    if divide(crosstab, cell, needs, preferences, edit ties) is some(parts) {
-      pending.append(parts)
-    } else {
-      finished.push(cell)
+    divided = match guide {
+      :finest(preferences) => divide(crosstab, cell, needs, preferences, edit ties)
+      :planned(cell_of) => divide_as_planned(crosstab, cell, cell_of)
     }
+
+    if divided is some(parts) { pending.append(parts) } else { finished.push(cell) }
   }
 
   finished

@@ -15,8 +15,8 @@ import ./quota { Counts }
 
 pub data Plan {
   size: Size,
-  // What its cells were formed with.
-  preferences: Preferences,
+  // Each tally's cell, if it's in one.
+  cell_of: List<Size?>,
   // How many records each tally gives.
   counts: List<Int>,
   // The positions of the traits whose limits kept it from being larger, or that it's over.
@@ -25,7 +25,7 @@ pub data Plan {
 
 // The best counts that were found for one size, their gaps, and how far those are over the limits
 // in all.
-type Trial { preferences: Preferences, allotment: Allotment, gaps: List<F64>, excess: F64 }
+type Trial { allotment: Allotment, gaps: List<F64>, excess: F64 }
 
 fn Trial.is_within(self) -> Bool { @excess == 0.0 }
 
@@ -65,7 +65,11 @@ pub fn plan(crosstab: Crosstab, minimum: Counts, limits: [F64], cap: Int? = none
 
   (sorted, positions) = crosstab.sorted()
   planned = try plan_sorted(sorted, minimum, limits, cap)
-  Plan { ..planned, counts: positions.map(at => planned.counts[at]) }
+  Plan {
+    ..planned,
+    cell_of: positions.map(at => planned.cell_of[at]),
+    counts: positions.map(at => planned.counts[at]),
+  }
 }
 
 fn plan_sorted(crosstab: Crosstab, minimum: Counts, limits: [F64], cap: Int?) -> Plan? {
@@ -101,8 +105,13 @@ fn plan_sorted(crosstab: Crosstab, minimum: Counts, limits: [F64], cap: Int?) ->
   }
 
   var counts = List<Int>.filled(crosstab.tallies.size, 0)
-  for portion in allotment.portions { counts[portion.tally] = portion.gives.count }
-  Plan { size: allotment.size, preferences: best.preferences, counts, stopped_by }
+  var cell_of = List<Size?>.filled(crosstab.tallies.size, none)
+  for portion in allotment.portions {
+    counts[portion.tally] = portion.gives.count
+    cell_of[portion.tally] = portion.cell
+  }
+
+  Plan { size: allotment.size, cell_of, counts, stopped_by }
 }
 
 // The largest size that's known to have a sample within the limits, or 0.
@@ -180,13 +189,13 @@ fn Search.try_size(self, size: Size, limits: [F64]) -> Trial {
   var preferences = Preferences(@crosstab, finest_first(@limits))
   var closest: Trial? = none, last_cells = List<List<Size>>()
   for _ in 0..@rounds {
-    formed = cells.final_cells(@crosstab, @minimum, size, preferences)
+    formed = cells.final_cells(@crosstab, @minimum, size, :finest(copy preferences))
     if formed == last_cells { break }
 
     var lot = random.new(0)
     start = Allotment.new(@crosstab, formed, size, edit lot)
     repaired = balancing.repair(@crosstab, start, @allowed(limits, size))
-    trial = @judge(repaired, preferences, limits)
+    trial = @judge(repaired, limits)
     if trial.is_within() { return trial }
 
     if trial.excess < (closest?.excess else F64.infinity()) { closest = trial }
@@ -203,12 +212,12 @@ fn Search.try_size(self, size: Size, limits: [F64]) -> Trial {
   closest else panic("there's at least one round")
 }
 
-fn Search.judge(self, candidate: Candidate, preferences: Preferences, limits: [F64]) -> Trial {
+fn Search.judge(self, candidate: Candidate, limits: [F64]) -> Trial {
   (reference_total, size) = (@crosstab.reference_tallies.size, candidate.allotment.size)
   gaps = candidate.distances.map(distance => gap_of(distance, reference_total, size))
   var excess = 0.0
   for axis, gap in gaps { excess += max(gap - limits[axis], 0.0) }
-  Trial { preferences, allotment: candidate.allotment, gaps, excess }
+  Trial { allotment: candidate.allotment, gaps, excess }
 }
 
 fn Search.traits_over(self, gaps: [F64]) -> Set<Size> {

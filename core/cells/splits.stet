@@ -46,6 +46,36 @@ fn split_off(crosstab: Crosstab, cell: [Size], axis: Size, peeled: Set<Size>) ->
   groups.values()
 }
 
+// Makes one part of these bins, and another of the rest.
+fn split_apart(crosstab: Crosstab, cell: [Size], axis: Size, bins: Set<Size>) -> List<List<Size>> {
+  proved require is_block(crosstab, cell), axis < crosstab.axes.size
+  proved require every at in cell { not is_ordered(crosstab, at, axis) }
+  claim divides_into(crosstab, cell, result)
+
+  groups = cell.group_by(at => bins.has(crosstab.bin(at, axis)))
+  prove every at in cell {
+    at < crosstab.tallies.size and groups.has(bins.has(crosstab.number(at, axis)))
+  }
+
+  prove every key, group in groups {
+    identical(group, cell.filter(at => bins.has(crosstab.number(at, axis)) == key))
+  }
+
+  prove every key, group in groups { is_block(crosstab, group) } by {
+    prove every tally: Size {
+      group.has(tally) == (cell.has(tally) and bins.has(crosstab.number(tally, axis)) == key)
+    }
+
+    part_is_block(crosstab, cell, group, axis)
+  }
+
+  prove every tally: Size { placements(groups.values(), tally) == cell.count_of(tally) } by {
+    sum_by_groups(cell, at => bins.has(crosstab.number(at, axis)), groups, at => Int(at == tally))
+  }
+
+  groups.values()
+}
+
 // Makes one part of the bins before this one, and another of the rest.
 fn split_at(crosstab: Crosstab, cell: [Size], axis: Size, first_bin: Size) -> List<List<Size>> {
   proved require is_block(crosstab, cell), axis < crosstab.axes.size
