@@ -131,6 +131,16 @@ fn add(edit bins: List<Bin>, edit numbers: Map<Text, Size>, take bin: Bin) {
   bins.push(bin)
 }
 
+// Returns the same bins and merges, with each any-of list in the order of its labels.
+pub fn Axis.sorted(self) -> Axis {
+  merges: List<Merge> = @bins.chunks_by(bin => bin.family).map(family => {
+    labels = family.map(bin => bin.label)
+    if family[0].is_ordered { Merge.neighbors(labels) } else { Merge.any_of(labels.sorted()) }
+  })
+
+  Axis.new(@name, merges, Set()) catch _ { panic("no two bins have one label") }
+}
+
 pub fn Axis.number(self, label: Str) -> Size {
   claim result < @bins.size and @bins[result].label == label
 

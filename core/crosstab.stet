@@ -244,18 +244,20 @@ fn name_bins<Record>(record: Record, traits: [Trait<Record>]) -> List<Text> {
 }
 
 // Returns the same table with its tallies in the order of their bins, and each tally's new
-// position. A large table is several times quicker to go through in that order.
+// position. A large table is several times quicker to go through in that order. It's the same table
+// however the records or the any-of lists were ordered, so neither can change what's found in it.
 pub fn Crosstab.sorted(self) -> (Crosstab, List<Size>) {
-  order = List<Size>.filled_by(@tallies.size, at => at).sorted_by(at => @tallies[at].bins[..])
+  axes = @axes.map(axis => axis.sorted())
+  bins = List.filled_by(@tallies.size, at => number_bins(axes, @labels(at)))
+  order = List<Size>.filled_by(@tallies.size, at => at).sorted_by(at => bins[at][..])
   var positions = List<Size>.filled(order.size, 0)
   for position, at in order { positions[at] = position }
 
   reference_tallies = @reference_tallies.map(at => positions[at])
   pool_tallies = @pool_tallies.map(at => positions[at])
-  var tallies =
-    order.map(at => Tally { bins: @tallies[at].bins, counts: Counts { reference: 0, pool: 0 } })
+  var tallies = order.map(at => Tally { bins: bins[at], counts: Counts { reference: 0, pool: 0 } })
   count_records(edit tallies, reference_tallies, pool_tallies)
-  (Crosstab { axes: @axes, tallies, reference_tallies, pool_tallies }, positions)
+  (Crosstab { axes, tallies, reference_tallies, pool_tallies }, positions)
 }
 
 // Returns the names of a tally's bins, one for each trait.

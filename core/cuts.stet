@@ -11,7 +11,7 @@ pub data Slab { bin: Size, counts: Counts }
 pub data Needs { reference: Size, pool: Size, sample_size: Size, reference_total: Size }
 
 // A part with no reference records is never sparse, since nothing is drawn from it.
-fn is_sparse(counts: Counts, needs: Needs) -> Bool {
+pub fn is_sparse(counts: Counts, needs: Needs) -> Bool {
   if counts.reference == 0 { return false }
   counts.reference < needs.reference
     or counts.pool < needs.pool

@@ -11,7 +11,10 @@ import ./balancing { Candidate }
 import ./bounds { Bounds }
 import ./cells { Preferences }
 import ./crosstab { Crosstab }
+import ./dividing { Cell, Divider }
 import ./quota { Counts }
+
+part search/trials
 
 pub data Plan {
   size: Size,
@@ -23,18 +26,19 @@ pub data Plan {
   stopped_by: Set<Size>,
 }
 
-// The best counts that were found for one size, their gaps, and how far those are over the limits
-// in all.
-type Trial { allotment: Allotment, gaps: List<F64>, excess: F64 }
-
-fn Trial.is_within(self) -> Bool { @excess == 0.0 }
-
 type Search {
   crosstab: read Crosstab,
   minimum: Counts,
+  // The same for each tally, but no more than every permitted merge could give its cell.
+  minimums: List<Counts>,
+  // How many reference records are in cells.
+  matched: Size,
   limits: List<F64>,
+  finest_first: List<Size>,
   // How many sets of cells to try for each size.
   rounds: Int,
+  // How many finer sets of cells to try at the size that's drawn.
+  refinements: Size,
   bounds: Bounds,
   // The most that the pool could supply with every permitted merge, or the cap if that's less.
   ceiling: Size,
@@ -43,7 +47,7 @@ type Search {
   // The largest trial that's within the limits, or else the closest.
   best: Trial? = none,
 }
-  claim if @best is some(best) { best.allotment.size <= @ceiling }
+  claim if @best is some(best) { best.size() <= @ceiling }
 
 // How many sizes a search tries, and how many sets of cells for each. A larger table gets fewer,
 // since they take longer. The budget is counted in tallies and bins, and not in time, so that every
@@ -51,6 +55,7 @@ type Search {
 const most_sizes = 100
 const fewest_sizes = 10
 const most_rounds = 4
+const most_refinements = 400
 const work_budget = 2_000_000
 
 // A tighter limit is kept finer, and equal limits go by the traits' order.
@@ -83,12 +88,27 @@ fn plan_sorted(crosstab: Crosstab, minimum: Counts, limits: [F64], cap: Int?) ->
   budget = (affordable / rounds).clamp(fewest_sizes, most_sizes)
 
   available = widest.map(cell => crosstab.counts(cell))
-  supplied = quota.largest_size(available, available.sum(counts => counts.reference))
+  var minimums = List.filled(crosstab.tallies.size, minimum)
+  for at, cell in widest {
+    for tally in cell {
+      minimums[tally] = Counts {
+        reference: min(minimum.reference, available[at].reference),
+        pool: min(minimum.pool, available[at].pool),
+      }
+    }
+  }
+
+  matched: Size = available.sum(counts => counts.reference)
+  supplied = quota.largest_size(available, matched)
   var search = Search {
     crosstab,
     minimum,
+    minimums,
+    matched,
     limits: copy limits,
+    finest_first: finest_first(limits),
     rounds,
+    refinements: min(affordable / 4, most_refinements),
     bounds: Bounds.new(crosstab, widest),
     ceiling: min(supplied, cap else supplied),
   }
@@ -97,26 +117,27 @@ fn plan_sorted(crosstab: Crosstab, minimum: Counts, limits: [F64], cap: Int?) ->
   if search.found() == 0 { search.sweep(:closer, search.tried.size + budget / 2) }
 
   best = search.best else panic("a size is tried even if the limits rule them all out")
-  var allotment = copy best.allotment, stopped_by = search.traits_over(best.gaps)
+  size = best.size()
+  var formed = copy best.cells, counts = search.given(best.candidate)
   if best.is_within() {
-    allotment =
-      balancing.polish(crosstab, allotment, search.allowed(limits, allotment.size)).allotment
-    stopped_by = search.stopped_by()
+    finer = search.refine(best)
+    allowed = search.allowed(limits, size)
+    counts = search.given(balancing.polish(crosstab, finer.candidate.allotment, allowed))
+    formed = search.divider(size, counts).divide_freely(finer.cells)
   }
 
-  var counts = List<Int>.filled(crosstab.tallies.size, 0)
   var cell_of = List<Size?>.filled(crosstab.tallies.size, none)
-  for portion in allotment.portions {
-    counts[portion.tally] = portion.gives.count
-    cell_of[portion.tally] = portion.cell
+  for at, cell in formed {
+    for tally in cell { cell_of[tally] = at }
   }
 
-  Plan { size: allotment.size, cell_of, counts, stopped_by }
+  stopped_by = if best.is_within() { search.stopped_by() } else { search.traits_over(best.gaps) }
+  Plan { size, cell_of, counts, stopped_by }
 }
 
 // The largest size that's known to have a sample within the limits, or 0.
 fn Search.found(self) -> Size {
-  if @best is some(best) and best.is_within() { best.allotment.size } else { 0 }
+  if @best is some(best) and best.is_within() { best.size() } else { 0 }
 }
 
 // Which sizes a sweep tries: those that could be within the limits, or, once that has failed, those
@@ -179,47 +200,6 @@ fn Search.attempt(edit self, size: Size) -> Bool {
   is_within
 }
 
-// Returns the first trial of this size that meets these limits, or else the closest.
-//
-// A bin that's short in one part of the table may have records to spare in another. So after each
-// miss, the bins that came out short are preferred as stand-ins, and the cells are formed again.
-fn Search.try_size(self, size: Size, limits: [F64]) -> Trial {
-  claim result.allotment.size == size
-
-  var preferences = Preferences(@crosstab, finest_first(@limits))
-  var closest: Trial? = none, last_cells = List<List<Size>>()
-  for _ in 0..@rounds {
-    formed = cells.final_cells(@crosstab, @minimum, size, :finest(copy preferences))
-    if formed == last_cells { break }
-
-    var lot = random.new(0)
-    start = Allotment.new(@crosstab, formed, size, edit lot)
-    repaired = balancing.repair(@crosstab, start, @allowed(limits, size))
-    trial = @judge(repaired, limits)
-    if trial.is_within() { return trial }
-
-    if trial.excess < (closest?.excess else F64.infinity()) { closest = trial }
-    last_cells = formed
-    var at = 0
-    for edit bins in preferences.demand {
-      for edit demand in bins {
-        demand -= repaired.surpluses[at]
-        at += 1
-      }
-    }
-  }
-
-  closest else panic("there's at least one round")
-}
-
-fn Search.judge(self, candidate: Candidate, limits: [F64]) -> Trial {
-  (reference_total, size) = (@crosstab.reference_tallies.size, candidate.allotment.size)
-  gaps = candidate.distances.map(distance => gap_of(distance, reference_total, size))
-  var excess = 0.0
-  for axis, gap in gaps { excess += max(gap - limits[axis], 0.0) }
-  Trial { allotment: candidate.allotment, gaps, excess }
-}
-
 fn Search.traits_over(self, gaps: [F64]) -> Set<Size> {
   Set.of(List<Size>.filled_by(gaps.size, axis => axis).filter(axis => gaps[axis] > @limits[axis]))
 }
@@ -252,8 +232,4 @@ fn Search.stopped_by(self) -> Set<Size> {
   }
 
   traits
-}
-
-fn Search.allowed(self, limits: [F64], size: Size) -> List<Int> {
-  limits.map(limit => @bounds.allowed(limit, size))
 }
