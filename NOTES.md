@@ -6,7 +6,10 @@ None.
 ## Rules that must always hold
 1. Each final cell gets its proportional count to within one record.
 2. No record is drawn twice.
-3. Bins merge only in ways that I permitted, and only to help a sparse cell.
+3. Bins merge only in ways that I permitted, and only to help a sparse cell or, with limits, to meet
+   them. Where finer cells are found that meet the limits at the same size, those are used. The tightest
+   trait, which is the first among equals, merges only for a cell that's below a minimum or can't supply
+   its share of the size drawn.
 4. Reference records with no counterpart in the pool are listed, never quietly dropped.
 5. With no limits, the sample is as large as its cells can supply, up to my cap. In every draw, the
    bottlenecks are the cells that couldn't supply their share of a sample one record larger.
@@ -14,8 +17,8 @@ None.
    chance. With limits, every pool record of a combination has.
 7. No sample comes back with a gap above a limit that I set, whatever the seed.
 8. With limits, a combination gives its own share, rounded down, or all that it has.
-9. With limits, the size, the cells and each combination's count are the same for every seed and
-   every order of the records.
+9. With limits, the size, the cells and each combination's count are the same for every seed, every
+   order of the records and every order of an `:any_of` list.
 10. The cap, or at least one trait or one cell, is named as what stopped the sample.
 11. With no limits and no cap, every draw and report is exactly as it was before there were limits.
 12. No sample has more records than my cap.
@@ -43,7 +46,7 @@ None.
 - The cells don't depend on the order of the records. Which records a seed draws does.
 - A cell that's still sparse after every permitted merge is kept, if it has any pool record.
 - A pool record in a bin that the reference group lacks is drawn only if that bin was merged to help
-  a sparse cell.
+  a sparse cell, or to meet a limit.
 - A sparse bin tends to join its nearer and smaller neighbor. With one trait, a list's only bin with
   reference records gets the shortest run that's enough. In an `:any_of` list, sparse bins join each
   other first, and then the smallest bins that are enough. This is a greedy choice, and it isn't
@@ -60,13 +63,13 @@ None.
 - A combination's share, like a cell's, is taken among the reference records that are in cells.
 - A trait stopped the sample if it was over its limit at the next larger size that was tried or ruled
   out, or if lifting its limit alone was found to give a larger sample.
-- With limits, a sparse bin may join a further or larger bin than usual, if that one is short
-  elsewhere in the table and the usual merges miss the limits.
+- With limits, a sparse bin may join a further or larger bin than usual, if the usual merges miss the
+  limits.
 - Within the limits, the remainder of each cell goes where it evens out the traits, limited or not.
 - The report prints a limit and its gap with as many decimal places as the limit needs.
 - The closest sample is the one whose gaps are over their limits by the least in total.
-- A tighter trait doesn't merge just to give a larger sample. The looser trait merges first, so its
-  limit can stop the draw while the tighter one still has room.
+- The tightest trait doesn't merge just to give a larger sample. The others merge first, so their
+  limits can stop the draw while it still has room.
 - A cap that holds the sample back gives as many records as can be drawn up to it. A target size above
   the cap counts as the cap, and a cell's capacity is still what its pool could supply.
 - A cap of less than 1 is refused after an empty reference group, and before any other failure.

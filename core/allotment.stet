@@ -21,12 +21,14 @@ pub type Allotment {
 // to those that are furthest below the reference group's mix, and then to all that have records to
 // spare. With one trait, no other way to fill these cells has a smaller gap.
 //
-// `lot` breaks ties.
+// `lot` breaks ties. If `earlier` has a count for each tally, such as a sample of nearly this size
+// gave, then the remainder goes toward those counts before all that.
 pub fn Allotment.new(
   crosstab: Crosstab,
   cells: [List<Size>],
   size: Size,
   edit lot: Rng,
+  earlier: [Int] = [],
 ) -> Allotment {
   require can_supply_all(crosstab, cells, size)
   claim result.size == size
@@ -51,6 +53,7 @@ pub fn Allotment.new(
     })
   }
 
+  if not earlier.is_empty() { allotment.follow(earlier) }
   allotment.round_up(crosstab, edit lot)
   allotment.fill(cells, edit lot)
   allotment
@@ -65,6 +68,16 @@ fn can_supply_all(crosstab: Crosstab, cells: [List<Size>], size: Size) -> Bool {
 
 // How many more cells can have their shares rounded up.
 fn Allotment.round_ups_left(self) -> Int { @size - @cells.sum(cell => max(cell.least, cell.count)) }
+
+// Raises each combination toward an earlier count, until its cell has its share, rounded down.
+fn Allotment.follow(edit self, earlier: [Int]) {
+  for at in 0..@portions.size {
+    portion = @portions[at]
+    cell = @cells[portion.cell]
+    records = min(earlier[portion.tally] - portion.gives.count, cell.least - cell.count)
+    if records > 0 { @add(at, records) }
+  }
+}
 
 // Adds a record to each combination that's below the reference group's mix, while there's room.
 fn Allotment.round_up(edit self, crosstab: Crosstab, edit lot: Rng) {

@@ -1,12 +1,12 @@
 import ../tests/helpers { group, letter_trait }
 
 // Each cell is a word of the bins that it has.
-fn allot(reference: Str, pool: Str, cells: Str, size: Size) -> Allotment {
+fn allot(reference: Str, pool: Str, cells: Str, size: Size, earlier: [Int] = []) -> Allotment {
   counted = crosstab.tabulate(group(reference), group(pool), [letter_trait(0)])
   tallies = List<Size>.filled_by(counted.tallies.size, at => at)
   var lot = random.new(each(0..5))
   blocks = cells.words().map(bins => tallies.filter(at => bins.contains(counted.labels(at)[0])))
-  Allotment.new(counted, blocks, size, edit lot)
+  Allotment.new(counted, blocks, size, edit lot, earlier)
 }
 
 fn Allotment.counts(self) -> List<Int> { @portions.map(portion => portion.gives.count) }
@@ -26,6 +26,11 @@ test "a cell isn't rounded up twice" {
 
 test "the remainder is spread by what each combination has to spare" {
   expect allot("a*10", "a*2 b*30 c*10", "abc", 10).counts() == [2, 6, 2]
+}
+
+test "the remainder follows earlier counts, as far as the shares allow" {
+  expect allot("a*10", "a*2 b*30 c*10", "abc", 10, [2, 1, 7]).counts() == [2, 1, 7]
+  expect allot("a*5 b*3 c*2", "a*2 b*20 c*20", "ab c", 10, [0, 1, 20]).counts() == [2, 6, 2]
 }
 
 test "records can be handed over only as far as the shares allow" {

@@ -91,15 +91,21 @@ fn Divider.free_division(self, cell: Cell) -> List<Cell>? {
 // Divides cells along the tightest trait, until it's merged only where a part would be sparse.
 // Returns the parts that have reference records.
 pub fn Divider.keep_fine(self, take cells: List<Cell>) -> List<Cell> {
+  @keep_fine_by(cells, _ => 0)
+}
+
+// `choose(n)` picks which of n cuts to make, where the first is the one that fits the counts best.
+pub fn Divider.keep_fine_by(self, take cells: List<Cell>, choose: fn(Int) -> Int) -> List<Cell> {
   var finished = List<Cell>(), pending = cells
   while pending.pop() is some(cell) {
     if @crosstab.counts(cell).reference == 0 { continue }
 
     strips = @slice(cell, @finest_first[0])
-    if @cuts(strips, @finest_first[0]).first() is some(cut) {
-      pending.append(halves(strips, cut))
-    } else {
+    cuts = @cuts(strips, @finest_first[0])
+    if cuts.is_empty() {
       finished.push(cell)
+    } else {
+      pending.append(halves(strips, cuts[choose(cuts.size)]))
     }
   }
 

@@ -31,7 +31,8 @@ type Search {
   minimum: Counts,
   // The same for each tally, but no more than every permitted merge could give its cell.
   minimums: List<Counts>,
-  // How many reference records are in cells.
+  // The cells with every permitted merge, and how many reference records they have.
+  widest: List<Cell>,
   matched: Size,
   limits: List<F64>,
   finest_first: List<Size>,
@@ -104,6 +105,7 @@ fn plan_sorted(crosstab: Crosstab, minimum: Counts, limits: [F64], cap: Int?) ->
     crosstab,
     minimum,
     minimums,
+    widest,
     matched,
     limits: copy limits,
     finest_first: finest_first(limits),

@@ -17,7 +17,7 @@ test "a larger size is found beyond a long run of sizes that fail" {
   // Up to 220 records, the second trait takes all of the shortage. Past that, both share it.
   traits = [letter_trait(0, [any_of("ab")]), letter_trait(1, [any_of("xy")])]
   counted = crosstab.tabulate(group("ax ay bx by"), group("ax*10 ay*100 bx*100 by*100"), traits)
-  expect plan(counted, minimum, [0.1, 0.1])?.size == 70
+  expect plan(counted, minimum, [0.1, 0.1])?.size == 75
   expect plan(counted, minimum, [0.11, 0.11])?.size == 282
 }
 

@@ -78,14 +78,14 @@ fn main() {
     "a few full cells",
     [(8, 0.02), (12, 0.05), (2, 0.05)],
     listed => :neighbors(listed),
-    295_000,
+    380_000,
   )
   check("a limit of 0", [(8, 0.0), (12, 0.1), (2, 1.0)], listed => :any_of(listed), 400_000)
   check(
     "mostly sparse",
     [(100, 0.02), (50, 0.05), (20, 0.05), (10, 0.05)],
     listed => :neighbors(listed),
-    195_000,
+    380_000,
   )
   check("one trait of many bins", [(200_000, 0.2)], listed => :any_of(listed), 415_000)
   check("a cap", [(8, 0.02), (12, 0.05), (2, 0.05)], listed => :neighbors(listed), 300, cap: 300)

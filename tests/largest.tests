@@ -2,7 +2,7 @@
 // the tightest trait, and every way to fill the cells.
 
 import random
-import subsample { Merge, Options, draw }
+import subsample { Merge, Options, Sample, draw }
 import ./helpers { any_of, letter_trait, letters, neighbors }
 
 // The limits are in rising order, so a draw with none has the same cells at each size.
@@ -53,7 +53,11 @@ fn Study.target_layout(self, size: Size) -> Layout? {
   plain = draw(@reference, @pool, traits, 1, options) catch _ { return none }
   if plain.drawn.size < size { return none }
 
-  plain.cells.map(cell => @combinations().filter(record => {
+  @layout(plain)
+}
+
+fn Study.layout(self, sample: Sample) -> Layout {
+  sample.cells.map(cell => @combinations().filter(record => {
     every at, bins in cell.bins { bins.has(record[at..at + 1]) }
   }))
 }
@@ -200,11 +204,13 @@ fn Study.largest(self, most: Size, uncapped_size: Size = 0) -> Int {
   0
 }
 
-fn Study.drawn(self, cap: Int? = none) -> Int {
+fn Study.run(self, cap: Int? = none) -> Sample? {
   traits = List.filled_by(@merges.size, at => letter_trait(at, @merges[at], @limits[at]))
   options = Options { min_pool: @min_pool, leave_out_unmatched: true, cap }
-  draw(@reference, @pool, traits, 1, options).drawn.size catch _ { 0 }
+  draw(@reference, @pool, traits, 1, options) catch _ { none }
 }
+
+fn Study.drawn(self, cap: Int? = none) -> Int { @run(cap)?.drawn.size else 0 }
 
 // A draw can do better, with cells that are between the two kinds. rules.tests checks those.
 test "small studies get at least the largest sample that wide cells or a target size's allow" {
@@ -217,5 +223,26 @@ test "under any cap, small studies get at least the largest such sample that's w
   uncapped_size = study.drawn()
   for cap in 1..uncapped_size {
     expect study.largest(cap, uncapped_size) <= study.drawn(cap) <= cap
+  }
+}
+
+test "a looser trait stays merged only if no counts would meet the limits with it divided" {
+  study = random_study(each(0..400))
+  sample = study.run() else return
+  (cells, size) = (study.layout(sample), sample.drawn.size)
+  matched = sample.cells.sum(cell => cell.reference)
+  needs = Needs { pool: study.min_pool, matched, size, merge_size: size }
+  for at, cell in cells {
+    for axis in 1..study.merges.size {
+      for last in sample.cells[at].bins[axis] {
+        part = cell.filter(record => record[axis] <= last[0])
+        rest = cell.filter(record => not part.has(record))
+        if rest.is_empty() { continue }
+
+        for finer in pairs(study.divisions(part, needs), study.divisions(rest, needs)) {
+          expect not study.can_fill(cells[..at] + cells[at + 1..] + finer, size)
+        }
+      }
+    }
   }
 }

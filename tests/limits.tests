@@ -75,7 +75,7 @@ test "the trait with the tighter limit is kept finer" {
 }
 
 test "loosening a limit can give a smaller sample, if the other trait becomes the tighter" {
-  (limit, size) = each((0.2, 143), (0.21, 41))
+  (limit, size) = each((0.2, 144), (0.21, 44))
   traits = [letter_trait(0, [neighbors("yo")], limit), letter_trait(1, [neighbors("abc")], 0.2)]
   reference = group("ya*20 yb*10 yc*20 oa*30 ob*30 oc*20")
   expect draw(reference, group("ya*100 yb*50 yc*50 oa*5 ob*5 oc*50"), traits, 1).drawn.size == size

@@ -129,12 +129,16 @@ fn Study.check_merges(self, cell: Cell, goal: Goal) {
   }
 }
 
-// Whether taking these bins of one trait out of a cell would leave either part short.
-fn Study.would_be_short(self, cell: Cell, at: Size, taken: [Text], goal: Goal) -> Bool {
+// Takes these bins of one trait out of a cell, and returns the bins of both parts.
+fn parts(cell: Cell, at: Size, taken: [Text]) -> [List<List<Text>>; 2] {
   var part = copy cell.bins, rest = copy cell.bins
   part[at] = copy taken
   rest[at].retain(bin => not taken.has(bin))
-  @is_short(part, goal) or @is_short(rest, goal)
+  [part, rest]
+}
+
+fn Study.would_be_short(self, cell: Cell, at: Size, taken: [Text], goal: Goal) -> Bool {
+  parts(cell, at, taken).any(bins => @is_short(bins, goal))
 }
 
 fn Study.check_counts(self, sample: Sample) {
@@ -356,10 +360,50 @@ fn Study.family(self, at: Size, bin: Text) -> List<Text> {
   [bin]
 }
 
+fn Study.tightest(self) -> Size {
+  List<Size>.filled_by(@merges.size, at => at).min_by(at => @limit(at) else 1.0)
+    else panic("a study has a trait")
+}
+
+// What could be taken out of these merged bins: a first run of neighbors, or one bin in no order,
+// or any of those if there are few.
+fn Study.ways_to_take(self, at: Size, bins: [Text]) -> List<List<Text>> {
+  if bins.size == 1
+      or @merges[at].any(merge => merge is :neighbors(listed) and listed.has(bins[0])) {
+    return List.filled_by(bins.size - 1, last => copy bins[..last + 1])
+  }
+
+  if bins.size > 12 { return bins.map(bin => [bin]) }
+  List.filled_by((1 << (bins.size - 1)) - 1, before => {
+    bins.filter(bin => (((before + 1) >> bins.count(other => other < bin)) & 1) == 1)
+  })
+}
+
+// The tightest trait merges only for a part that would be short. Another may also stay merged, but
+// not if both parts already have their shares, unless the tightest would then have to be divided.
+fn Study.check_limited_merges(self, cell: Cell, drawn: [Text], goal: Goal) {
+  expect cell.reference > 0 and cell.pool > 0 and not @is_short(cell.bins, goal)
+  for at, bins in cell.bins {
+    expect is_permitted(bins, @merges[at])
+    for taken in @ways_to_take(at, bins) {
+      if at == @tightest() {
+        expect @would_be_short(cell, at, taken, goal)
+      } else if cell.bins[@tightest()].size == 1 {
+        expect parts(cell, at, taken).any(part => not @has_share(part, drawn, goal))
+          or @would_be_short(cell, at, taken, goal)
+      }
+    }
+  }
+}
+
+fn Study.has_share(self, bins: [List<Text>], drawn: [Text], goal: Goal) -> Bool {
+  parts_drawn = drawn.count(record => covers(bins, record)) * goal.matched
+  (parts_drawn - goal.size * @reference.count(record => covers(bins, record))).abs() < goal.matched
+}
+
 // The tightest trait merges only if one of its bins is short even with all of the others merged.
 fn Study.check_fineness(self, cell: Cell, goal: Goal) {
-  tightest =
-    List<Size>.filled_by(@merges.size, at => at).min_by(at => @limit(at) else 1.0) else return
+  tightest = @tightest()
   if cell.bins[tightest].size == 1 { return }
 
   widest = List.filled_by(@merges.size, at => @family(at, cell.bins[at][0]))
@@ -407,7 +451,7 @@ fn Study.check_limited(self) -> Sample? {
   check_places(@reference, sample.reference_cells, sample.cells)
   check_places(@pool, sample.pool_cells, sample.cells)
   for cell in sample.cells {
-    @check_merges(cell, Goal { size: drawn.size, matched })
+    @check_limited_merges(cell, drawn, Goal { size: drawn.size, matched })
     @check_fineness(cell, Goal { size: drawn.size, matched })
   }
 

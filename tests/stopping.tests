@@ -53,8 +53,7 @@ test "only the combination that's short is listed, and not the rest of its cell"
 
 test "the README's study with limits draws what it shows" {
   sample = few_young_northerners(0.02, 0.05)
-  expect sample.cells.map(cell => cell.drawn) == [26, 14, 13]
-    and sample.stopped_by() == ["letter 2"]
+  expect sample.cells.map(cell => cell.drawn) == [27, 28] and sample.stopped_by() == ["letter 2"]
 }
 
 test "a limit with room to spare isn't named" {

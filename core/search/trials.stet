@@ -1,4 +1,7 @@
 // Chooses the cells and the counts for one size.
+//
+// Wide cells leave the most choice of counts, so they're what usually decides whether a size works.
+// They're divided afterward, for the size that's drawn, as far as the limits allow.
 
 part of search
 
@@ -9,11 +12,61 @@ type Trial { cells: List<Cell>, candidate: Candidate, gaps: List<F64>, excess: F
 fn Trial.size(self) -> Size { @candidate.allotment.size }
 fn Trial.is_within(self) -> Bool { @excess == 0.0 }
 
+// Whether it would be within its limits if so many records were in other bins.
+fn Trial.is_near(self, records: Int) -> Bool { @excess * F64(@size()) <= F64(records) }
+
 // Returns the first trial of this size that meets these limits, or else the closest.
+fn Search.try_size(self, size: Size, limits: [F64]) -> Trial {
+  claim result.size() == size
+
+  // All that fine cells can do better is to round, by less than a record in each.
+  wide = @try_wide(size, limits)
+  if wide.is_within() or not wide.is_near(@crosstab.tallies.size) or @rounds == 1 { return wide }
+
+  fine = @try_fine(size, limits)
+  if fine.excess < wide.excess { fine } else { wide }
+}
+
+// Tries cells that are divided along the tightest trait alone.
+//
+// If that trait has to merge, it matters which of its bins stand in for a short one. Counts that
+// meet the limits with no division at all show which ones can, so the groupings follow those.
+fn Search.try_wide(self, size: Size, limits: [F64]) -> Trial {
+  claim result.size() == size
+
+  tightest = @finest_first[0]
+  earlier = if @best is some(best) { @given(best.candidate) } else { [] }
+  var closest = @balance(@form(size, Preferences(@crosstab, [tightest])), size, limits, earlier)
+  has_choice = closest.cells.any(cell => {
+    cell.any(at => @crosstab.bin(at, tightest) != @crosstab.bin(cell[0], tightest))
+  })
+
+  if closest.is_within() or not has_choice or @rounds == 1 { return closest }
+
+  undivided = @balance(@widest, size, limits, @given(closest.candidate))
+  if not undivided.is_near(@widest.size) { return closest }
+
+  divider = @divider(size, @given(undivided.candidate))
+  var seen = Set.of([closest.cells]), lot = random.new(size)
+  for round in 0..@rounds * 4 {
+    // Each round strays further from the cuts that fit best.
+    formed = divider.keep_fine_by(@widest, cuts => lot.below(min(cuts, round + 1)))
+    if seen.has(formed) { continue }
+
+    seen.add(formed)
+    trial = @balance(formed, size, limits, divider.given)
+    if trial.is_within() { return trial }
+    if trial.excess < closest.excess { closest = trial }
+  }
+
+  closest
+}
+
+// Tries cells that are divided as far as they can be.
 //
 // A bin that's short in one part of the table may have records to spare in another. So after each
 // miss, the bins that came out short are preferred as stand-ins, and the cells are formed again.
-fn Search.try_size(self, size: Size, limits: [F64]) -> Trial {
+fn Search.try_fine(self, size: Size, limits: [F64]) -> Trial {
   claim result.size() == size
 
   var preferences = Preferences(@crosstab, @finest_first)
@@ -45,11 +98,17 @@ fn Search.form(self, size: Size, take preferences: Preferences) -> List<Cell> {
   @divider(size, List.filled(@crosstab.tallies.size, 0)).keep_fine(formed)
 }
 
-fn Search.balance(self, take formed: List<Cell>, size: Size, limits: [F64]) -> Trial {
+fn Search.balance(
+  self,
+  take formed: List<Cell>,
+  size: Size,
+  limits: [F64],
+  earlier: [Int] = [],
+) -> Trial {
   claim result.size() == size
 
   var lot = random.new(0)
-  start = Allotment.new(@crosstab, formed, size, edit lot)
+  start = Allotment.new(@crosstab, formed, size, edit lot, earlier)
   candidate = balancing.repair(@crosstab, start, @allowed(limits, size))
   gaps =
     candidate.distances.map(distance => gap_of(distance, @crosstab.reference_tallies.size, size))
@@ -63,20 +122,26 @@ fn Search.refine(self, take trial: Trial) -> Trial {
   claim result.size() == trial.size()
 
   size = trial.size()
-  var best = trial, at: Size = 0, tries = @refinements
+  finest = @try_fine(size, @limits)
+  var best = if finest.is_within() { finest } else { trial }
+
+  // New parts go to the end, so that if the tries run out, every cell has had its turn.
+  var at: Size = 0, tries = @refinements
+  var divider = @divider(size, @given(best.candidate))
   while at < best.cells.size and tries > 0 {
-    divisions = @divider(size, @given(best.candidate)).divisions(best.cells[at])
-    others = best.cells[..at] + best.cells[at + 1..]
-    at += 1
-    for parts in divisions.first_items(tries) {
+    var is_divided = false
+    for parts in divider.divisions(best.cells[at]).first_items(tries) {
       tries -= 1
-      finer = @balance(others + parts, size, @limits)
+      finer =
+        @balance(best.cells[..at] + best.cells[at + 1..] + parts, size, @limits, divider.given)
       if finer.is_within() {
-        best = finer
-        at -= 1
+        divider.given = @given(finer.candidate)
+        (best, is_divided) = (finer, true)
         break
       }
     }
+
+    if not is_divided { at += 1 }
   }
 
   best
