@@ -9,7 +9,8 @@ None.
 3. Bins merge only in ways that I permitted, and only to help a sparse cell or, with limits, to meet
    them. Where finer cells are found that meet the limits at the same size, those are used. The tightest
    trait, which is the first among equals, merges only for a cell that's below a minimum or can't supply
-   its share of the size drawn.
+   its share of the size drawn. If a cap holds the sample back, it may also merge for the size that the
+   study draws with no cap.
 4. Reference records with no counterpart in the pool are listed, never quietly dropped.
 5. With no limits, the sample is as large as its cells can supply, up to my cap. In every draw, the
    bottlenecks are the cells that couldn't supply their share of a sample one record larger.

@@ -24,6 +24,7 @@ pub type Cell = sample.Cell
 pub type Balance = balance.Balance
 pub type BinCounts = balance.BinCounts
 pub type OverLimit = balance.OverLimit
+pub type TightCap = search.TightCap
 pub type Shortage = sample.Shortage
 pub type Unmatched = sample.Unmatched
 
@@ -44,9 +45,6 @@ pub data Options {
   // It changes nothing unless the study would have drawn more.
   cap: Int? = none,
 }
-
-// A cap that left no sample within the limits, and how many records the study draws without it.
-pub data TightCap { cap: Int, uncapped_size: Size }
 
 pub type Problem =
   | empty_reference
@@ -271,7 +269,7 @@ pub fn draw<Record>(
   given = traits.map(matched => matched.gap_limit)
   limits = given.map(limit => limit else 1.0)
   plan = if given.any(limit => limit is not none) {
-    search.plan(counted, minimum, limits, options.cap)
+    search.plan(counted, minimum, limits, tight_cap)
   } else {
     none
   }

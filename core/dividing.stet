@@ -21,6 +21,8 @@ pub data Divider {
   // The sample's size, and how many records each tally gives to it.
   size: Size,
   given: List<Int>,
+  // The size that the tightest trait may merge for. It's larger if a cap holds the sample back.
+  merge_size: Size,
 }
 
 // The tallies of a cell that are in one bin of a trait.
@@ -88,8 +90,8 @@ fn Divider.free_division(self, cell: Cell) -> List<Cell>? {
   none
 }
 
-// Divides cells along the tightest trait, until it's merged only where a part would be sparse.
-// Returns the parts that have reference records.
+// Divides cells along the tightest trait, until it's merged only where a part would be sparse at
+// the merge size. Returns the parts that have reference records.
 pub fn Divider.keep_fine(self, take cells: List<Cell>) -> List<Cell> {
   @keep_fine_by(cells, _ => 0)
 }
@@ -102,10 +104,10 @@ pub fn Divider.keep_fine_by(self, take cells: List<Cell>, choose: fn(Int) -> Int
 
     strips = @slice(cell, @finest_first[0])
     cuts = @cuts(strips, @finest_first[0])
-    if cuts.is_empty() {
-      finished.push(cell)
-    } else {
+    if cuts.any(cut => @can_stand(cut, cell[0], @merge_size)) {
       pending.append(halves(strips, cuts[choose(cuts.size)]))
+    } else {
+      finished.push(cell)
     }
   }
 
@@ -154,16 +156,16 @@ fn Divider.cuts(self, strips: [Strip], axis: Size) -> List<Cut> {
   if strips.is_empty() { return [] }
 
   tally = strips[0].tallies[0]
-  needs = Needs {
-    reference: @minimums[tally].reference,
-    pool: @minimums[tally].pool,
-    sample_size: @size,
-    reference_total: @matched,
-  }
-
   var cuts = all_cuts(strips, @is_ordered(tally, axis))
-  cuts.retain(cut => cut.halves.all(half => not is_sparse(half.counts, needs)))
+  cuts.retain(cut => @can_stand(cut, tally, @size))
   cuts.sorted_by(cut => (@misfit(cut) >= @matched, lopsidedness(cut, strips.size), @misfit(cut)))
+}
+
+// Whether neither half is sparse at a size. The tally is any that's in the cell.
+fn Divider.can_stand(self, cut: Cut, tally: Size, sample_size: Size) -> Bool {
+  Counts { reference, pool } = @minimums[tally]
+  needs = Needs { reference, pool, sample_size, reference_total: @matched }
+  cut.halves.all(half => not is_sparse(half.counts, needs))
 }
 
 // How far from its share a cut would leave either half, with the counts as they are.

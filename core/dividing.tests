@@ -21,6 +21,7 @@ fn parts(
     finest_first,
     size: given.sum(),
     given: copy given,
+    merge_size: given.sum(),
   }
 
   divide(divider, [List<Size>.filled_by(counted.tallies.size, at => at)])

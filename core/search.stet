@@ -16,6 +16,9 @@ import ./quota { Counts }
 
 part search/trials
 
+// A cap that holds a sample back, and how many records the study draws without it.
+pub data TightCap { cap: Int, uncapped_size: Size }
+
 pub data Plan {
   size: Size,
   // Each tally's cell, if it's in one.
@@ -43,6 +46,8 @@ type Search {
   bounds: Bounds,
   // The most that the pool could supply with every permitted merge, or the cap if that's less.
   ceiling: Size,
+  // What the study draws with no cap, if a cap holds it back, or else 0.
+  uncapped_size: Size,
   // The gaps at each size that's been tried.
   tried: Map<Size, List<F64>> = Map(),
   // The largest trial that's within the limits, or else the closest.
@@ -66,11 +71,16 @@ pub fn finest_first(limits: [F64]) -> List<Size> {
 
 // Plans the largest sample that it finds within the limits, or else the closest. It tries no size
 // above the cap. Returns none if no reference record has a counterpart.
-pub fn plan(crosstab: Crosstab, minimum: Counts, limits: [F64], cap: Int? = none) -> Plan? {
-  claim if result is some(planned) and cap is some(most) { planned.size <= most }
+pub fn plan(
+  crosstab: Crosstab,
+  minimum: Counts,
+  limits: [F64],
+  tight_cap: TightCap? = none,
+) -> Plan? {
+  claim if result is some(planned) and tight_cap is some(tight) { planned.size <= tight.cap }
 
   (sorted, positions) = crosstab.sorted()
-  planned = try plan_sorted(sorted, minimum, limits, cap)
+  planned = try plan_sorted(sorted, minimum, limits, tight_cap)
   Plan {
     ..planned,
     cell_of: positions.map(at => planned.cell_of[at]),
@@ -78,8 +88,8 @@ pub fn plan(crosstab: Crosstab, minimum: Counts, limits: [F64], cap: Int? = none
   }
 }
 
-fn plan_sorted(crosstab: Crosstab, minimum: Counts, limits: [F64], cap: Int?) -> Plan? {
-  claim if result is some(planned) and cap is some(most) { planned.size <= most }
+fn plan_sorted(crosstab: Crosstab, minimum: Counts, limits: [F64], tight_cap: TightCap?) -> Plan? {
+  claim if result is some(planned) and tight_cap is some(tight) { planned.size <= tight.cap }
 
   widest = cells.widest_cells(crosstab)
   if widest.is_empty() { return none }
@@ -112,7 +122,8 @@ fn plan_sorted(crosstab: Crosstab, minimum: Counts, limits: [F64], cap: Int?) ->
     rounds,
     refinements: min(affordable / 4, most_refinements),
     bounds: Bounds.new(crosstab, widest),
-    ceiling: min(supplied, cap else supplied),
+    ceiling: min(supplied, tight_cap?.cap else supplied),
+    uncapped_size: tight_cap?.uncapped_size else 0,
   }
 
   search.sweep(:within_limits, budget)

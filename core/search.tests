@@ -32,13 +32,14 @@ test "if no size is within the limit, the plan is for the closest" {
 test "a plan stops at the cap, or at the largest size below it that's within the limit" {
   traits = [letter_trait(0, [neighbors("abc")])]
   counted = crosstab.tabulate(group("a*50 b*30 c*20"), group("a*20 b*200 c*200"), traits)
-  expect plan(counted, minimum, [0.1], 45)?.size == 45
-  expect plan(counted, minimum, [0.0], 39)?.counts == [15, 9, 6]
+  expect plan(counted, minimum, [0.1], TightCap { cap: 45, uncapped_size: 50 })?.size == 45
+  expect plan(counted, minimum, [0.0], TightCap { cap: 39, uncapped_size: 40 })?.counts
+    == [15, 9, 6]
 }
 
 test "if no size up to the cap is within the limit, the plan is for the closest of those" {
   counted = crosstab.tabulate(group("a*5 b*3 c*2"), group("a*20 b*20 c*20"), [letter_trait(0)])
-  expect plan(counted, minimum, [0.0], 5)?.counts == [2, 1, 1]
+  expect plan(counted, minimum, [0.0], TightCap { cap: 5, uncapped_size: 40 })?.counts == [2, 1, 1]
 }
 
 test "there's no plan if nothing matches" {

@@ -91,6 +91,7 @@ test "a cap between a target that's out of reach and the size that it gives chan
 test "with a limit, a cap holds the sample back only if the limit allowed more" {
   capped = three_bins(30, 1, limit: 0.1)
   expect drawn_from(capped) == group("a*15 b*9 c*6")
+  expect outline(capped) == ["a 50/20", "b 30/200", "c 20/200"]
   expect capped.capped_at == 30 and capped.stopped_by().is_empty()
 
   sample = three_bins(50, 1, limit: 0.1)

@@ -379,16 +379,16 @@ fn Study.ways_to_take(self, at: Size, bins: [Text]) -> List<List<Text>> {
   })
 }
 
-// The tightest trait merges only for a part that would be short. Another may also stay merged, but
-// not if both parts already have their shares, unless the tightest would then have to be divided.
-fn Study.check_limited_merges(self, cell: Cell, drawn: [Text], goal: Goal) {
+// The tightest trait merges only for a part that would be short of `merge_goal`. No bins stay
+// merged if both parts already have their shares, unless the tightest would then have to be
+// divided.
+fn Study.check_limited_merges(self, cell: Cell, drawn: [Text], goal: Goal, merge_goal: Goal) {
   expect cell.reference > 0 and cell.pool > 0 and not @is_short(cell.bins, goal)
   for at, bins in cell.bins {
     expect is_permitted(bins, @merges[at])
     for taken in @ways_to_take(at, bins) {
-      if at == @tightest() {
-        expect @would_be_short(cell, at, taken, goal)
-      } else if cell.bins[@tightest()].size == 1 {
+      if at == @tightest() { expect @would_be_short(cell, at, taken, merge_goal) }
+      if cell.bins[@tightest()].size == 1 or (at == @tightest() and bins.size == 2) {
         expect parts(cell, at, taken).any(part => not @has_share(part, drawn, goal))
           or @would_be_short(cell, at, taken, goal)
       }
@@ -450,9 +450,10 @@ fn Study.check_limited(self) -> Sample? {
 
   check_places(@reference, sample.reference_cells, sample.cells)
   check_places(@pool, sample.pool_cells, sample.cells)
+  merge_goal = Goal { size: @tight_cap()?.uncapped_size else drawn.size, matched }
   for cell in sample.cells {
-    @check_limited_merges(cell, drawn, Goal { size: drawn.size, matched })
-    @check_fineness(cell, Goal { size: drawn.size, matched })
+    @check_limited_merges(cell, drawn, Goal { size: drawn.size, matched }, merge_goal)
+    @check_fineness(cell, merge_goal)
   }
 
   @check_counts(sample)

@@ -36,7 +36,8 @@ fn Search.try_wide(self, size: Size, limits: [F64]) -> Trial {
 
   tightest = @finest_first[0]
   earlier = if @best is some(best) { @given(best.candidate) } else { [] }
-  var closest = @balance(@form(size, Preferences(@crosstab, [tightest])), size, limits, earlier)
+  wide = @form(@merge_size(size), Preferences(@crosstab, [tightest]))
+  var closest = @balance(wide, size, limits, earlier)
   has_choice = closest.cells.any(cell => {
     cell.any(at => @crosstab.bin(at, tightest) != @crosstab.bin(cell[0], tightest))
   })
@@ -162,8 +163,12 @@ fn Search.divider(self, size: Size, take given: List<Int>) -> Divider {
     finest_first: @finest_first,
     size,
     given,
+    merge_size: @merge_size(size),
   }
 }
+
+// The size that the tightest trait may merge for, in a sample of this size.
+fn Search.merge_size(self, size: Size) -> Size { max(size, @uncapped_size) }
 
 fn Search.allowed(self, limits: [F64], size: Size) -> List<Int> {
   limits.map(limit => @bounds.allowed(limit, size))
