@@ -2,7 +2,8 @@
 //
 // A size is tried by forming its cells and balancing them. One that fails doesn't rule out a larger
 // one, which may round better, or have wider cells that leave more choice. So the search sweeps
-// down from the top in ever finer steps, and bisects above each size that works.
+// down from the top in ever finer steps, and bisects above each size that works. The sizes that
+// work may be too few for a sweep to meet, so it then looks between those that came nearest.
 
 import random
 import ./allotment { Allotment }
@@ -127,6 +128,7 @@ fn plan_sorted(crosstab: Crosstab, minimum: Counts, limits: [F64], tight_cap: Ti
   }
 
   search.sweep(:within_limits, budget)
+  if rounds > 1 { search.close_in(budget * 2) }
   if search.found() == 0 { search.sweep(:closer, search.tried.size + budget / 2) }
 
   best = search.best else panic("a size is tried even if the limits rule them all out")
@@ -182,6 +184,43 @@ fn Search.sweep(edit self, aim: Aim, budget: Int) {
     if not has_skipped { return }
     steps *= 2
   }
+}
+
+// Tries sizes between those that were tried, wherever a miss is smallest for the room beside it.
+fn Search.close_in(edit self, budget: Int) {
+  // The tried sizes that have no open one between them and the next.
+  var closed = Set<Size>()
+  while @tried.size < budget and @likeliest_stretch(closed) is some((low, high)) {
+    middle = (low + high) / 2
+    open = @bounds.largest_open(@limits, low + 1, middle)
+      else @bounds.largest_open(@limits, middle + 1, high - 1)
+    if open is some(size) {
+      if @attempt(size) { @climb(high - 1, budget) }
+    } else {
+      closed.add(low)
+    }
+  }
+}
+
+// Returns two sizes with none tried between them. One record more or fewer seldom changes a miss by
+// more than a record or two, except where the merges change. That can happen anywhere, so it's the
+// smaller of their two misses that counts.
+fn Search.likeliest_stretch(self, closed: Set<Size>) -> (Size, Size)? {
+  claim if result is some((_, high)) { high <= @ceiling }
+
+  var likeliest: (Size, Size)? = none, least_slope = 2.0
+  var low = @found(), low_miss = F64.infinity()
+  for high in @tried.keys().filter(size => @found() < size <= @ceiling).sorted() {
+    miss = excess_of(@tried[high], @limits) * F64(high)
+    slope = min(low_miss, miss) / F64(high - low)
+    if high - low > 1 and slope < least_slope and not closed.has(low) {
+      (likeliest, least_slope) = ((low, high), slope)
+    }
+
+    (low, low_miss) = (high, miss)
+  }
+
+  likeliest
 }
 
 // Bisects the sizes from what's been found up to this one. When the budget is spent, it still goes

@@ -55,6 +55,12 @@ test "a limit that only a few sizes meet is met" {
   expect size_of(table, [(any_of("ab"), 0.03), (any_of("xy"), 0.222)]) >= 529
 }
 
+test "a few sizes that work are found, far above the rest" {
+  table = "ax 6/33, ay 9/0, az 12/85, bx 4/0, by 12/393, bz 9/0, "
+    + "cx 19/78, cy 18/93, cz 10/0, dx 3/349, dy 11/0, dz 10/0"
+  expect size_of(table, [(any_of("abcd"), 0.1), (neighbors("xyz"), 0.15)]) >= 461
+}
+
 fn orders(word: Str) -> List<Text> {
   if word.size == 1 { return [word] }
   letters(word).flat_map(first => orders(word.replace(first, "")).map(rest => first + rest))

@@ -113,9 +113,13 @@ fn Search.balance(
   candidate = balancing.repair(@crosstab, start, @allowed(limits, size))
   gaps =
     candidate.distances.map(distance => gap_of(distance, @crosstab.reference_tallies.size, size))
+  Trial { cells: formed, candidate, gaps, excess: excess_of(gaps, limits) }
+}
+
+fn excess_of(gaps: [F64], limits: [F64]) -> F64 {
   var excess = 0.0
   for axis, gap in gaps { excess += max(gap - limits[axis], 0.0) }
-  Trial { cells: formed, candidate, gaps, excess }
+  excess
 }
 
 // Divides a trial's cells wherever the parts are found to meet the limits too.
