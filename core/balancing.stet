@@ -35,6 +35,9 @@ type Ties = wander | even_out
 // A round takes at least this many steps, so that a small table is searched well.
 const shortest_round = 100
 
+// A round of this many steps is slow enough that it has to gain more to count as progress.
+const long_round = 100_000
+
 // A search gives up after this many steps without real progress.
 const patience = 1_000
 
@@ -51,7 +54,8 @@ pub fn repair(crosstab: Crosstab, take allotment: Allotment, allowed: [Int]) -> 
     layout.run_round(edit current, :even_out, edit lot)
 
     (before, after) = (layout.excess(best), layout.excess(current))
-    idle = if after < before - before / 16 { 0 } else { idle + layout.round_length() }
+    progress = if layout.round_length() < long_round { before / 16 } else { before / 5 }
+    idle = if after < before - progress { 0 } else { idle + layout.round_length() }
     if after < before { best = current }
   }
 

@@ -15,7 +15,7 @@ import ./crosstab { Crosstab }
 import ./dividing { Cell, Divider }
 import ./quota { Counts }
 
-part search/trials
+part search/effort, search/trials
 
 // A cap that holds a sample back, and how many records the study draws without it.
 pub data TightCap { cap: Int, uncapped_size: Size }
@@ -40,10 +40,7 @@ type Search {
   matched: Size,
   limits: List<F64>,
   finest_first: List<Size>,
-  // How many sets of cells to try for each size.
-  rounds: Int,
-  // How many finer sets of cells to try at the size that's drawn.
-  refinements: Size,
+  effort: Effort,
   bounds: Bounds,
   // The most that the pool could supply with every permitted merge, or the cap if that's less.
   ceiling: Size,
@@ -55,15 +52,6 @@ type Search {
   best: Trial? = none,
 }
   claim if @best is some(best) { best.size() <= @ceiling }
-
-// How many sizes a search tries, and how many sets of cells for each. A larger table gets fewer,
-// since they take longer. The budget is counted in tallies and bins, and not in time, so that every
-// machine gives the same sample.
-const most_sizes = 100
-const fewest_sizes = 10
-const most_rounds = 4
-const most_refinements = 400
-const work_budget = 2_000_000
 
 // A tighter limit is kept finer, and equal limits go by the traits' order.
 pub fn finest_first(limits: [F64]) -> List<Size> {
@@ -95,10 +83,6 @@ fn plan_sorted(crosstab: Crosstab, minimum: Counts, limits: [F64], tight_cap: Ti
   widest = cells.widest_cells(crosstab)
   if widest.is_empty() { return none }
 
-  affordable = work_budget / (crosstab.tallies.size + crosstab.axes.sum(axis => axis.bins.size))
-  rounds = (affordable / fewest_sizes).clamp(1, most_rounds)
-  budget = (affordable / rounds).clamp(fewest_sizes, most_sizes)
-
   available = widest.map(cell => crosstab.counts(cell))
   var minimums = List.filled(crosstab.tallies.size, minimum)
   for at, cell in widest {
@@ -120,15 +104,15 @@ fn plan_sorted(crosstab: Crosstab, minimum: Counts, limits: [F64], tight_cap: Ti
     matched,
     limits: copy limits,
     finest_first: finest_first(limits),
-    rounds,
-    refinements: min(affordable / 4, most_refinements),
+    effort: Effort(crosstab),
     bounds: Bounds.new(crosstab, widest),
     ceiling: min(supplied, tight_cap?.cap else supplied),
     uncapped_size: tight_cap?.uncapped_size else 0,
   }
 
+  budget = search.effort.swept_sizes
   search.sweep(:within_limits, budget)
-  if rounds > 1 { search.close_in(budget * 2) }
+  search.close_in(budget + search.effort.near_sizes)
   if search.found() == 0 { search.sweep(:closer, search.tried.size + budget / 2) }
 
   best = search.best else panic("a size is tried even if the limits rule them all out")

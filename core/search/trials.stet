@@ -19,9 +19,8 @@ fn Trial.is_near(self, records: Int) -> Bool { @excess * F64(@size()) <= F64(rec
 fn Search.try_size(self, size: Size, limits: [F64]) -> Trial {
   claim result.size() == size
 
-  // All that fine cells can do better is to round, by less than a record in each.
   wide = @try_wide(size, limits)
-  if wide.is_within() or not wide.is_near(@crosstab.tallies.size) or @rounds == 1 { return wide }
+  if wide.is_within() or not wide.is_near(@effort.rounding) { return wide }
 
   fine = @try_fine(size, limits)
   if fine.excess < wide.excess { fine } else { wide }
@@ -42,14 +41,14 @@ fn Search.try_wide(self, size: Size, limits: [F64]) -> Trial {
     cell.any(at => @crosstab.bin(at, tightest) != @crosstab.bin(cell[0], tightest))
   })
 
-  if closest.is_within() or not has_choice or @rounds == 1 { return closest }
+  if closest.is_within() or not has_choice or @effort.groupings == 0 { return closest }
 
   undivided = @balance(@widest, size, limits, @given(closest.candidate))
   if not undivided.is_near(@widest.size) { return closest }
 
   divider = @divider(size, @given(undivided.candidate))
   var seen = Set.of([closest.cells]), lot = random.new(size)
-  for round in 0..@rounds * 4 {
+  for round in 0..@effort.groupings {
     // Each round strays further from the cuts that fit best.
     formed = divider.keep_fine_by(@widest, cuts => lot.below(min(cuts, round + 1)))
     if seen.has(formed) { continue }
@@ -72,7 +71,7 @@ fn Search.try_fine(self, size: Size, limits: [F64]) -> Trial {
 
   var preferences = Preferences(@crosstab, @finest_first)
   var closest: Trial? = none, last_cells = List<Cell>()
-  for _ in 0..@rounds {
+  for _ in 0..@effort.rounds {
     formed = @form(size, preferences)
     if formed == last_cells { break }
 
@@ -131,7 +130,7 @@ fn Search.refine(self, take trial: Trial) -> Trial {
   var best = if finest.is_within() { finest } else { trial }
 
   // New parts go to the end, so that if the tries run out, every cell has had its turn.
-  var at: Size = 0, tries = @refinements
+  var at: Size = 0, tries = @effort.refinements
   var divider = @divider(size, @given(best.candidate))
   while at < best.cells.size and tries > 0 {
     var is_divided = false
