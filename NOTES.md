@@ -23,8 +23,7 @@ None.
 10. The cap, or at least one trait or one cell, is named as what stopped the sample.
 11. With no limits and no cap, every draw and report is exactly as it was before there were limits.
 12. No sample has more records than my cap.
-13. With no cap, or one that's at least the size I would have got, every draw and report is exactly as
-    it was before there were caps.
+13. With a cap that's at least the size I would have got, every draw and report is exactly as with none.
 14. The sample says that the cap held it back exactly when the study would have drawn more without it.
 15. A failure for my limits blames the cap exactly when the study has a sample without it.
 
@@ -70,7 +69,8 @@ None.
 - The report prints a limit and its gap with as many decimal places as the limit needs.
 - The closest sample is the one whose gaps are over their limits by the least in total.
 - The tightest trait doesn't merge just to give a larger sample. The others merge first, so their
-  limits can stop the draw while it still has room.
+  limits can stop the draw while it still has room. Its bins stay apart if each can supply its share
+  with the other traits merged, even if some of their combinations are short.
 - A cap that holds the sample back gives as many records as can be drawn up to it. A target size above
   the cap counts as the cap, and a cell's capacity is still what its pool could supply.
 - A cap of less than 1 is refused after an empty reference group, and before any other failure.

@@ -112,16 +112,19 @@ drawn, and a cell's capacity is still what its pool could supply. Otherwise the 
 get the same sample or the same failure, and `capped_at` is none.
 
 **`target_size` asks for at least so many records, and `cap` allows at most so many.** A target merges
-bins to reach its size, and the sample may come out larger. A cap only holds the sample back, and never
-asks for a merge. A target above the cap counts as the cap. So with no limits, set both to 300 to get
-exactly 300, if your merges can supply them.
+bins to reach its size, and the sample may come out larger. A cap only holds the sample back, and with no
+limits it never asks for a merge. A target above the cap counts as the cap. So with no limits, set both
+to 300 to get exactly 300, if your merges can supply them.
 
-With limits, a sample that's held back can be smaller than the cap, since not every size is within the
-limits. It can be much smaller, if the larger sample came from merges that only its size called for. The
-traits that kept it below the cap are then named too. A small sample has larger gaps from rounding alone,
-and if none is found within both the cap and the limits, `draw` fails with `:over_limits`. That
-failure then has a `TightCap`, with the `cap` and the `uncapped_size` that the study draws without it, and
-its message says that the cap was the cause.
+With limits, a sample that's held back may keep the merges of the sample that the study draws with no
+cap, if finer cells don't meet the limits. It can still be smaller than the cap, since not every size is
+within them. **A cap can cost much, where no size near it is within the limits.** One study draws 382 with
+no cap, 300 with a cap of 300, and 31 with a cap of 200. The traits that kept it below the cap are then
+named too.
+
+A small sample has larger gaps from rounding alone, and if none is found within both the cap and the
+limits, `draw` fails with `:over_limits`. That failure then has a `TightCap`, with the `cap` and the
+`uncapped_size` that the study draws without it, and its message says that the cap was the cause.
 
 A cap that holds the sample back takes up to about twice as long, since the study is first drawn without it.
 
@@ -163,36 +166,39 @@ fn main() {
 ```
 The report begins:
 ```text
-Drew 53 of 310 pool records, to match 100 of 100 reference records.
+Drew 55 of 310 pool records, to match 100 of 100 reference records.
 
 Cells, by the largest sample that each could supply:
 age    region         reference  pool  drawn  capacity
-young  north + south         50   110     26       220
-old    north                 25   100     14       400
-old    south                 25   100     13       400
+young  north + south         50   110     27       220
+old    north + south         50   200     28       400
 
 Limits on the gaps:
 trait   limit   gap
 age      2.0%  0.9%
-region   5.0%  4.7%  kept the sample from being larger
+region   5.0%  4.5%  kept the sample from being larger
 
 Combinations to recruit, whose pool is short of their share:
 age    region  share  pool
-young  north   13.25    10
+young  north   13.75    10
 ```
 With limits, the draw differs in these ways. A *combination* is one unmerged bin of each trait.
-- **Merges.** Bins merge only for a cell that's below a minimum, or can't supply its share of the size
-  that's drawn. A trait with a tighter limit is kept finer, and equal limits go by the traits' order.
-  So the looser limit can stop the draw while the tighter one still has room, as it does above. A tighter
-  trait doesn't merge just to give a larger sample. **Loosening one limit can therefore give a smaller
-  sample,** if it changes which trait is the tighter. In one study, limits of 0.2 and 0.2 give 143
-  records, and 0.21 and 0.2 give 41.
+- **Merges.** Bins merge for a cell that's below a minimum, or can't supply its share of the size that's
+  drawn. They may also stay merged though no cell is short, where that's what meets the limits. Above, old
+  northerners make up for young ones. Where finer cells are found that meet the limits at the same size,
+  those are used. The size comes first, so **cells are often much wider than with no limits.**
+- **The tightest trait,** which is the first among equals, merges only for a cell that's short. If a cap
+  holds the sample back, it may also merge for the size that's drawn with no cap. So a looser limit can stop
+  the draw while the tightest still has room, as it does above. **Loosening one limit can therefore give
+  a smaller sample,** if it changes which trait is the tightest. In one study, limits of 0.2 and 0.2 give
+  144 records, and 0.21 and 0.2 give 44.
 - **Filling a cell.** Each combination gives at least its own share, rounded down, or all of its pool
   records if it has fewer. Only the remainder comes from the cell's other records.
-- **Chance.** The size, the cells, each combination's count and the gaps are the same for every seed
-  and every order of the records. The seed picks only which of a combination's records are drawn, and
-  they all have the same chance. Records in different combinations of one cell needn't, and shares are
-  rounded to keep the gaps small, so a rare combination may be left out for every seed.
+- **Chance.** The size, the cells, each combination's count and the gaps are the same for every seed,
+  every order of the records and every order of an `:any_of` list. The seed picks only which of a
+  combination's records are drawn, and they all have the same chance. Records in different combinations
+  of one cell needn't, and shares are rounded to keep the gaps small, so a rare combination may be left
+  out for every seed.
 - **Failure.** If no sample is found within the limits, `draw` fails with `:over_limits`. That has each
   trait that was over in the closest sample found, with its limit and its gap, and then the cap, if
   [that was the cause](#a-cap). Any other failure comes first.
@@ -202,15 +208,18 @@ The very largest sample can be a hard search, so **it's the largest that was fou
 exist, and so may one where `:over_limits` says that none was found. What's promised is this:
 - Sizes that one trait alone must be over at are ruled out, and the largest size that's left is tried
   first. If that works, as it often does with one trait, no sample can be larger.
-- Otherwise about 100 sizes are tried, or all that are left if that's fewer. A table with thousands of
-  combinations gets fewer tries, down to about 10.
+- Otherwise about 100 sizes are tried, or all that are left if that's fewer, and then up to 100 more
+  between those that came nearest. A table with thousands of combinations gets fewer tries, down to about 10.
 - If a trait is named as what stopped the sample, a size within about 1% above it was tried or ruled
   out. If none is, the sample is at your cap, or your merges can't give a larger one, whatever the limits.
-- At each size, the merges and the counts are found by trial, and not by trying them all.
+- At each size, every trait but the tightest is tried with all of its merges. So giving one of those
+  `:any_of` in place of `:neighbors` should cost no more than a few records of rounding.
+- The tightest trait's merges and the counts are found by trial, and not by trying them all. With over
+  100,000 combinations and bins, only one way to merge that trait is tried with the others merged.
 
-In 30,000 small random studies, none got less than a search of every size and every way to fill the
-cells that `target_size` gives. A pool of a million records took under 3 seconds with a few hundred
-combinations, and up to 20 with hundreds of thousands.
+9,900 random studies of up to 60 combinations were compared with a separate search, of every size and
+every way to merge the tightest trait. Five drew fewer, and the worst by 10%. A pool of a million records
+took up to about 5 seconds with up to 30,000 combinations, and up to 20 with hundreds of thousands.
 
 ## The sample
 | Name | What it holds |
@@ -245,6 +254,8 @@ about your own records, traits and lists, in the terms of core/rules.stet.
 - **A cap that's at least the size you'd have got gives the very same sample as no cap.** A sample says
   that the cap held it back exactly if it would have been larger without it. Both are proved for studies
   that have a sample with no cap. That the others fail in the same way with one is only tested.
+- **A failure for your limits blames the cap exactly when the study has a sample without it,** and then
+  gives that cap and that sample's size.
 - **No sample's `gap_after` is above its trait's limit,** whatever the seed. This is checked on every
   call: `draw` measures the gaps, and fails with `:over_limits` if one is over. The measuring is only tested.
 - **With limits, each combination in a cell gives its own share, rounded down, or all that it has.**
@@ -255,10 +266,11 @@ about your own records, traits and lists, in the terms of core/rules.stet.
 - **A failure's reason is true, except perhaps for `:over_limits`.** That one is proved only to list some
   of your limits, each with a gap above it. A sample within them may still exist.
 
-With limits, a search picks the size and the counts, and all that's proved of it is that the size is
+With limits, a search picks the size, the cells and the counts, and all that's proved of it is that the size is
 within the cap. Its answer is **checked on every call,** and `draw` panics if it fails the check. So
 with limits, these rest on that check: the shares of cells and combinations, the cap, that the sample
-comes from cells and isn't empty, and that something is named.
+comes from cells and isn't empty, that each cell has pool records, and that something is named. The cells
+are cut again by proved code, which panics if the search's can't come from permitted merges.
 
 Where the proofs stop:
 - They don't say how large a sample within limits is, or that one is ever found. With both
@@ -284,10 +296,14 @@ Where the proofs stop:
 | That a seed repeats its sample, and that all of its bits count | Examples, and four recorded samples |
 | The balance, and that the report prints every cell, bin and unmatched record | Random studies, row by row, and a list of thousands |
 | That the report spells each name exactly, and that a long one doesn't pad other rows | Generated names, read back, and each thing that can be long |
-| With limits, the size, and that a sample is found | Examples, small studies against a search of every size and every count, and a million records |
-| With limits, the merges, that a tighter trait is kept finer, the gaps, the shortages, and when a trait is named | Random studies, against plain searches of their records |
+| With limits, the size, and that a sample is found | Examples, small studies against a search of every size, every merge of the tightest trait and every count, and a million records |
+| That a changed limit, more merges or a higher cap doesn't lose a sample | Random tables of thousands of records, each drawn in two ways |
+| That cells are as fine as the limits allow | Small studies against a search of every count, with each cell cut in two |
+| That a failure's message gives the cap | An example |
+| That a limit of 0 takes seconds | A million records, with each trait exact in turn, in either order |
+| With limits, the merges, that the tightest trait is kept finest, the gaps, the shortages, and when a trait is named | Random studies, against plain searches of their records |
 | Which traits are named, and which sample is the closest | Examples |
-| With limits, that no seed or order of the records changes a count, and equal chances in a combination | Random studies, shuffled, and each record's draws over a thousand seeds |
+| With limits, that no seed, order of the records or order of an `:any_of` list changes a count, and equal chances in a combination | Random studies, shuffled, and each record's draws over a thousand seeds |
 | Under a cap, that the size is the cap itself if there are no limits, that a target above it counts as the cap, and the report's line | Examples, random studies against plain searches of their records, and a million records |
 | Under a cap, equal chances, and the size within limits | Each record's draws over a thousand seeds, and small studies at every cap against a search of every size and count |
 | `Bands` | Examples, and generated edges against a plain count |

@@ -24,6 +24,12 @@ test "a cap keeps the merges that its sample needs" {
   expect sample.capped_at == 300
 }
 
+test "a cap costs much where no size near it is within the limits, as the README warns" {
+  (cap, size) = each<(Int?, Size)>((none, 382), (200, 31))
+  table = "ax 40/5, ay 20/200, bx 30/200, by 20/10"
+  expect draw_table(table, [(neighbors("ab"), 0.1), (any_of("xy"), 0.1)], cap).drawn.size == size
+}
+
 test "a cap is reached when two combinations have to give all that they have" {
   table = "ax 20/20, ay 10/100, bx 10/100, by 20/5"
   sample = draw_table(table, [(neighbors("ab"), 0.05), (any_of("xy"), 0.05)], 180)
