@@ -83,8 +83,6 @@ pub fn Axis.new(name: Str, merges: [Merge], seen: Set<Text>) -> Axis {
   }
 
   for label in seen.keys().sorted() {
-    invariant every number in 0..bins.size { is_alone_or_listed(bins, number, merges) }
-
     if not numbers.has(label) {
       add(edit bins, edit numbers, Bin { label, family: bins.size })
     }

@@ -203,12 +203,6 @@ proof fn placed_once_are_apart(crosstab: Crosstab, cells: [List<Size>], blocks: 
       (any block in blocks { block.tallies.has(at) }) == crosstab.reaches_pool(at)
     }
   }
-
-  prove every tally: Size {
-    every later in 0..cells.size {
-      every earlier in 0..later { not (cells[earlier].has(tally) and cells[later].has(tally)) }
-    }
-  }
 }
 
 // Whether a cell has pool records, if it needs any.

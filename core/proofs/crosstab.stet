@@ -48,6 +48,7 @@ proof fn relatives_may_pair<Record>(crosstab: Crosstab, a: Size, b: Size, traits
     (axis.bins[crosstab.number(a, at)].family == axis.bins[crosstab.number(b, at)].family)
       == rules.may_merge(crosstab.names(a)[at], crosstab.names(b)[at], traits[at].merges)
   } by {
+    // Two bins share a family just if they're the same bin, or in one of the caller's lists.
     families_are_lists(axis, crosstab.number(a, at), crosstab.number(b, at))
   }
 }
