@@ -31,6 +31,8 @@ pub fn Allotment.new(
   earlier: [Int] = [],
 ) -> Allotment {
   require can_supply_all(crosstab, cells, size)
+  require earlier.is_empty() or earlier.size == crosstab.tallies.size
+  require every at, count in earlier { count <= crosstab.tallies[at].counts.pool }
   claim result.size == size
 
   matched = cells.sum(cell => crosstab.counts(cell).reference)
