@@ -38,13 +38,14 @@ pub fn outline(sample: Sample) -> List<Text> {
 pub fn any_of(word: Str) -> Merge { :any_of(letters(word)) }
 
 // Makes a reference group and a pool from a table such as "ax 40/5, ay 20/200".
+// A count is at most 65,535.
 pub fn groups(table: Str) -> (List<Text>, List<Text>) {
   var reference = List<Text>(), pool = List<Text>()
   for entry in table.split(',') {
     [record, counts] = entry.words().list() else panic("an entry is a record and its counts")
     sizes = counts.split('/').map(count => count.to_int() else panic("a count is a number"))
-    reference.grow_by(sizes[0], record)
-    pool.grow_by(sizes[1], record)
+    reference.grow_by(u16(sizes[0]), record)
+    pool.grow_by(u16(sizes[1]), record)
   }
 
   (reference, pool)
