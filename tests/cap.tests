@@ -1,6 +1,6 @@
 // Draws with a cap on the sample's size.
 
-import subsample { Options, OverLimit, Sample, TightCap, Unmatched, draw }
+import subsample { Options, OverLimit, Sample, Shortage, TightCap, Unmatched, draw }
 import ./helpers { any_of, group, letter_trait, neighbors, outline }
 
 const scarce_a = group("a*20 b*200 c*200")
@@ -143,6 +143,17 @@ test "a cap doesn't hide the records that have no counterpart" {
 
   sample = draw(reference, pool, traits, 1, Options { cap: 20, leave_out_unmatched: true })
   expect sample.drawn.size == 20 and sample.unmatched == listed
+}
+
+test "under a cap and a limit, shares leave out the unmatched records, and the gap counts them" {
+  traits = [letter_trait(0, [neighbors("abc")], 0.2)]
+  options = Options { cap: 45, leave_out_unmatched: true }
+  sample = draw(group("a*50 b*30 c*20 z*25"), scarce_a, traits, 1, options)
+  expect drawn_from(sample) == group("a*20 b*16 c*9") and sample.balance[0].gap_after == 0.2
+  expect sample.unmatched == List.filled_by(25, at => Unmatched { position: 100 + at, bins: ["z"] })
+  expect sample.capped_at == 45
+  expect sample.stopped_by().is_empty() and sample.bottlenecks().is_empty()
+  expect sample.shortages == [Shortage { bins: ["a"], share: 22.5, pool: 20 }]
 }
 
 test "with no traits, every record has the same chance of being within the cap" {

@@ -10,6 +10,12 @@ test "the sample has the reference group's mix of combinations" {
   expect sample.bottlenecks() == [sample.cells[1]]
 }
 
+test "cells are in the order of their bins, and each record is given its cell" {
+  sample = draw(group("c a"), group("c b a"), [letter_trait(0)], 1)
+  expect outline(sample) == ["a 1/1", "c 1/1"] and sample.drawn == [0, 2]
+  expect sample.reference_cells == [1, 0] and sample.pool_cells == [1, none, 0]
+}
+
 test "cells that tie are all bottlenecks" {
   sample = draw(group("a b*2 c"), group("a*5 b*10 c*6"), [letter_trait(0)], 1)
   expect sample.drawn.size == 20

@@ -1,6 +1,6 @@
 // Draws with limits on the gaps.
 
-import subsample { Merge, Options, OverLimit, Sample, Trait, Unmatched, draw }
+import subsample { Merge, Options, OverLimit, Problem, Sample, Trait, Unmatched, draw }
 import ./helpers { any_of, group, letter_trait, neighbors, outline }
 
 fn drawn_from(sample: Sample, pool: [Text]) -> List<Text> { sample.drawn.map(at => pool[at]) }
@@ -79,6 +79,32 @@ test "loosening a limit can give a smaller sample, if the other trait becomes th
   traits = [letter_trait(0, [neighbors("yo")], limit), letter_trait(1, [neighbors("abc")], 0.2)]
   reference = group("ya*20 yb*10 yc*20 oa*30 ob*30 oc*20")
   expect draw(reference, group("ya*100 yb*50 yc*50 oa*5 ob*5 oc*50"), traits, 1).drawn.size == size
+}
+
+test "of two traits with equal limits, the first is the tightest" {
+  (age, region) =
+    (letter_trait(0, [neighbors("yo")], 0.2), letter_trait(1, [neighbors("abc")], 0.2))
+  reference = group("ya*20 yb*10 yc*20 oa*30 ob*30 oc*20")
+  pool = group("ya*100 yb*50 yc*50 oa*5 ob*5 oc*50")
+  expect draw(reference, pool, [age, region], 1).drawn.size == 144
+
+  swapped = draw(reference, pool, [region, age], 1)
+  expect swapped.drawn.size == 43 and swapped.cells.all(cell => cell.bins[0].size == 1)
+}
+
+test "with a limit, a cell lists its bins in the order of their any-of list" {
+  order = each("yx", "xy")
+  sample = draw(group("x*10 y*10"), group("y*50"), [letter_trait(0, [any_of(order)], 0.5)], 1)
+  expect sample.drawn.size == 50 and outline(sample) == ["{order} 20/50"]
+}
+
+test "with a limit of 0, a bin still merges if it has too few reference records" {
+  (min_reference, cells) =
+    each<(Size, List<Text>)>((1, ["a 9/90", "b 1/10", "c 10/100"]), (3, ["ab 10/100", "c 10/100"]))
+
+  traits = [letter_trait(0, [neighbors("abc")], 0.0)]
+  sample = draw(group("a*9 b c*10"), group("a*90 b*10 c*100"), traits, 1, Options { min_reference })
+  expect sample.drawn.size == 200 and outline(sample) == cells
 }
 
 test "a bin that's short in one part of the table stands in where another is short" {
@@ -169,4 +195,13 @@ test "a limit that isn't from 0 to 1 is refused" {
   limit = each(-0.1, 1.5, 0.0 / 0.0, F64.infinity())
   traits = [letter_trait(0, [], 0.5), letter_trait(1, [], limit)]
   expect draw(group("ax"), group("ax"), traits, 1) fails :invalid_limit("letter 2", _)
+}
+
+test "an invalid limit is refused after a repeated bin, and before finding that nothing matches" {
+  (reference, pool) = (group("a"), group("b"))
+  repeating = [letter_trait(0, [neighbors("aba")], 1.5)]
+  expect draw(reference, pool, repeating, 1) fails :repeated_bin("letter 1", "a")
+
+  invalid: Problem = :invalid_limit("letter 1", 1.5)
+  expect draw(reference, pool, [letter_trait(0, [], 1.5)], 1) fails invalid
 }

@@ -1,5 +1,5 @@
 import random
-import subsample { Merge, Options, Unmatched, draw }
+import subsample { Bands, Merge, Options, Sample, Trait, Unmatched, draw }
 import ./helpers { any_of, group, letter_trait, letters, neighbors, outline }
 
 // The cells that two groups make when they're matched on one trait.
@@ -90,6 +90,24 @@ test "a record is unmatched if no permitted merge reaches the pool" {
   expect cells("a c", "b*9 e*9", [neighbors("ab"), neighbors("cd")]) fails :unmatched([
     Unmatched { position: 1, bins: ["c"] },
   ])
+}
+
+const ages = Bands.new([30.0])
+
+fn age_band(age: F64) -> Text { ages.label(age) }
+
+fn with_a_missing_age(take merge: Merge) -> Sample {
+  traits = [Trait<F64> { name: "age", bin_of: age_band, merges: [merge] }]
+  draw([20.0, 40.0, 0.0 / 0.0], List.filled(5, 20.0) + List.filled(5, 40.0), traits, 1)
+}
+
+test "a missing number merges with a band only if it's listed" {
+  listed: List<Unmatched> = [Unmatched { position: 2, bins: ["missing"] }]
+  expect with_a_missing_age(:neighbors(ages.labels)) fails :unmatched(listed)
+
+  sample = with_a_missing_age(:any_of(["30 and over", "missing"]))
+  expect sample.drawn.size == 7
+  expect sample.bottlenecks().map(cell => cell.bins) == [[["30 and over", "missing"]]]
 }
 
 test "a bin can't be listed twice" {

@@ -1,7 +1,7 @@
 // With limits, a sample says what kept it from being larger, and whom to recruit.
 
 import subsample { Merge, Options, Sample, Shortage, draw }
-import ./helpers { any_of, group, letter_trait, neighbors }
+import ./helpers { any_of, group, letter_trait, neighbors, outline }
 
 fn one_trait(reference: Str, pool: Str, take merges: List<Merge>, limit: F64?) -> Sample {
   draw(group(reference), group(pool), [letter_trait(0, merges, limit)], 1)
@@ -32,6 +32,15 @@ test "a bin that can't merge is a bottleneck, and isn't short" {
   sample = one_trait("a*50 b*30 c*20", "a*20 b*200 c*200", [], 0.1)
   expect sample.bottlenecks().map(cell => cell.bins) == [[["a"]]]
   expect sample.stopped_by().is_empty() and sample.shortages.is_empty()
+}
+
+test "a list with every merge made is the bottleneck, and another list's bins stay apart" {
+  pool = "a*2 b*20 c*100 d*100"
+  sample = one_trait("a*10 b*10 c*10 d*10", pool, [any_of("ab"), any_of("cd")], 1.0)
+  expect sample.balance[0].bins.map(counts => counts.drawn) == [2, 20, 11, 11]
+  expect outline(sample) == ["ab 20/22", "c 10/100", "d 10/100"]
+  expect sample.bottlenecks() == [sample.cells[0]] and sample.stopped_by().is_empty()
+  expect sample.shortages == [Shortage { bins: ["a"], share: 11.0, pool: 2 }]
 }
 
 test "a limit of 0 can stop the sample by rounding alone" {
