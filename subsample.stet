@@ -12,7 +12,7 @@ import ./core/rules {
   are_placed, bins_of, gives_share, has_counterpart, has_limits, has_valid_limit, is_permitted,
   lists_unmatched, times_listed,
 }
-import ./core/sample { matched_total }
+import ./core/sample { matched_in }
 import ./core/search
 import ./core/spelling { spell }
 
@@ -105,7 +105,7 @@ pub fn draw<Record>(
   claim if succeeds {
     every cell in result.cells {
       cell.bins.size == traits.size
-        and every at, matched in traits { is_permitted(cell.bins[at], matched.merges) }
+        and every at, trait in traits { is_permitted(cell.bins[at], trait.merges) }
     }
   }
 
@@ -132,8 +132,8 @@ pub fn draw<Record>(
 
   // No sample has a gap above a limit.
   claim if succeeds {
-    result.balance.size == traits.size and every at, matched in traits {
-      if matched.gap_limit is some(limit) { result.balance[at].gap_after <= limit }
+    result.balance.size == traits.size and every at, trait in traits {
+      if trait.gap_limit is some(limit) { result.balance[at].gap_after <= limit }
     }
   }
 
@@ -144,7 +144,7 @@ pub fn draw<Record>(
         gives_share(
           bins_of(record, traits),
           result.drawn,
-          matched_total(result.cells),
+          matched_in(result.cells),
           reference,
           pool,
           traits,
@@ -180,14 +180,12 @@ pub fn draw<Record>(
   // It fails only for the reason that it gives, so any other study gets its sample.
   claim (fails :empty_reference) == reference.is_empty()
   claim if fails :repeated_bin(name, bin) {
-    any matched in traits {
-      matched.name == name and times_listed(bin, matched.merges) > 1
-    }
+    any trait in traits { trait.name == name and times_listed(bin, trait.merges) > 1 }
   }
 
   claim if succeeds {
-    every matched in traits {
-      every bin: Text { times_listed(bin, matched.merges) <= 1 }
+    every trait in traits {
+      every bin: Text { times_listed(bin, trait.merges) <= 1 }
     }
   }
 
@@ -202,11 +200,11 @@ pub fn draw<Record>(
   }
 
   claim if succeeds {
-    every matched in traits { has_valid_limit(matched) }
+    every trait in traits { has_valid_limit(trait) }
   }
 
   claim if fails :invalid_limit(name, _) {
-    any matched in traits { matched.name == name and not has_valid_limit(matched) }
+    any trait in traits { trait.name == name and not has_valid_limit(trait) }
   }
 
   claim (fails :invalid_cap(_))
@@ -214,8 +212,8 @@ pub fn draw<Record>(
 
   claim if fails :over_limits(listed, _) {
     not listed.is_empty() and every over in listed {
-      not (over.gap <= over.limit) and any matched in traits {
-        matched.name == over.trait_name and identical(matched.gap_limit, some(over.limit))
+      not (over.gap <= over.limit) and any trait in traits {
+        trait.name == over.trait_name and identical(trait.gap_limit, some(over.limit))
       }
     }
   }
@@ -259,16 +257,16 @@ pub fn draw<Record>(
   proof crosstab.reaching_is_having_counterpart(counted, reference, pool, traits)
   prove every at in counted.reference_tallies { counted.tallies[at].counts.reference > 0 }
 
-  for matched in traits {
-    if matched.gap_limit is some(limit) and not (0.0 <= limit <= 1.0) {
-      fail :invalid_limit(matched.name, limit)
+  for trait in traits {
+    if trait.gap_limit is some(limit) and not (0.0 <= limit <= 1.0) {
+      fail :invalid_limit(trait.name, limit)
     }
   }
 
   minimum = Counts { reference: options.min_reference, pool: options.min_pool }
-  given = traits.map(matched => matched.gap_limit)
-  limits = given.map(limit => limit else 1.0)
-  plan = if given.any(limit => limit is not none) {
+  gap_limits = traits.map(trait => trait.gap_limit)
+  limits = gap_limits.map(limit => limit else 1.0)
+  plan = if gap_limits.any(limit => limit is not none) {
     search.plan(counted, minimum, limits, tight_cap)
   } else {
     none
@@ -286,11 +284,11 @@ pub fn draw<Record>(
     fail :nothing_matches(sample.list_unmatched(counted, List.filled(reference.size, none)))
   }
 
-  if plan is none and given.any(limit => limit is not none) {
+  if plan is none and gap_limits.any(limit => limit is not none) {
     panic("there's a plan if any record matches")
   }
 
-  drawn = sample.from_blocks(counted, blocks, given, plan, options.cap, seed)
+  drawn = sample.from_blocks(counted, blocks, gap_limits, plan, options.cap, seed)
   prove every position, record in reference {
     (drawn.reference_cells[position] is not none) == has_counterpart(record, pool, traits)
   }
@@ -300,7 +298,7 @@ pub fn draw<Record>(
       gives_share(
         bins_of(record, traits),
         drawn.drawn,
-        matched_total(drawn.cells),
+        matched_in(drawn.cells),
         reference,
         pool,
         traits,

@@ -17,7 +17,8 @@ pub type Candidate {
 
 // What stays the same while the counts change. The bins of all the traits are numbered together.
 type Layout {
-  parts_per_record: Size,
+  // The size of the whole reference group, which is how many parts make one record.
+  reference_size: Size,
   // For each trait, the greatest distance that's within its limit, and the numbers of its bins.
   allowed: List<Int>,
   trait_bins: List<List<Size>>,
@@ -92,7 +93,7 @@ fn lay_out(crosstab: Crosstab, take allotment: Allotment, allowed: [Int]) -> (La
     }
   }
 
-  parts_per_record = crosstab.reference_tallies.size
+  reference_size = crosstab.reference_tallies.size
   var bins = List<Size>(), movable = List<Size>()
   var in_cell = List<List<Size>>(), in_bin = List<List<Size>>.filled(bin_count, [])
   for at, portion in allotment.portions {
@@ -106,14 +107,14 @@ fn lay_out(crosstab: Crosstab, take allotment: Allotment, allowed: [Int]) -> (La
     for axis, own in crosstab.tallies[portion.tally].bins {
       bin = trait_bins[axis][own]
       bins.push(bin)
-      surpluses[bin] += portion.gives.count * parts_per_record
+      surpluses[bin] += portion.gives.count * reference_size
       if can_move { in_bin[bin].push(at) }
     }
   }
 
   distances = trait_bins.map(numbers => numbers.sum(bin => surpluses[bin].abs()))
   layout = Layout {
-    parts_per_record,
+    reference_size,
     allowed: copy allowed,
     trait_bins,
     bins,
@@ -201,7 +202,7 @@ fn Layout.consider(
 
   // Each scale is as likely as another, from one record to all that there's room for.
   records = room >> lot.below(64 - u64(room).leading_zeros())
-  parts = records * @parts_per_record
+  parts = records * @reference_size
 
   // `unevenness` has the sign of the change in the sum of the surpluses' squares.
   var harm = 0, unevenness = 0
@@ -225,7 +226,7 @@ fn added_distance(giver: Int, taker: Int, parts: Int) -> Int {
 
 fn Layout.transfer(self, edit candidate: Candidate, from: Size, to: Size, records: Int) {
   candidate.allotment.hand_over(from, to, records)
-  parts = records * @parts_per_record
+  parts = records * @reference_size
   for axis in 0..@allowed.size {
     (giver, taker) = (@bin(from, axis), @bin(to, axis))
     if giver == taker { continue }

@@ -8,7 +8,8 @@ import ./crosstab { Crosstab }
 import ./quota { Counts }
 
 pub type Bounds {
-  reference_total: Size,
+  // The whole reference group, which a gap is measured against, and not just the matched records.
+  reference_size: Size,
   // For each trait, how many of its bins have each pair of counts. Even among very many bins there
   // are few pairs, so thousands of sizes can be checked.
   kinds: List<Map<Counts, Int>>,
@@ -35,17 +36,17 @@ pub fn Bounds.new(crosstab: Crosstab, cells: [List<Size>]) -> Bounds {
 
   quickest_first =
     List<Size>.filled_by(kinds.size, axis => axis).sorted_by(axis => kinds[axis].size)
-  Bounds { reference_total: crosstab.reference_tallies.size, kinds, quickest_first }
+  Bounds { reference_size: crosstab.reference_tallies.size, kinds, quickest_first }
 }
 
 // Returns the greatest distance whose gap is within a limit, in a sample of this size.
 pub fn Bounds.allowed(self, limit: F64, size: Size) -> Int {
-  estimate = limit * F64(2 * @reference_total * size)
+  estimate = limit * F64(2 * @reference_size * size)
   var distance = estimate.to_int() else panic("a limit is a small number")
 
   // The product was rounded, and it's the reported gap that decides.
-  while gap_of(distance, @reference_total, size) <= limit { distance += 1 }
-  while gap_of(distance, @reference_total, size) > limit { distance -= 1 }
+  while gap_of(distance, @reference_size, size) <= limit { distance += 1 }
+  while gap_of(distance, @reference_size, size) > limit { distance -= 1 }
   distance
 }
 
@@ -60,7 +61,7 @@ pub fn Bounds.largest_open(self, limits: [F64], low: Size, high: Int) -> Size? {
     if excess == 0 { return size }
 
     // One record fewer takes at most two records' worth off a distance.
-    size -= excess.ceil_div(2 * @reference_total)
+    size -= excess.ceil_div(2 * @reference_size)
   }
 
   none
@@ -96,7 +97,7 @@ fn Bounds.is_supplied(self, limits: [F64], size: Size) -> Bool {
   for axis, limit in limits {
     var shortage = 0
     for counts, bins in @kinds[axis] {
-      shortage += bins * max(size * counts.reference - counts.pool * @reference_total, 0)
+      shortage += bins * max(size * counts.reference - counts.pool * @reference_size, 0)
     }
 
     if 2 * shortage > @allowed(limit, size) { return false }
@@ -122,8 +123,8 @@ fn Bounds.least_distance(self, axis: Size, size: Size) -> Int {
   var left: Int = size, lacking = 0, fractions = List<(Int, Int)>()
   for counts, bins in @kinds[axis] {
     share = size * counts.reference
-    given = min(share / @reference_total, counts.pool)
-    lack = share - given * @reference_total
+    given = min(share / @reference_size, counts.pool)
+    lack = share - given * @reference_size
     left -= bins * given
     lacking += bins * lack
     if given < counts.pool { fractions.push((lack, bins)) }

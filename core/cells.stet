@@ -107,8 +107,8 @@ pub fn final_cells(
 
   // No cell is asked for more than merging could give it, or it would keep bins that don't help.
   available = widest.map(cell => crosstab.counts(cell))
-  reference_total: Size = available.sum(counts => counts.reference)
-  sample_size = min(target_size, quota.largest_size(available, reference_total))
+  matched: Size = available.sum(counts => counts.reference)
+  sample_size = min(target_size, quota.largest_size(available, matched))
 
   // Ties are broken by lot. Going by the order of the bins would favor the same ones all over the
   // table, and fill the sample with them. The seed is fixed, so that every draw has the same cells.
@@ -129,7 +129,7 @@ pub fn final_cells(
       reference: min(minimum.reference, available[at].reference),
       pool: min(minimum.pool, available[at].pool),
       sample_size,
-      reference_total,
+      matched,
     }
 
     prove available[at].pool > 0

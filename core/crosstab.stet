@@ -99,7 +99,7 @@ pub spec fn Crosstab.has_distinct_names(self) -> Bool {
 
 // Whether there's an axis for each trait, with its merges.
 pub spec fn Crosstab.has_traits<Record>(self, traits: [Trait<Record>]) -> Bool {
-  @axes.size == traits.size and every at, matched in traits { @axes[at].merges == matched.merges }
+  @axes.size == traits.size and every at, trait in traits { @axes[at].merges == trait.merges }
 }
 
 // Whether each record's tally has exactly the names that the traits give that record.
@@ -123,18 +123,18 @@ pub fn tabulate<Record>(reference: [Record], pool: [Record], traits: [Trait<Reco
 
   claim if succeeds { result.has_distinct_names() }
   claim if succeeds {
-    every at, matched in traits { result.axes[at].name == matched.name }
+    every at, trait in traits { result.axes[at].name == trait.name }
   }
 
   claim if succeeds {
-    every matched in traits {
-      every bin: Text { times_listed(bin, matched.merges) <= 1 }
+    every trait in traits {
+      every bin: Text { times_listed(bin, trait.merges) <= 1 }
     }
   }
 
   claim if fails RepeatedBin { trait_name, bin } {
-    any matched in traits {
-      matched.name == trait_name and times_listed(bin, matched.merges) > 1
+    any trait in traits {
+      trait.name == trait_name and times_listed(bin, trait.merges) > 1
     }
   }
 
@@ -143,13 +143,13 @@ pub fn tabulate<Record>(reference: [Record], pool: [Record], traits: [Trait<Reco
   pool_tallies = classify(pool, traits, edit combinations)
 
   var axes = List<Axis>()
-  for at, matched in traits {
+  for at, trait in traits {
     invariant axes.size == at and every done in 0..at {
       axes[done].merges == traits[done].merges and axes[done].name == traits[done].name
     }
 
     seen = Set.of(combinations.map((labels, _) => labels[at]))
-    axes.push(Axis.new(matched.name, matched.merges, seen))
+    axes.push(Axis.new(trait.name, trait.merges, seen))
   }
 
   var tallies = combinations.map((labels, _) => Tally {
@@ -240,7 +240,7 @@ fn classify<Record>(
 fn name_bins<Record>(record: Record, traits: [Trait<Record>]) -> List<Text> {
   claim result == bins_of(record, traits)
 
-  traits.map(matched => matched.bin_of(record))
+  traits.map(trait => trait.bin_of(record))
 }
 
 // Returns the same table with its tallies in the order of their bins, and each tally's new

@@ -8,14 +8,14 @@ pub data Slab { bin: Size, counts: Counts }
 
 // What a cell needs in order not to be sparse: so many records of each group, and enough in the
 // pool for its share of a sample of this size.
-pub data Needs { reference: Size, pool: Size, sample_size: Size, reference_total: Size }
+pub data Needs { reference: Size, pool: Size, sample_size: Size, matched: Size }
 
 // A part with no reference records is never sparse, since nothing is drawn from it.
 pub fn is_sparse(counts: Counts, needs: Needs) -> Bool {
   if counts.reference == 0 { return false }
   counts.reference < needs.reference
     or counts.pool < needs.pool
-    or counts.pool * needs.reference_total < needs.sample_size * counts.reference
+    or counts.pool * needs.matched < needs.sample_size * counts.reference
 }
 
 // Whether these slabs together aren't sparse.
@@ -25,7 +25,7 @@ pub spec fn can_stand(slabs: [Slab], needs: Needs) -> Bool {
   reference == 0
     or (reference >= needs.reference
       and pool >= needs.pool
-      and pool * needs.reference_total >= needs.sample_size * reference)
+      and pool * needs.matched >= needs.sample_size * reference)
 }
 
 pub spec fn can_cut(slabs: [Slab], at: Int, needs: Needs) -> Bool {
@@ -37,7 +37,7 @@ spec fn adds_up_to(slabs: [Slab], counts: Counts) -> Bool {
     and counts.pool == slabs.sum(slab => slab.counts.pool)
 }
 
-fn total(slabs: [Slab]) -> Counts {
+fn counts_of(slabs: [Slab]) -> Counts {
   Counts {
     reference: slabs.sum(slab => slab.counts.reference),
     pool: slabs.sum(slab => slab.counts.pool),
@@ -61,7 +61,7 @@ pub fn best_cut(slabs: [Slab], needs: Needs, demand: [Int], edit ties: Rng) -> S
   }
 
   (head, tail) = (margin(slabs), margin(slabs.reversed()))
-  var left = Counts { reference: 0, pool: 0 }, right = total(slabs)
+  var left = Counts { reference: 0, pool: 0 }, right = counts_of(slabs)
   var best: Size? = none, least = (0, 0, u64(0))
   for at in 1..slabs.size {
     invariant slabs.is_empty()
@@ -130,7 +130,7 @@ pub fn peel(slabs: [Slab], needs: Needs, demand: [Int], edit ties: Rng) -> Set<S
   ties.shuffle(edit largest_first)
   largest_first.sort_by(slab => (demand[slab.bin], -slab.counts.pool, -slab.counts.reference))
   prove largest_first.all_distinct(slab => slab.bin)
-  var peeled = Set<Size>(), rest = total(largest_first)
+  var peeled = Set<Size>(), rest = counts_of(largest_first)
   for at, slab in largest_first {
     invariant every later in largest_first[at..] { not peeled.has(later.bin) }
     invariant every other in largest_first {

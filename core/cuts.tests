@@ -1,4 +1,4 @@
-const needs = Needs { reference: 1, pool: 5, sample_size: 0, reference_total: 20 }
+const needs = Needs { reference: 1, pool: 5, sample_size: 0, matched: 20 }
 
 // Each row is a bin, and its reference and pool counts.
 fn cut(rows: [(Size, Size, Size)], demand: [Int; 6] = [0; 6]) -> Size? {

@@ -164,7 +164,7 @@ fn Divider.cuts(self, strips: [Strip], axis: Size) -> List<Cut> {
 // Whether neither half is sparse at a size. The tally is any that's in the cell.
 fn Divider.can_stand(self, cut: Cut, tally: Size, sample_size: Size) -> Bool {
   Counts { reference, pool } = @minimums[tally]
-  needs = Needs { reference, pool, sample_size, reference_total: @matched }
+  needs = Needs { reference, pool, sample_size, matched: @matched }
   cut.halves.all(half => not is_sparse(half.counts, needs))
 }
 

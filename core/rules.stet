@@ -7,7 +7,7 @@ import ./sample { Cell, Unmatched }
 
 // A record's bin for each trait, exactly as the caller's functions name it.
 pub spec fn bins_of<Record>(record: Record, traits: [Trait<Record>]) -> [Text] {
-  traits.map(matched => matched.bin_of(record))
+  traits.map(trait => trait.bin_of(record))
 }
 
 pub spec fn listed_in(merge: Merge) -> [Text] {
@@ -67,7 +67,7 @@ pub spec fn are_placed<Record>(
 pub spec fn may_pair<Record>(a: [Text], b: [Text], traits: [Trait<Record>]) -> Bool {
   a.size == traits.size
     and b.size == traits.size
-    and every at, matched in traits { may_merge(a[at], b[at], matched.merges) }
+    and every at, trait in traits { may_merge(a[at], b[at], trait.merges) }
 }
 
 pub spec fn has_counterpart<Record>(
@@ -98,11 +98,11 @@ pub spec fn lists_unmatched<Record>(
 }
 
 pub spec fn has_limits<Record>(traits: [Trait<Record>]) -> Bool {
-  any matched in traits { matched.gap_limit is not none }
+  any trait in traits { trait.gap_limit is not none }
 }
 
-pub spec fn has_valid_limit<Record>(matched: Trait<Record>) -> Bool {
-  if matched.gap_limit is some(limit) { 0.0 <= limit <= 1.0 }
+pub spec fn has_valid_limit<Record>(trait: Trait<Record>) -> Bool {
+  if trait.gap_limit is some(limit) { 0.0 <= limit <= 1.0 }
 }
 
 pub spec fn count_named<Record>(names: [Text], records: [Record], traits: [Trait<Record>]) -> Int {

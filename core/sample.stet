@@ -57,13 +57,13 @@ pub type Sample {
   }
   // Each cell gets its proportional count to within one record.
   claim every cell in @cells {
-    is_proportional(cell.drawn, cell.reference, @drawn.size, matched_total(@cells))
+    is_proportional(cell.drawn, cell.reference, @drawn.size, matched_in(@cells))
   }
   // Each cell's capacity is exact, and the sample is as large as the smallest of them, unless the
   // cap or a trait's limit is named as what stopped it.
   claim every cell in @cells {
-    can_supply(cell.counts(), cell.capacity, matched_total(@cells))
-      and not can_supply(cell.counts(), cell.capacity + 1, matched_total(@cells))
+    can_supply(cell.counts(), cell.capacity, matched_in(@cells))
+      and not can_supply(cell.counts(), cell.capacity + 1, matched_in(@cells))
   }
   claim every cell in @cells { @drawn.size <= cell.capacity }
   claim @capped_at is not none
@@ -81,7 +81,8 @@ pub type Sample {
     record.position < @reference_cells.size and @reference_cells[record.position] is none
   }
 
-pub spec fn matched_total(cells: [Cell]) -> Int { cells.sum(cell => cell.reference) }
+// How many reference records are in cells.
+pub spec fn matched_in(cells: [Cell]) -> Int { cells.sum(cell => cell.reference) }
 
 fn Cell.counts(self) -> Counts { Counts { reference: @reference, pool: @pool } }
 
@@ -110,7 +111,7 @@ pub spec fn gives_own_share(crosstab: Crosstab, tally: Size, drawn: [Size], matc
 pub fn from_blocks(
   crosstab: Crosstab,
   blocks: [Block],
-  limits: [F64?],
+  gap_limits: [F64?],
   plan: Plan?,
   capped_at: Int?,
   seed: Int,
@@ -138,15 +139,15 @@ pub fn from_blocks(
   }
 
   claim result.balance.size == crosstab.axes.size and every axis, balance in result.balance {
-    axis < limits.size
-      and identical(balance.gap_limit, limits[axis])
+    axis < gap_limits.size
+      and identical(balance.gap_limit, gap_limits[axis])
       and balance.name == crosstab.axes[axis].name
   }
 
   claim if plan is not none {
     every block in blocks {
       every tally in block.tallies {
-        gives_own_share(crosstab, tally, result.drawn, matched_total(result.cells))
+        gives_own_share(crosstab, tally, result.drawn, matched_in(result.cells))
       }
     }
   }
@@ -157,17 +158,17 @@ pub fn from_blocks(
   in_pool = lottery.count_by_cell(pool_cells, blocks.size)
   counts =
     List.filled_by(blocks.size, at => Counts { reference: in_reference[at], pool: in_pool[at] })
-  total: Size = counts.sum(cell => cell.reference)
+  matched: Size = counts.sum(cell => cell.reference)
 
   var rng = random.new(seed)
   (drawn, quotas) = if plan is some(planned) {
-    if not keeps_own_shares(crosstab, blocks, planned, total) {
+    if not keeps_own_shares(crosstab, blocks, planned, matched) {
       panic("a plan keeps each combination's share")
     }
 
-    draw_by_combination(crosstab, planned, pool_cells, counts, total, edit rng)
+    draw_by_combination(crosstab, planned, pool_cells, counts, matched, edit rng)
   } else {
-    draw_by_cell(pool_cells, counts, total, capped_at, edit rng)
+    draw_by_cell(pool_cells, counts, matched, capped_at, edit rng)
   }
 
   cells = List.filled_by(blocks.size, at => Cell {
@@ -175,7 +176,7 @@ pub fn from_blocks(
     reference: counts[at].reference,
     pool: counts[at].pool,
     drawn: quotas[at],
-    capacity: quota.capacity(counts[at], total),
+    capacity: quota.capacity(counts[at], matched),
   })
 
   unmatched = list_unmatched(crosstab, reference_cells)
@@ -185,13 +186,13 @@ pub fn from_blocks(
       crosstab,
       axis,
       drawn,
-      limits[axis],
+      gap_limits[axis],
       plan?.stopped_by.has(axis) else false,
     ),
   )
   var shortages = List<Shortage>()
   if plan is not none {
-    shortages = list_shortages(crosstab, blocks, drawn.size, total)
+    shortages = list_shortages(crosstab, blocks, drawn.size, matched)
     is_explained = capped_at is not none
       or balance.any(one => one.stopped_sample and one.gap_limit is not none)
       or cells.any(cell => cell.capacity == drawn.size)
@@ -207,7 +208,7 @@ spec fn fills_cells(
   quotas: [Int],
   pool_cells: [Size?],
   counts: [Counts],
-  total: Int,
+  matched: Int,
 ) -> Bool {
   (every later in 0..drawn.size {
     every earlier in 0..later { drawn[earlier] < drawn[later] }
@@ -218,8 +219,8 @@ spec fn fills_cells(
     and quotas.size == counts.size
     and every at, cell in counts {
       quotas[at] == drawn.count(position => pool_cells.get(position) == some(some(at)))
-        and is_proportional(quotas[at], cell.reference, drawn.size, total)
-        and can_supply(cell, drawn.size, total)
+        and is_proportional(quotas[at], cell.reference, drawn.size, matched)
+        and can_supply(cell, drawn.size, matched)
     }
 }
 
@@ -228,20 +229,20 @@ spec fn fills_cells(
 fn draw_by_cell(
   pool_cells: [Size?],
   counts: [Counts],
-  total: Size,
+  matched: Size,
   cap: Int?,
   edit rng: Rng,
 ) -> (List<Size>, List<Int>) {
   proved require every at, cell in counts { cell.pool == pool_cells.count(place => place == at) }
-  claim fills_cells(result.0, result.1, pool_cells, counts, total)
+  claim fills_cells(result.0, result.1, pool_cells, counts, matched)
   claim if cap is some(most) { result.0.size <= most }
   claim if cap != 0 and every cell in counts { cell.pool > 0 } { not result.0.is_empty() }
   claim cap == result.0.size
-    or any cell in counts { not can_supply(cell, result.0.size + 1, total) }
+    or any cell in counts { not can_supply(cell, result.0.size + 1, matched) }
 
-  supplied = quota.largest_size(counts, total)
+  supplied = quota.largest_size(counts, matched)
   size = min(supplied, cap else supplied)
-  quotas = quota.apportion(counts, size, total, count => rng.below(count))
+  quotas = quota.apportion(counts, size, matched, count => rng.below(count))
   (lottery.pick(pool_cells, quotas, edit rng), quotas)
 }
 
@@ -252,24 +253,24 @@ fn draw_by_combination(
   plan: Plan,
   pool_cells: [Size?],
   counts: [Counts],
-  total: Size,
+  matched: Size,
   edit rng: Rng,
 ) -> (List<Size>, List<Int>) {
-  claim fills_cells(result.0, result.1, pool_cells, counts, total)
-  claim result.0.size == plan.size > 0 and plan.counts.size == crosstab.tallies.size
-  claim every at, count in plan.counts { count == crosstab.drawn_from(at, result.0) }
+  claim fills_cells(result.0, result.1, pool_cells, counts, matched)
+  claim result.0.size == plan.size > 0 and plan.given.size == crosstab.tallies.size
+  claim every at, count in plan.given { count == crosstab.drawn_from(at, result.0) }
 
-  can_be_drawn = plan.counts.sum() == plan.size > 0
-    and plan.counts.size == crosstab.tallies.size
-    and every at, tally in crosstab.tallies { 0 <= plan.counts[at] <= tally.counts.pool }
+  can_be_drawn = plan.given.sum() == plan.size > 0
+    and plan.given.size == crosstab.tallies.size
+    and every at, tally in crosstab.tallies { 0 <= plan.given[at] <= tally.counts.pool }
   if not can_be_drawn { panic("a plan asks for records that the pool has") }
 
-  drawn = lottery.pick(crosstab.pool_tallies.map(tally => some(tally)), plan.counts, edit rng)
+  drawn = lottery.pick(crosstab.pool_tallies.map(tally => some(tally)), plan.given, edit rng)
   places = drawn.map(position => pool_cells[position])
   quotas = lottery.count_by_cell(places, counts.size).map(count => Int(count))
   is_fair = places.all(place => place is not none) and every at, cell in counts {
-    (quotas[at] * total - plan.size * cell.reference).abs() < total
-      and plan.size * cell.reference <= cell.pool * total
+    (quotas[at] * matched - plan.size * cell.reference).abs() < matched
+      and plan.size * cell.reference <= cell.pool * matched
   }
 
   if not is_fair { panic("a plan gives each cell its share") }
@@ -277,11 +278,11 @@ fn draw_by_combination(
 }
 
 // Whether the plan has each combination in a cell give its own share, rounded down, or all it has.
-fn keeps_own_shares(crosstab: Crosstab, blocks: [Block], plan: Plan, total: Size) -> Bool {
+fn keeps_own_shares(crosstab: Crosstab, blocks: [Block], plan: Plan, matched: Size) -> Bool {
   blocks.all(block => {
     block.tallies.all(at => {
       counts = crosstab.tallies[at].counts
-      plan.counts[at] == counts.pool or (plan.counts[at] + 1) * total > plan.size * counts.reference
+      plan.given[at] == counts.pool or (plan.given[at] + 1) * matched > plan.size * counts.reference
     })
   })
 }
@@ -340,13 +341,18 @@ pub fn list_unmatched(crosstab: Crosstab, reference_cells: [Size?]) -> List<Unma
   unmatched
 }
 
-fn list_shortages(crosstab: Crosstab, blocks: [Block], size: Size, total: Size) -> List<Shortage> {
+fn list_shortages(
+  crosstab: Crosstab,
+  blocks: [Block],
+  size: Size,
+  matched: Size,
+) -> List<Shortage> {
   // A shortfall is counted in whole parts of a record, so that equal ones tie exactly.
   var short = List<(Int, Size)>()
   for block in blocks {
     for tally in block.tallies {
       counts = crosstab.tallies[tally].counts
-      shortfall = size * counts.reference - counts.pool * total
+      shortfall = size * counts.reference - counts.pool * matched
       if shortfall > 0 { short.push((shortfall, tally)) }
     }
   }
@@ -356,7 +362,7 @@ fn list_shortages(crosstab: Crosstab, blocks: [Block], size: Size, total: Size) 
     counts = crosstab.tallies[tally].counts
     Shortage {
       bins: crosstab.labels(tally),
-      share: F64(size * counts.reference) / F64(total),
+      share: F64(size * counts.reference) / F64(matched),
       pool: counts.pool,
     }
   })
@@ -373,7 +379,7 @@ pub fn Sample.stopped_by(self) -> List<Text> {
 pub fn Sample.bottlenecks(self) -> List<Cell> {
   claim not result.is_empty() or not @stopped_by().is_empty() or @capped_at is not none
   claim result
-    == @cells.filter(cell => not can_supply(cell.counts(), @drawn.size + 1, matched_total(@cells)))
+    == @cells.filter(cell => not can_supply(cell.counts(), @drawn.size + 1, matched_in(@cells)))
 
   @cells.filter(cell => cell.capacity == @drawn.size)
 }

@@ -25,7 +25,7 @@ pub data Plan {
   // Each tally's cell, if it's in one.
   cell_of: List<Size?>,
   // How many records each tally gives.
-  counts: List<Int>,
+  given: List<Int>,
   // The positions of the traits whose limits kept it from being larger, or that it's over.
   stopped_by: Set<Size>,
 }
@@ -73,7 +73,7 @@ pub fn plan(
   Plan {
     ..planned,
     cell_of: positions.map(at => planned.cell_of[at]),
-    counts: positions.map(at => planned.counts[at]),
+    given: positions.map(at => planned.given[at]),
   }
 }
 
@@ -117,12 +117,12 @@ fn plan_sorted(crosstab: Crosstab, minimum: Counts, limits: [F64], tight_cap: Ti
 
   best = search.best else panic("a size is tried even if the limits rule them all out")
   size = best.size()
-  var formed = copy best.cells, counts = search.given(best.candidate)
+  var formed = copy best.cells, given = search.given(best.candidate)
   if best.is_within() {
     finer = search.refine(best)
     allowed = search.allowed(limits, size)
-    counts = search.given(balancing.polish(crosstab, finer.candidate.allotment, allowed))
-    formed = search.divider(size, counts).divide_freely(finer.cells)
+    given = search.given(balancing.polish(crosstab, finer.candidate.allotment, allowed))
+    formed = search.divider(size, given).divide_freely(finer.cells)
   }
 
   var cell_of = List<Size?>.filled(crosstab.tallies.size, none)
@@ -131,7 +131,7 @@ fn plan_sorted(crosstab: Crosstab, minimum: Counts, limits: [F64], tight_cap: Ti
   }
 
   stopped_by = if best.is_within() { search.stopped_by() } else { search.traits_over(best.gaps) }
-  Plan { size, cell_of, counts, stopped_by }
+  Plan { size, cell_of, given, stopped_by }
 }
 
 // The largest size that's known to have a sample within the limits, or 0.

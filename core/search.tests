@@ -9,8 +9,8 @@ test "tighter limits come first, and equal ones keep their order" {
 test "a plan is as large as its limit allows" {
   traits = [letter_trait(0, [neighbors("abc")])]
   counted = crosstab.tabulate(group("a*50 b*30 c*20"), group("a*20 b*200 c*200"), traits)
-  expect plan(counted, minimum, [0.1])?.counts == [20, 20, 10]
-  expect plan(counted, minimum, [1.0])?.counts == [20, 200, 200]
+  expect plan(counted, minimum, [0.1])?.given == [20, 20, 10]
+  expect plan(counted, minimum, [1.0])?.given == [20, 200, 200]
 }
 
 test "a larger size is found beyond a long run of sizes that fail" {
@@ -26,20 +26,19 @@ test "if no size is within the limit, the plan is for the closest" {
   traits = [letter_trait(0, [any_of("ab")])]
   counted = crosstab.tabulate(group("a*5 b*4 z"), group("a*9 b*200"), traits)
   closest = plan(counted, minimum, [0.05]) else panic("some records match")
-  expect closest.counts[0] * 10 >= closest.size * 5 and closest.counts[1] * 10 >= closest.size * 4
+  expect closest.given[0] * 10 >= closest.size * 5 and closest.given[1] * 10 >= closest.size * 4
 }
 
 test "a plan stops at the cap, or at the largest size below it that's within the limit" {
   traits = [letter_trait(0, [neighbors("abc")])]
   counted = crosstab.tabulate(group("a*50 b*30 c*20"), group("a*20 b*200 c*200"), traits)
   expect plan(counted, minimum, [0.1], TightCap { cap: 45, uncapped_size: 50 })?.size == 45
-  expect plan(counted, minimum, [0.0], TightCap { cap: 39, uncapped_size: 40 })?.counts
-    == [15, 9, 6]
+  expect plan(counted, minimum, [0.0], TightCap { cap: 39, uncapped_size: 40 })?.given == [15, 9, 6]
 }
 
 test "if no size up to the cap is within the limit, the plan is for the closest of those" {
   counted = crosstab.tabulate(group("a*5 b*3 c*2"), group("a*20 b*20 c*20"), [letter_trait(0)])
-  expect plan(counted, minimum, [0.0], TightCap { cap: 5, uncapped_size: 40 })?.counts == [2, 1, 1]
+  expect plan(counted, minimum, [0.0], TightCap { cap: 5, uncapped_size: 40 })?.given == [2, 1, 1]
 }
 
 test "there's no plan if nothing matches" {

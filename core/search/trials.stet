@@ -153,9 +153,9 @@ fn Search.refine(self, take trial: Trial) -> Trial {
 
 // How many records each tally gives.
 fn Search.given(self, candidate: Candidate) -> List<Int> {
-  var counts = List<Int>.filled(@crosstab.tallies.size, 0)
-  for portion in candidate.allotment.portions { counts[portion.tally] = portion.gives.count }
-  counts
+  var given = List<Int>.filled(@crosstab.tallies.size, 0)
+  for portion in candidate.allotment.portions { given[portion.tally] = portion.gives.count }
+  given
 }
 
 fn Search.divider(self, size: Size, take given: List<Int>) -> Divider {
