@@ -1,7 +1,7 @@
 // Says how many records each combination gives to a sample of one size. No seed has a part in it.
 
 import random { Rng }
-import ./crosstab { Crosstab }
+import ./crosstab { Crosstab, Tallies }
 import ./quota { Counts }
 
 // How many records something gives, and the fewest and the most that it may.
@@ -25,7 +25,7 @@ pub type Allotment {
 // gave, then the remainder goes toward those counts before all that.
 pub fn Allotment.new(
   crosstab: Crosstab,
-  cells: [List<Size>],
+  cells: [Tallies],
   size: Size,
   edit lot: Rng,
   earlier: [Int] = [],
@@ -62,7 +62,7 @@ pub fn Allotment.new(
 }
 
 // Whether the cells have reference records, and each holds its exact share of this size.
-fn can_supply_all(crosstab: Crosstab, cells: [List<Size>], size: Size) -> Bool {
+fn can_supply_all(crosstab: Crosstab, cells: [Tallies], size: Size) -> Bool {
   counts = cells.map(cell => crosstab.counts(cell))
   matched = counts.sum(cell => cell.reference)
   matched > 0 and counts.all(cell => size * cell.reference <= cell.pool * matched)
@@ -105,7 +105,7 @@ fn Allotment.round_up(edit self, crosstab: Crosstab, edit lot: Rng) {
 }
 
 // Brings each cell up to its share, in proportion to what its combinations have to spare.
-fn Allotment.fill(edit self, cells: [List<Size>], edit lot: Rng) {
+fn Allotment.fill(edit self, cells: [Tallies], edit lot: Rng) {
   var quotas = @cells.map(cell => max(cell.least, cell.count))
   open = List<Size>.filled_by(@cells.size, at => at).filter(at => quotas[at] < @cells[at].most)
   for at in lot.sample(open, @round_ups_left()) { quotas[at] += 1 }

@@ -141,7 +141,7 @@ fn Layout.excess(self, candidate: Candidate) -> Int {
 fn Layout.run_round(self, edit candidate: Candidate, ties: Ties, edit lot: Rng) {
   for step in 0..@round_length() {
     portion = @movable[step % @movable.size]
-    mate = pick(@in_cell[candidate.allotment.portions[portion].cell], edit lot)
+    mate = one_of(@in_cell[candidate.allotment.portions[portion].cell], edit lot)
     @consider(edit candidate, portion, mate, ties, edit lot)
     @consider(edit candidate, mate, portion, ties, edit lot)
   }
@@ -167,8 +167,8 @@ fn Layout.aim_transfers(self, edit candidate: Candidate, ties: Ties, edit lot: R
   // These jump about in memory, so a large table with few bins gets fewer of them.
   for _ in 0..min(@round_length(), 30_000 + @in_bin.size) {
     (above, below) = aims[lot.below(aims.size)]
-    var from = pick(@in_bin[pick(above, edit lot)], edit lot)
-    var to = pick(@in_bin[pick(below, edit lot)], edit lot)
+    var from = one_of(@in_bin[one_of(above, edit lot)], edit lot)
+    var to = one_of(@in_bin[one_of(below, edit lot)], edit lot)
     match lot.below(3) {
       0 => to = @relative(candidate, from, edit lot)
       1 => from = @relative(candidate, to, edit lot)
@@ -179,13 +179,13 @@ fn Layout.aim_transfers(self, edit candidate: Candidate, ties: Ties, edit lot: R
   }
 }
 
-fn pick(numbers: [Size], edit lot: Rng) -> Size { numbers[lot.below(numbers.size)] }
+fn one_of(numbers: [Size], edit lot: Rng) -> Size { numbers[lot.below(numbers.size)] }
 
 // Picks a portion that has the same cell as this one, or the same bin of some trait.
 fn Layout.relative(self, candidate: Candidate, portion: Size, edit lot: Rng) -> Size {
   axis = lot.below(@allowed.size + 1)
-  if axis < @allowed.size { return pick(@in_bin[@bin(portion, axis)], edit lot) }
-  pick(@in_cell[candidate.allotment.portions[portion].cell], edit lot)
+  if axis < @allowed.size { return one_of(@in_bin[@bin(portion, axis)], edit lot) }
+  one_of(@in_cell[candidate.allotment.portions[portion].cell], edit lot)
 }
 
 // Makes a transfer between these portions, if there's room and it does no harm.
@@ -243,7 +243,7 @@ fn Layout.transfer(self, edit candidate: Candidate, from: Size, to: Size, record
 // Makes a few transfers whatever they cost.
 fn Layout.shake(self, edit candidate: Candidate, edit lot: Rng) {
   for _ in 0..16 {
-    from = pick(@movable, edit lot)
+    from = one_of(@movable, edit lot)
     to = @relative(candidate, from, edit lot)
     @transfer(edit candidate, from, to, min(candidate.allotment.room(from, to), 1))
   }

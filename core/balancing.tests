@@ -1,5 +1,5 @@
 import ../tests/helpers { group, letter_trait }
-import ./crosstab { Trait }
+import ./crosstab { Tallies, Trait }
 
 // One cell has everything. There's no "ax" in the pool, and the others each owe 10 of a sample
 // of 40.
@@ -41,6 +41,6 @@ test "half shares in hundreds of towns are rounded so that every bin comes out e
   traits = [Size(0), 1].map(at => Trait<[Int; 2]> { name: "{at}", bin_of: bin(_, at) })
   counted = crosstab.tabulate(couples, couples, traits)
   var lot = random.new(each(0..10))
-  start = Allotment.new(counted, List<List<Size>>.filled_by(800, at => [at]), 400, edit lot)
+  start = Allotment.new(counted, List<Tallies>.filled_by(800, at => [at]), 400, edit lot)
   expect repair(counted, start, [0, 0]).distances == [0, 0]
 }

@@ -4,7 +4,7 @@
 // leaves open may still have no sample. Distances are counted as in balancing.stet.
 
 import ./balance { gap_of }
-import ./crosstab { Crosstab }
+import ./crosstab { Crosstab, Tallies }
 import ./quota { Counts }
 
 pub type Bounds {
@@ -19,7 +19,7 @@ pub type Bounds {
 }
 
 // Only the pool records of these cells can be drawn.
-pub fn Bounds.new(crosstab: Crosstab, cells: [List<Size>]) -> Bounds {
+pub fn Bounds.new(crosstab: Crosstab, cells: [Tallies]) -> Bounds {
   kinds = List.filled_by(crosstab.axes.size, axis => {
     var bins = List.filled(crosstab.axes[axis].bins.size, Counts { reference: 0, pool: 0 })
     for tally in crosstab.tallies { bins[tally.bins[axis]].reference += tally.counts.reference }

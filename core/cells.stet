@@ -7,7 +7,7 @@
 import graph { UnionFind }
 import random { Rng }
 import ./axis { family_is_unbroken }
-import ./crosstab { Crosstab }
+import ./crosstab { Crosstab, Tallies }
 import ./cuts { Needs, Slab, can_stand, unpeeled }
 import ./quota { Counts }
 import ./rules { covers, is_permitted }
@@ -15,7 +15,7 @@ import ./rules { covers, is_permitted }
 part cells/widest, cells/splits, cells/planned, cells/names, proofs/cells
 
 // The tallies of one final cell, and the names of its bins for each trait.
-pub data Block { tallies: List<Size>, bins: List<List<Text>> }
+pub data Block { tallies: Tallies, bins: List<List<Text>> }
 
 // Which merges to make, where there's a choice.
 pub data Preferences {
@@ -37,7 +37,7 @@ pub fn Preferences.new(crosstab: Crosstab, take finest_first: List<Size>) -> Pre
 pub type Guide = finest(Preferences) | planned(List<Size?>)
 
 // Whether a block's bins are a permitted merge, and cover its own tallies and no others.
-pub spec fn is_named_rightly(crosstab: Crosstab, tallies: [Size], bins: [List<Text>]) -> Bool {
+pub spec fn is_named_rightly(crosstab: Crosstab, tallies: Tallies, bins: [List<Text>]) -> Bool {
   bins.size == crosstab.axes.size
     and (every at, axis in crosstab.axes { is_permitted(bins[at], axis.merges) })
     and every tally in 0..crosstab.tallies.size {
@@ -54,7 +54,7 @@ pub spec fn are_apart(blocks: [Block]) -> Bool {
   }
 }
 
-pub spec fn has_pool(crosstab: Crosstab, cell: [Size]) -> Bool {
+pub spec fn has_pool(crosstab: Crosstab, cell: Tallies) -> Bool {
   any tally in cell {
     tally < crosstab.tallies.size and crosstab.tallies[tally].counts.pool > 0
   }
@@ -74,12 +74,12 @@ pub fn form(crosstab: Crosstab, minimum: Counts, target_size: Size, guide: Guide
     }
   }
 
-  var finished = final_cells(crosstab, minimum, target_size, guide)
+  var finished = divide_widest(crosstab, minimum, target_size, guide)
   finished.sort_by(tallies => crosstab.tallies[tallies[0]].bins[..])
 
   var blocks = List<Block>()
   for tallies in finished {
-    blocks.push(Block { tallies, bins: labels(crosstab, tallies) })
+    blocks.push(Block { tallies, bins: name_cell(crosstab, tallies) })
   }
 
   proof placed_once_are_apart(crosstab, finished, blocks)
@@ -87,12 +87,12 @@ pub fn form(crosstab: Crosstab, minimum: Counts, target_size: Size, guide: Guide
 }
 
 // Divides each of the widest cells.
-pub fn final_cells(
+pub fn divide_widest(
   crosstab: Crosstab,
   minimum: Counts,
   target_size: Size,
   guide: Guide,
-) -> List<List<Size>> {
+) -> List<Tallies> {
   claim if minimum.pool > 0 {
     every cell in result { has_pool(crosstab, cell) }
   }
@@ -114,7 +114,7 @@ pub fn final_cells(
   // table, and fill the sample with them. The seed is fixed, so that every draw has the same cells.
   var ties = random.new(0)
 
-  var finished = List<List<Size>>()
+  var finished = List<Tallies>()
   for at, cell in widest {
     invariant if minimum.pool > 0 {
       every done in finished { has_pool(crosstab, done) }
@@ -133,20 +133,20 @@ pub fn final_cells(
     }
 
     prove available[at].pool > 0
-    finished.append(refine(crosstab, cell, needs, guide, edit ties))
+    finished.append(divide_fully(crosstab, cell, needs, guide, edit ties))
   }
 
   finished
 }
 
 // Divides a cell as the guide says, and returns the parts that have reference records.
-fn refine(
+fn divide_fully(
   crosstab: Crosstab,
-  widest: [Size],
+  widest: Tallies,
   needs: Needs,
   guide: Guide,
   edit ties: Rng,
-) -> List<List<Size>> {
+) -> List<Tallies> {
   proved require is_block(crosstab, widest), has_pool(crosstab, widest)
   claim if needs.pool > 0 {
     every cell in result { has_pool(crosstab, cell) }
@@ -157,7 +157,7 @@ fn refine(
     keeps(crosstab, tally, widest.count_of(tally), placements(result, tally))
   }
 
-  var finished = List<List<Size>>(), pending: List<List<Size>> = [copy widest]
+  var finished = List<Tallies>(), pending: List<Tallies> = [copy widest]
   while pending.pop() is some(cell) {
     invariant if needs.pool > 0 {
       (every done in finished { has_pool(crosstab, done) })
@@ -176,7 +176,7 @@ fn refine(
 
     if crosstab.counts(cell).reference == 0 { continue }
     divided = match guide {
-      :finest(preferences) => divide(crosstab, cell, needs, preferences, edit ties)
+      :finest(preferences) => divide_as_preferred(crosstab, cell, needs, preferences, edit ties)
       :planned(cell_of) => divide_as_planned(crosstab, cell, cell_of)
     }
 
@@ -187,13 +187,13 @@ fn refine(
 }
 
 // Divides a cell along the first trait that allows it, so those that come first are kept finer.
-fn divide(
+fn divide_as_preferred(
   crosstab: Crosstab,
-  cell: [Size],
+  cell: Tallies,
   needs: Needs,
   preferences: Preferences,
   edit ties: Rng,
-) -> List<List<Size>>? {
+) -> List<Tallies>? {
   proved require is_block(crosstab, cell)
   claim if result is some(parts) { divides_into(crosstab, cell, parts) }
   claim if result is some(parts) and needs.pool > 0 {
@@ -204,7 +204,7 @@ fn divide(
     first_bin = crosstab.bin(cell[0], axis)
     if cell.all(at => crosstab.bin(at, axis) == first_bin) { continue }
 
-    slabs = slice(crosstab, cell, axis)
+    slabs = slabs_of(crosstab, cell, axis)
     if not crosstab.axes[axis].bins[first_bin].is_ordered {
       peeled = cuts.peel(slabs, needs, preferences.demand[axis], edit ties)
       if not peeled.is_empty() {

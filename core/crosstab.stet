@@ -22,6 +22,9 @@ pub data Trait<Record> {
 // A combination of bins that some record has. `bins` has a bin's number for each axis.
 pub data Tally { bins: List<Size>, counts: Counts }
 
+// The positions of some tallies. It's all that a cell is, until a sample gives it names and counts.
+pub type Tallies = List<Size>
+
 pub type Crosstab {
   pub readonly axes: List<Axis>,
   pub readonly tallies: List<Tally>,

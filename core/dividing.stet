@@ -3,12 +3,9 @@
 // cells.stet makes one choice for each cell, and cuts an any-of list only in its order. This tries
 // every grouping of a few bins. Shares are counted in parts, of which `matched` make one record.
 
-import ./crosstab { Crosstab }
+import ./crosstab { Crosstab, Tallies }
 import ./cuts { Needs, is_sparse }
 import ./quota { Counts }
-
-// The positions of a cell's tallies.
-pub type Cell = List<Size>
 
 pub data Divider {
   crosstab: read Crosstab,
@@ -26,7 +23,7 @@ pub data Divider {
 }
 
 // The tallies of a cell that are in one bin of a trait.
-data Strip { tallies: List<Size>, sum: Sum }
+data Strip { tallies: Tallies, sum: Sum }
 
 // Some tallies' records, and how many parts they give above their share.
 data Sum { counts: Counts = Counts { reference: 0, pool: 0 }, surplus: Int = 0 }
@@ -58,16 +55,16 @@ const few_bins = 12
 const most_divisions = 8
 
 // Returns some ways to divide a cell. A tighter trait's are first, and then those that fit best.
-pub fn Divider.divisions(self, cell: Cell) -> List<List<Cell>> {
+pub fn Divider.divisions(self, cell: Tallies) -> List<List<Tallies>> {
   @finest_first.flat_map(axis => {
-    strips = @slice(cell, axis)
+    strips = @cutting_order(cell, axis)
     @cuts(strips, axis).first_items(most_divisions).map(cut => @keep_fine(halves(strips, cut)))
   })
 }
 
 // Divides cells for as long as that leaves every part with its share of the counts as they are.
-pub fn Divider.divide_freely(self, take cells: List<Cell>) -> List<Cell> {
-  var finished = List<Cell>(), pending = cells
+pub fn Divider.divide_freely(self, take cells: List<Tallies>) -> List<Tallies> {
+  var finished = List<Tallies>(), pending = cells
   while pending.pop() is some(cell) {
     if @free_division(cell) is some(parts) { pending.append(parts) } else { finished.push(cell) }
   }
@@ -75,9 +72,9 @@ pub fn Divider.divide_freely(self, take cells: List<Cell>) -> List<Cell> {
   finished
 }
 
-fn Divider.free_division(self, cell: Cell) -> List<Cell>? {
+fn Divider.free_division(self, cell: Tallies) -> List<Tallies>? {
   for axis in @finest_first {
-    strips = @slice(cell, axis)
+    strips = @cutting_order(cell, axis)
     for cut in @cuts(strips, axis).first_items(most_divisions) {
       if @misfit(cut) >= @matched { break }
 
@@ -92,19 +89,23 @@ fn Divider.free_division(self, cell: Cell) -> List<Cell>? {
 
 // Divides cells along the tightest trait, until it's merged only where a part would be sparse at
 // the merge size. Returns the parts that have reference records.
-pub fn Divider.keep_fine(self, take cells: List<Cell>) -> List<Cell> {
+pub fn Divider.keep_fine(self, take cells: List<Tallies>) -> List<Tallies> {
   @keep_fine_by(cells, _ => 0)
 }
 
 // `choose(n)` picks which of n cuts to make, where the first is the one that fits the counts best.
-pub fn Divider.keep_fine_by(self, take cells: List<Cell>, choose: fn(Int) -> Int) -> List<Cell> {
-  var finished = List<Cell>(), pending = cells
+pub fn Divider.keep_fine_by(
+  self,
+  take cells: List<Tallies>,
+  choose: fn(Int) -> Int,
+) -> List<Tallies> {
+  var finished = List<Tallies>(), pending = cells
   while pending.pop() is some(cell) {
     if @crosstab.counts(cell).reference == 0 { continue }
 
-    strips = @slice(cell, @finest_first[0])
+    strips = @cutting_order(cell, @finest_first[0])
     cuts = @cuts(strips, @finest_first[0])
-    if cuts.any(cut => @can_stand(cut, cell[0], @merge_size)) {
+    if cuts.any(cut => @has_no_sparse_half(cut, cell[0], @merge_size)) {
       pending.append(halves(strips, cuts[choose(cuts.size)]))
     } else {
       finished.push(cell)
@@ -114,9 +115,9 @@ pub fn Divider.keep_fine_by(self, take cells: List<Cell>, choose: fn(Int) -> Int
   finished.sorted()
 }
 
-fn Divider.drawn(self, tallies: [Size]) -> Int { tallies.sum(at => @given[at]) }
+fn Divider.drawn(self, tallies: Tallies) -> Int { tallies.sum(at => @given[at]) }
 
-fn Divider.sum(self, tallies: [Size]) -> Sum {
+fn Divider.sum(self, tallies: Tallies) -> Sum {
   counts = @crosstab.counts(tallies)
   Sum { counts, surplus: @drawn(tallies) * @matched - @size * counts.reference }
 }
@@ -126,7 +127,7 @@ fn Divider.is_ordered(self, tally: Size, axis: Size) -> Bool {
 }
 
 // Returns a cell's strips in an order in which to cut them, or none of them if it has only one.
-fn Divider.slice(self, cell: Cell, axis: Size) -> List<Strip> {
+fn Divider.cutting_order(self, cell: Tallies, axis: Size) -> List<Strip> {
   if cell.all(at => @crosstab.bin(at, axis) == @crosstab.bin(cell[0], axis)) { return [] }
 
   strips = cell
@@ -157,12 +158,12 @@ fn Divider.cuts(self, strips: [Strip], axis: Size) -> List<Cut> {
 
   tally = strips[0].tallies[0]
   var cuts = all_cuts(strips, @is_ordered(tally, axis))
-  cuts.retain(cut => @can_stand(cut, tally, @size))
+  cuts.retain(cut => @has_no_sparse_half(cut, tally, @size))
   cuts.sorted_by(cut => (@misfit(cut) >= @matched, lopsidedness(cut, strips.size), @misfit(cut)))
 }
 
-// Whether neither half is sparse at a size. The tally is any that's in the cell.
-fn Divider.can_stand(self, cut: Cut, tally: Size, sample_size: Size) -> Bool {
+// The tally is any that's in the cell.
+fn Divider.has_no_sparse_half(self, cut: Cut, tally: Size, sample_size: Size) -> Bool {
   Counts { reference, pool } = @minimums[tally]
   needs = Needs { reference, pool, sample_size, matched: @matched }
   cut.halves.all(half => not is_sparse(half.counts, needs))
@@ -202,8 +203,8 @@ fn all_cuts(strips: [Strip], is_ordered: Bool) -> List<Cut> {
   sides.map(((side, sum)) => Cut { side, halves: [sum, total.minus(sum)] })
 }
 
-fn halves(strips: [Strip], cut: Cut) -> List<Cell> {
-  var taken = Cell(), rest = Cell()
+fn halves(strips: [Strip], cut: Cut) -> List<Tallies> {
+  var taken = Tallies(), rest = Tallies()
   for at, strip in strips {
     if cut.side.has(at) { taken.extend(strip.tallies) } else { rest.extend(strip.tallies) }
   }

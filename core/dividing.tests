@@ -7,7 +7,7 @@ fn parts(
   table: Str,
   merges: [Merge],
   given: [Int],
-  divide: fn(Divider, List<Cell>) -> List<Cell>,
+  divide: fn(Divider, List<Tallies>) -> List<Tallies>,
 ) -> List<Text> {
   (reference, pool) = groups(table)
   traits = List.filled_by(merges.size, at => letter_trait(at, [merges[at]]))

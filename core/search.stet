@@ -11,8 +11,8 @@ import ./balance { gap_of }
 import ./balancing { Candidate }
 import ./bounds { Bounds }
 import ./cells { Preferences }
-import ./crosstab { Crosstab }
-import ./dividing { Cell, Divider }
+import ./crosstab { Crosstab, Tallies }
+import ./dividing { Divider }
 import ./quota { Counts }
 
 part search/effort, search/trials
@@ -36,7 +36,7 @@ type Search {
   // The same for each tally, but no more than every permitted merge could give its cell.
   minimums: List<Counts>,
   // The cells with every permitted merge, and how many reference records they have.
-  widest: List<Cell>,
+  widest: List<Tallies>,
   matched: Size,
   limits: List<F64>,
   finest_first: List<Size>,

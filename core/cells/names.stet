@@ -2,7 +2,7 @@
 
 part of cells
 
-fn labels(crosstab: Crosstab, cell: [Size]) -> List<List<Text>> {
+fn name_cell(crosstab: Crosstab, cell: Tallies) -> List<List<Text>> {
   proved require is_block(crosstab, cell)
   claim is_named_rightly(crosstab, cell, result)
 
@@ -18,7 +18,7 @@ fn labels(crosstab: Crosstab, cell: [Size]) -> List<List<Text>> {
   bins
 }
 
-fn axis_labels(crosstab: Crosstab, cell: [Size], axis: Size) -> List<Text> {
+fn axis_labels(crosstab: Crosstab, cell: Tallies, axis: Size) -> List<Text> {
   proved require is_block(crosstab, cell), axis < crosstab.axes.size
   claim names_axis(crosstab, cell, axis, result)
 

@@ -6,7 +6,7 @@
 part of cells
 
 // Divides a cell between the planned cells that are in it, if there's more than one.
-fn divide_as_planned(crosstab: Crosstab, cell: [Size], cell_of: [Size?]) -> List<List<Size>>? {
+fn divide_as_planned(crosstab: Crosstab, cell: Tallies, cell_of: [Size?]) -> List<Tallies>? {
   proved require is_block(crosstab, cell)
   claim if result is some(parts) { divides_into(crosstab, cell, parts) }
   claim if result is some(parts) {
@@ -30,7 +30,7 @@ fn divide_as_planned(crosstab: Crosstab, cell: [Size], cell_of: [Size?]) -> List
   panic("planned cells come from cutting wider ones")
 }
 
-fn can_be_drawn(crosstab: Crosstab, cell: [Size]) -> Bool {
+fn can_be_drawn(crosstab: Crosstab, cell: Tallies) -> Bool {
   claim result == is_supplied(crosstab, cell)
 
   counts = crosstab.counts(cell)
@@ -39,7 +39,7 @@ fn can_be_drawn(crosstab: Crosstab, cell: [Size]) -> Bool {
 
 // Returns a bin that no planned cell crosses into from an earlier one. It's the middle one of
 // those, so that a long run is divided in a few passes.
-fn middle_border(crosstab: Crosstab, cell: [Size], axis: Size, cell_of: [Size?]) -> Size? {
+fn middle_border(crosstab: Crosstab, cell: Tallies, axis: Size, cell_of: [Size?]) -> Size? {
   var runs = Map<Size, (Size, Size)>(), alone = Set<(Size, Size)>()
   for at in cell {
     bin = crosstab.bin(at, axis)
@@ -63,7 +63,7 @@ fn middle_border(crosstab: Crosstab, cell: [Size], axis: Size, cell_of: [Size?])
 
 // Groups bins that are in no order by the planned cells that they share, and returns the bins of
 // half of the groups. That's none of them if they're all one group.
-fn separable_half(crosstab: Crosstab, cell: [Size], axis: Size, cell_of: [Size?]) -> Set<Size> {
+fn separable_half(crosstab: Crosstab, cell: Tallies, axis: Size, cell_of: [Size?]) -> Set<Size> {
   var numbers = Map<Size, Size>(), firsts = Map<Size, Size>(), links = UnionFind()
   for at in cell {
     next = numbers.size

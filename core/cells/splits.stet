@@ -3,7 +3,7 @@
 part of cells
 
 // Makes a part for each of these bins, and one for the rest.
-fn split_off(crosstab: Crosstab, cell: [Size], axis: Size, peeled: Set<Size>) -> List<List<Size>> {
+fn split_off(crosstab: Crosstab, cell: Tallies, axis: Size, peeled: Set<Size>) -> List<Tallies> {
   proved require is_block(crosstab, cell), axis < crosstab.axes.size
 
   // Taking a bin out of a run of neighbors would break the run.
@@ -47,7 +47,7 @@ fn split_off(crosstab: Crosstab, cell: [Size], axis: Size, peeled: Set<Size>) ->
 }
 
 // Makes one part of these bins, and another of the rest.
-fn split_apart(crosstab: Crosstab, cell: [Size], axis: Size, bins: Set<Size>) -> List<List<Size>> {
+fn split_apart(crosstab: Crosstab, cell: Tallies, axis: Size, bins: Set<Size>) -> List<Tallies> {
   proved require is_block(crosstab, cell), axis < crosstab.axes.size
   proved require every at in cell { not is_ordered(crosstab, at, axis) }
   claim divides_into(crosstab, cell, result)
@@ -77,7 +77,7 @@ fn split_apart(crosstab: Crosstab, cell: [Size], axis: Size, bins: Set<Size>) ->
 }
 
 // Makes one part of the bins before this one, and another of the rest.
-fn split_at(crosstab: Crosstab, cell: [Size], axis: Size, first_bin: Size) -> List<List<Size>> {
+fn split_at(crosstab: Crosstab, cell: Tallies, axis: Size, first_bin: Size) -> List<Tallies> {
   proved require is_block(crosstab, cell), axis < crosstab.axes.size
   claim divides_into(crosstab, cell, result)
   claim every part in result { is_half(crosstab, cell, axis, first_bin, part) }
@@ -111,7 +111,7 @@ fn split_at(crosstab: Crosstab, cell: [Size], axis: Size, first_bin: Size) -> Li
 }
 
 // Counts a cell's records by their bin of one trait, in the order of the bins.
-fn slice(crosstab: Crosstab, cell: [Size], axis: Size) -> List<Slab> {
+fn slabs_of(crosstab: Crosstab, cell: Tallies, axis: Size) -> List<Slab> {
   proved require is_block(crosstab, cell), axis < crosstab.axes.size
   claim are_slabs(crosstab, cell, axis, result)
 

@@ -3,7 +3,7 @@
 part of cells
 
 // Makes every permitted merge, and returns the cells that then have records of both groups.
-pub fn widest_cells(crosstab: Crosstab) -> List<List<Size>> {
+pub fn widest_cells(crosstab: Crosstab) -> List<Tallies> {
   claim every cell in result { is_block(crosstab, cell) and is_usable(crosstab, cell) }
   claim every tally: Size {
     is_placed_rightly(crosstab, tally, placements(result, tally))
@@ -21,7 +21,7 @@ pub fn widest_cells(crosstab: Crosstab) -> List<List<Size>> {
 }
 
 // Groups the tallies that may share a cell, in the order of their bins.
-fn group_related(crosstab: Crosstab) -> List<List<Size>> {
+fn group_related(crosstab: Crosstab) -> List<Tallies> {
   claim every cell in result { are_all_relatives(crosstab, cell) }
   claim every tally: Size {
     placements(result, tally) == Int(tally < crosstab.tallies.size)
@@ -41,7 +41,7 @@ fn group_related(crosstab: Crosstab) -> List<List<Size>> {
 
   prove every tally: Size { in_order.has(tally) == (tally < crosstab.tallies.size) }
 
-  var groups = Map<List<Size>, List<Size>>()
+  var groups = Map<List<Size>, Tallies>()
   for done, at in in_order {
     invariant every tally in in_order[..done] { groups.has(crosstab.family_key(tally)) }
     invariant every key, group in groups {
@@ -64,7 +64,7 @@ fn group_related(crosstab: Crosstab) -> List<List<Size>> {
   groups.values()
 }
 
-fn has_both_groups(crosstab: Crosstab, cell: [Size]) -> Bool {
+fn has_both_groups(crosstab: Crosstab, cell: Tallies) -> Bool {
   claim result == is_usable(crosstab, cell)
 
   counts = crosstab.counts(cell)

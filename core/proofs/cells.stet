@@ -3,7 +3,7 @@
 part of cells
 
 // How many times a tally appears in these cells.
-spec fn placements(cells: [List<Size>], tally: Size) -> Int {
+spec fn placements(cells: [Tallies], tally: Size) -> Int {
   claim result >= 0
 
   cells.sum(cell => cell.count_of(tally))
@@ -25,7 +25,7 @@ spec fn is_ordered(crosstab: Crosstab, tally: Int, axis: Int) -> Bool {
 }
 
 // Whether a tally's bin on one axis is among the cell's, or inside its run.
-spec fn spans(crosstab: Crosstab, cell: [Size], tally: Int, axis: Int) -> Bool {
+spec fn spans(crosstab: Crosstab, cell: Tallies, tally: Int, axis: Int) -> Bool {
   bin = crosstab.number(tally, axis)
   if is_ordered(crosstab, tally, axis) {
     (any low in cell { crosstab.number(low, axis) <= bin })
@@ -35,12 +35,12 @@ spec fn spans(crosstab: Crosstab, cell: [Size], tally: Int, axis: Int) -> Bool {
   }
 }
 
-spec fn encloses(crosstab: Crosstab, cell: [Size], tally: Int) -> Bool {
+spec fn encloses(crosstab: Crosstab, cell: Tallies, tally: Int) -> Bool {
   every axis in 0..crosstab.axes.size { spans(crosstab, cell, tally, axis) }
 }
 
 // Whether these tallies may all merge, and are a whole block of the table, with no holes.
-spec fn is_block(crosstab: Crosstab, cell: [Size]) -> Bool {
+spec fn is_block(crosstab: Crosstab, cell: Tallies) -> Bool {
   opaque
   cell.size > 0
     and (every tally in cell { tally < crosstab.tallies.size })
@@ -52,12 +52,12 @@ spec fn is_block(crosstab: Crosstab, cell: [Size]) -> Bool {
     }
 }
 
-spec fn divides_into(crosstab: Crosstab, cell: [Size], parts: [List<Size>]) -> Bool {
+spec fn divides_into(crosstab: Crosstab, cell: Tallies, parts: [Tallies]) -> Bool {
   (every part in parts { is_block(crosstab, part) })
     and every tally: Size { placements(parts, tally) == cell.count_of(tally) }
 }
 
-proof fn part_is_block(crosstab: Crosstab, cell: [Size], part: [Size], axis: Int) {
+proof fn part_is_block(crosstab: Crosstab, cell: Tallies, part: Tallies, axis: Int) {
   require is_block(crosstab, cell), 0 <= axis < crosstab.axes.size
   require part.size > 0, every tally in part { cell.has(tally) }
   require every tally in cell {
@@ -83,20 +83,20 @@ spec fn is_placed_rightly(crosstab: Crosstab, tally: Size, times: Int) -> Bool {
 }
 
 // Whether these are all the tallies that are related to any one of them.
-spec fn are_all_relatives(crosstab: Crosstab, cell: [Size]) -> Bool {
+spec fn are_all_relatives(crosstab: Crosstab, cell: Tallies) -> Bool {
   cell.size > 0 and every member in cell {
     member < crosstab.tallies.size
       and every tally: Size { cell.has(tally) == crosstab.are_related(member, tally) }
   }
 }
 
-spec fn has_reference(crosstab: Crosstab, cell: [Size]) -> Bool {
+spec fn has_reference(crosstab: Crosstab, cell: Tallies) -> Bool {
   any tally in cell {
     tally < crosstab.tallies.size and crosstab.tallies[tally].counts.reference > 0
   }
 }
 
-spec fn is_usable(crosstab: Crosstab, cell: [Size]) -> Bool {
+spec fn is_usable(crosstab: Crosstab, cell: Tallies) -> Bool {
   has_reference(crosstab, cell) and has_pool(crosstab, cell)
 }
 
@@ -107,7 +107,7 @@ proof fn each_once(numbers: [Size], tally: Size) {
   if numbers.size > 0 { each_once(numbers[..numbers.size - 1], tally) }
 }
 
-proof fn same_key_are_relatives(crosstab: Crosstab, cell: [Size], key: [Size]) {
+proof fn same_key_are_relatives(crosstab: Crosstab, cell: Tallies, key: [Size]) {
   require cell.size > 0
   require every tally: Size {
     cell.has(tally) == (tally < crosstab.tallies.size and crosstab.family_key(tally) == key)
@@ -116,7 +116,7 @@ proof fn same_key_are_relatives(crosstab: Crosstab, cell: [Size], key: [Size]) {
   claim are_all_relatives(crosstab, cell)
 }
 
-proof fn relatives_are_block(crosstab: Crosstab, cell: [Size]) {
+proof fn relatives_are_block(crosstab: Crosstab, cell: Tallies) {
   require are_all_relatives(crosstab, cell)
   claim is_block(crosstab, cell)
 
@@ -131,7 +131,7 @@ proof fn relatives_are_block(crosstab: Crosstab, cell: [Size]) {
   }
 }
 
-proof fn span_is_in_family(crosstab: Crosstab, cell: [Size], tally: Int, at: Int) {
+proof fn span_is_in_family(crosstab: Crosstab, cell: Tallies, tally: Int, at: Int) {
   require 0 <= tally < crosstab.tallies.size, 0 <= at < crosstab.axes.size, cell.size > 0
   require every member in cell { crosstab.are_related(cell[0], member) }
   require spans(crosstab, cell, tally, at)
@@ -148,7 +148,7 @@ proof fn span_is_in_family(crosstab: Crosstab, cell: [Size], tally: Int, at: Int
   }
 }
 
-proof fn usable_are_placed_rightly(crosstab: Crosstab, groups: [List<Size>], tally: Size) {
+proof fn usable_are_placed_rightly(crosstab: Crosstab, groups: [Tallies], tally: Size) {
   require every cell in groups { are_all_relatives(crosstab, cell) }
   require placements(groups, tally) == Int(tally < crosstab.tallies.size)
 
@@ -164,7 +164,7 @@ proof fn usable_are_placed_rightly(crosstab: Crosstab, groups: [List<Size>], tal
 
 // Whether these names are a permitted merge of one axis, which has the cell's bins and no more than
 // they span.
-spec fn names_axis(crosstab: Crosstab, cell: [Size], axis: Int, names: [Text]) -> Bool {
+spec fn names_axis(crosstab: Crosstab, cell: Tallies, axis: Int, names: [Text]) -> Bool {
   0 <= axis < crosstab.axes.size
     and is_permitted(names, crosstab.axes[axis].merges)
     and every tally in 0..crosstab.tallies.size {
@@ -176,7 +176,7 @@ spec fn names_axis(crosstab: Crosstab, cell: [Size], axis: Int, names: [Text]) -
     }
 }
 
-proof fn spans_agree(crosstab: Crosstab, cell: [Size], axis: Int, numbers: [Size], names: [Text]) {
+proof fn spans_agree(crosstab: Crosstab, cell: Tallies, axis: Int, numbers: [Size], names: [Text]) {
   require 0 <= axis < crosstab.axes.size, numbers.size == cell.size
   require every at, tally in cell { numbers[at] == crosstab.number(tally, axis) }
   require crosstab.axes[axis].names_span(names, numbers),
@@ -184,7 +184,7 @@ proof fn spans_agree(crosstab: Crosstab, cell: [Size], axis: Int, numbers: [Size
   claim names_axis(crosstab, cell, axis, names)
 }
 
-proof fn axes_name_block(crosstab: Crosstab, cell: [Size], bins: [List<Text>]) {
+proof fn axes_name_block(crosstab: Crosstab, cell: Tallies, bins: [List<Text>]) {
   require is_block(crosstab, cell), bins.size == crosstab.axes.size
   require every axis, names in bins { names_axis(crosstab, cell, axis, names) }
   claim is_named_rightly(crosstab, cell, bins)
@@ -194,7 +194,7 @@ proof fn axes_name_block(crosstab: Crosstab, cell: [Size], bins: [List<Text>]) {
   }
 }
 
-proof fn placed_once_are_apart(crosstab: Crosstab, cells: [List<Size>], blocks: [Block]) {
+proof fn placed_once_are_apart(crosstab: Crosstab, cells: [Tallies], blocks: [Block]) {
   require every tally: Size { is_placed_rightly(crosstab, tally, placements(cells, tally)) }
   require blocks.size == cells.size, every at, block in blocks { block.tallies == cells[at] }
   claim are_apart(blocks)
@@ -206,18 +206,18 @@ proof fn placed_once_are_apart(crosstab: Crosstab, cells: [List<Size>], blocks: 
 }
 
 // Whether a cell has pool records, if it needs any.
-spec fn is_supplied(crosstab: Crosstab, cell: [Size]) -> Bool {
+spec fn is_supplied(crosstab: Crosstab, cell: Tallies) -> Bool {
   has_pool(crosstab, cell) or not has_reference(crosstab, cell)
 }
 
 // Whether a slab has records of each group just if the cell has some in its bin.
-spec fn is_slab(crosstab: Crosstab, cell: [Size], axis: Int, slab: Slab) -> Bool {
+spec fn is_slab(crosstab: Crosstab, cell: Tallies, axis: Int, slab: Slab) -> Bool {
   tallies = cell.filter(tally => crosstab.number(tally, axis) == slab.bin)
   (slab.counts.reference > 0) == has_reference(crosstab, tallies)
     and (slab.counts.pool > 0) == has_pool(crosstab, tallies)
 }
 
-spec fn are_slabs(crosstab: Crosstab, cell: [Size], axis: Int, slabs: [Slab]) -> Bool {
+spec fn are_slabs(crosstab: Crosstab, cell: Tallies, axis: Int, slabs: [Slab]) -> Bool {
   (every slab in slabs { is_slab(crosstab, cell, axis, slab) })
     and (every tally in cell {
       any slab in slabs { slab.bin == crosstab.number(tally, axis) }
@@ -229,10 +229,10 @@ spec fn are_slabs(crosstab: Crosstab, cell: [Size], axis: Int, slabs: [Slab]) ->
 
 spec fn is_half(
   crosstab: Crosstab,
-  cell: [Size],
+  cell: Tallies,
   axis: Int,
   first_bin: Size,
-  part: [Size],
+  part: Tallies,
 ) -> Bool {
   part.size > 0 and every tally: Size {
     part.has(tally)
@@ -250,10 +250,10 @@ spec fn peeled_key(crosstab: Crosstab, tally: Size, axis: Size, peeled: Set<Size
 
 spec fn is_peeled_part(
   crosstab: Crosstab,
-  cell: [Size],
+  cell: Tallies,
   axis: Size,
   peeled: Set<Size>,
-  part: [Size],
+  part: Tallies,
 ) -> Bool {
   part.size > 0 and every tally: Size {
     part.has(tally)
@@ -266,10 +266,10 @@ spec fn is_peeled_part(
 // A part is supplied if it's made of slabs that together aren't sparse.
 proof fn part_is_supplied(
   crosstab: Crosstab,
-  cell: [Size],
+  cell: Tallies,
   axis: Int,
   slabs: [Slab],
-  part: [Size],
+  part: Tallies,
   needs: Needs,
 ) {
   require every slab in slabs { is_slab(crosstab, cell, axis, slab) }
@@ -288,11 +288,11 @@ proof fn part_is_supplied(
 
 proof fn halves_are_supplied(
   crosstab: Crosstab,
-  cell: [Size],
+  cell: Tallies,
   axis: Int,
   slabs: [Slab],
   cut: Int,
-  parts: [List<Size>],
+  parts: [Tallies],
   needs: Needs,
 ) {
   require are_slabs(crosstab, cell, axis, slabs), cuts.can_cut(slabs, cut, needs)
@@ -314,11 +314,11 @@ proof fn halves_are_supplied(
 
 proof fn peeled_are_supplied(
   crosstab: Crosstab,
-  cell: [Size],
+  cell: Tallies,
   axis: Size,
   slabs: [Slab],
   peeled: Set<Size>,
-  parts: [List<Size>],
+  parts: [Tallies],
   needs: Needs,
 ) {
   require are_slabs(crosstab, cell, axis, slabs), can_stand(unpeeled(slabs, peeled), needs)

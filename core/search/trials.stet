@@ -7,7 +7,7 @@ part of search
 
 // The best counts that were found for some cells, their gaps, and how far those are over the limits
 // in all.
-type Trial { cells: List<Cell>, candidate: Candidate, gaps: List<F64>, excess: F64 }
+type Trial { cells: List<Tallies>, candidate: Candidate, gaps: List<F64>, excess: F64 }
 
 fn Trial.size(self) -> Size { @candidate.allotment.size }
 fn Trial.is_within(self) -> Bool { @excess == 0.0 }
@@ -35,15 +35,15 @@ fn Search.try_wide(self, size: Size, limits: [F64]) -> Trial {
 
   tightest = @finest_first[0]
   earlier = if @best is some(best) { @given(best.candidate) } else { [] }
-  wide = @form(@merge_size(size), Preferences(@crosstab, [tightest]))
-  var closest = @balance(wide, size, limits, earlier)
+  wide = @finest_cells(@merge_size(size), Preferences(@crosstab, [tightest]))
+  var closest = @try_cells(wide, size, limits, earlier)
   has_choice = closest.cells.any(cell => {
     cell.any(at => @crosstab.bin(at, tightest) != @crosstab.bin(cell[0], tightest))
   })
 
   if closest.is_within() or not has_choice or @effort.groupings == 0 { return closest }
 
-  undivided = @balance(@widest, size, limits, @given(closest.candidate))
+  undivided = @try_cells(@widest, size, limits, @given(closest.candidate))
   if not undivided.is_near(@widest.size) { return closest }
 
   divider = @divider(size, @given(undivided.candidate))
@@ -54,7 +54,7 @@ fn Search.try_wide(self, size: Size, limits: [F64]) -> Trial {
     if seen.has(formed) { continue }
 
     seen.add(formed)
-    trial = @balance(formed, size, limits, divider.given)
+    trial = @try_cells(formed, size, limits, divider.given)
     if trial.is_within() { return trial }
     if trial.excess < closest.excess { closest = trial }
   }
@@ -70,12 +70,12 @@ fn Search.try_fine(self, size: Size, limits: [F64]) -> Trial {
   claim result.size() == size
 
   var preferences = Preferences(@crosstab, @finest_first)
-  var closest: Trial? = none, last_cells = List<Cell>()
+  var closest: Trial? = none, last_cells = List<Tallies>()
   for _ in 0..@effort.rounds {
-    formed = @form(size, preferences)
+    formed = @finest_cells(size, preferences)
     if formed == last_cells { break }
 
-    trial = @balance(formed, size, limits)
+    trial = @try_cells(formed, size, limits)
     if trial.is_within() { return trial }
 
     last_cells = formed
@@ -93,14 +93,14 @@ fn Search.try_fine(self, size: Size, limits: [F64]) -> Trial {
   closest else panic("there's at least one round")
 }
 
-fn Search.form(self, size: Size, take preferences: Preferences) -> List<Cell> {
-  formed = cells.final_cells(@crosstab, @minimum, size, :finest(preferences))
+fn Search.finest_cells(self, size: Size, take preferences: Preferences) -> List<Tallies> {
+  formed = cells.divide_widest(@crosstab, @minimum, size, :finest(preferences))
   @divider(size, List.filled(@crosstab.tallies.size, 0)).keep_fine(formed)
 }
 
-fn Search.balance(
+fn Search.try_cells(
   self,
-  take formed: List<Cell>,
+  take formed: List<Tallies>,
   size: Size,
   limits: [F64],
   earlier: [Int] = [],
@@ -137,7 +137,7 @@ fn Search.refine(self, take trial: Trial) -> Trial {
     for parts in divider.divisions(best.cells[at]).first_items(tries) {
       tries -= 1
       finer =
-        @balance(best.cells[..at] + best.cells[at + 1..] + parts, size, @limits, divider.given)
+        @try_cells(best.cells[..at] + best.cells[at + 1..] + parts, size, @limits, divider.given)
       if finer.is_within() {
         divider.given = @given(finer.candidate)
         (best, is_divided) = (finer, true)
