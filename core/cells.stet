@@ -208,15 +208,16 @@ fn divide_as_preferred(
     if not crosstab.axes[axis].bins[first_bin].is_ordered {
       peeled = cuts.peel(slabs, needs, preferences.demand[axis], edit ties)
       if not peeled.is_empty() {
-        parts = split_off(crosstab, cell, axis, peeled)
-        proof peeled_are_supplied(crosstab, cell, axis, slabs, peeled, parts, needs)
+        spec bins = peeled
+        parts = split_cell(crosstab, cell, axis, :each_alone(peeled))
+        proof peeled_are_supplied(crosstab, cell, axis, slabs, bins, parts, needs)
         return parts
       }
     }
 
     // Bins in no order are cut too, since a heap of sparse ones may be enough for several cells.
     if cuts.best_cut(slabs, needs, preferences.demand[axis], edit ties) is some(cut) {
-      parts = split_at(crosstab, cell, axis, slabs[cut].bin)
+      parts = split_cell(crosstab, cell, axis, :before(slabs[cut].bin))
       proof halves_are_supplied(crosstab, cell, axis, slabs, cut, parts, needs)
       return parts
     }

@@ -16,12 +16,13 @@ fn divide_as_planned(crosstab: Crosstab, cell: Tallies, cell_of: [Size?]) -> Lis
   if cell.all(at => cell_of[at] == cell_of[cell[0]]) { return none }
 
   for axis in 0..crosstab.axes.size {
-    parts = if crosstab.axes[axis].bins[crosstab.bin(cell[0], axis)].is_ordered {
-      split_at(crosstab, cell, axis, middle_border(crosstab, cell, axis, cell_of) else continue)
+    split: Split = if crosstab.axes[axis].bins[crosstab.bin(cell[0], axis)].is_ordered {
+      :before(middle_border(crosstab, cell, axis, cell_of) else continue)
     } else {
-      split_apart(crosstab, cell, axis, separable_half(crosstab, cell, axis, cell_of))
+      :together(separable_half(crosstab, cell, axis, cell_of))
     }
 
+    parts = split_cell(crosstab, cell, axis, split)
     if parts.size == 1 { continue }
     if not parts.all(part => can_be_drawn(crosstab, part)) { panic("a planned cell has a pool") }
     return parts

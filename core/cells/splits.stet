@@ -2,33 +2,52 @@
 
 part of cells
 
-// Makes a part for each of these bins, and one for the rest.
-fn split_off(crosstab: Crosstab, cell: Tallies, axis: Size, peeled: Set<Size>) -> List<Tallies> {
+// A way to sort a cell's bins into parts.
+type Split =
+  // The bins before this one are one part, and the rest are another.
+  | before(Size)
+  // These bins are one part, and the rest are another.
+  | together(Set<Size>)
+  // Each of these bins is a part by itself, and the rest are another.
+  | each_alone(Set<Size>)
+
+// Two bins are in one part exactly if they have the same key.
+fn Split.key(self, bin: Size) -> Int {
+  claim result == split_key(self, bin)
+
+  match self {
+    :before(first) => Int(bin < first)
+    :together(bins) => Int(bins.has(bin))
+    :each_alone(bins) => if bins.has(bin) { bin } else { -1 }
+  }
+}
+
+// Returns the parts that aren't empty.
+fn split_cell(crosstab: Crosstab, cell: Tallies, axis: Size, split: Split) -> List<Tallies> {
   proved require is_block(crosstab, cell), axis < crosstab.axes.size
 
   // Taking a bin out of a run of neighbors would break the run.
-  proved require every at in cell { not is_ordered(crosstab, at, axis) }
+  proved require split is :before(_) or every at in cell { not is_ordered(crosstab, at, axis) }
   claim divides_into(crosstab, cell, result)
-  claim every part in result { is_peeled_part(crosstab, cell, axis, peeled, part) }
+  claim every part in result { is_part(crosstab, cell, axis, split, part) }
 
-  groups = cell.group_by(at => {
-    bin = crosstab.bin(at, axis)
-    if peeled.has(bin) { some(bin) } else { none }
-  })
+  groups = cell.group_by(at => split.key(crosstab.bin(at, axis)))
 
+  // These two steps keep the proof of the sum quick.
   prove every at in cell {
-    at < crosstab.tallies.size and groups.has(peeled_key(crosstab, at, axis, peeled))
+    at < crosstab.tallies.size and groups.has(split_key(split, crosstab.number(at, axis)))
   }
 
   prove every key, group in groups {
-    identical(group, cell.filter(at => peeled_key(crosstab, at, axis, peeled) == key))
+    identical(group, cell.filter(at => split_key(split, crosstab.number(at, axis)) == key))
   }
 
   prove every key, group in groups {
-    is_block(crosstab, group) and is_peeled_part(crosstab, cell, axis, peeled, group)
+    is_block(crosstab, group) and is_part(crosstab, cell, axis, split, group)
   } by {
     prove every tally: Size {
-      group.has(tally) == (cell.has(tally) and peeled_key(crosstab, tally, axis, peeled) == key)
+      group.has(tally)
+        == (cell.has(tally) and split_key(split, crosstab.number(tally, axis)) == key)
     }
 
     part_is_block(crosstab, cell, group, axis)
@@ -37,74 +56,10 @@ fn split_off(crosstab: Crosstab, cell: Tallies, axis: Size, peeled: Set<Size>) -
   prove every tally: Size { placements(groups.values(), tally) == cell.count_of(tally) } by {
     sum_by_groups(
       cell,
-      at => peeled_key(crosstab, at, axis, peeled),
+      at => split_key(split, crosstab.number(at, axis)),
       groups,
       at => Int(at == tally),
     )
-  }
-
-  groups.values()
-}
-
-// Makes one part of these bins, and another of the rest.
-fn split_apart(crosstab: Crosstab, cell: Tallies, axis: Size, bins: Set<Size>) -> List<Tallies> {
-  proved require is_block(crosstab, cell), axis < crosstab.axes.size
-  proved require every at in cell { not is_ordered(crosstab, at, axis) }
-  claim divides_into(crosstab, cell, result)
-
-  groups = cell.group_by(at => bins.has(crosstab.bin(at, axis)))
-  prove every at in cell {
-    at < crosstab.tallies.size and groups.has(bins.has(crosstab.number(at, axis)))
-  }
-
-  prove every key, group in groups {
-    identical(group, cell.filter(at => bins.has(crosstab.number(at, axis)) == key))
-  }
-
-  prove every key, group in groups { is_block(crosstab, group) } by {
-    prove every tally: Size {
-      group.has(tally) == (cell.has(tally) and bins.has(crosstab.number(tally, axis)) == key)
-    }
-
-    part_is_block(crosstab, cell, group, axis)
-  }
-
-  prove every tally: Size { placements(groups.values(), tally) == cell.count_of(tally) } by {
-    sum_by_groups(cell, at => bins.has(crosstab.number(at, axis)), groups, at => Int(at == tally))
-  }
-
-  groups.values()
-}
-
-// Makes one part of the bins before this one, and another of the rest.
-fn split_at(crosstab: Crosstab, cell: Tallies, axis: Size, first_bin: Size) -> List<Tallies> {
-  proved require is_block(crosstab, cell), axis < crosstab.axes.size
-  claim divides_into(crosstab, cell, result)
-  claim every part in result { is_half(crosstab, cell, axis, first_bin, part) }
-
-  groups = cell.group_by(at => crosstab.bin(at, axis) < first_bin)
-
-  // These two steps keep the proof of the sum quick.
-  prove every at in cell {
-    at < crosstab.tallies.size and groups.has(crosstab.number(at, axis) < first_bin)
-  }
-
-  prove every key, group in groups {
-    identical(group, cell.filter(at => (crosstab.number(at, axis) < first_bin) == key))
-  }
-
-  prove every key, group in groups {
-    is_block(crosstab, group) and is_half(crosstab, cell, axis, first_bin, group)
-  } by {
-    prove every tally: Size {
-      group.has(tally) == (cell.has(tally) and (crosstab.number(tally, axis) < first_bin) == key)
-    }
-
-    part_is_block(crosstab, cell, group, axis)
-  }
-
-  prove every tally: Size { placements(groups.values(), tally) == cell.count_of(tally) } by {
-    sum_by_groups(cell, at => crosstab.number(at, axis) < first_bin, groups, at => Int(at == tally))
   }
 
   groups.values()

@@ -227,39 +227,21 @@ spec fn are_slabs(crosstab: Crosstab, cell: Tallies, axis: Int, slabs: [Slab]) -
     }
 }
 
-spec fn is_half(
-  crosstab: Crosstab,
-  cell: Tallies,
-  axis: Int,
-  first_bin: Size,
-  part: Tallies,
-) -> Bool {
-  part.size > 0 and every tally: Size {
-    part.has(tally)
-      == (cell.has(tally)
-        and (crosstab.number(tally, axis) < first_bin)
-          == (crosstab.number(part[0], axis) < first_bin))
+spec fn split_key(split: Split, bin: Size) -> Int {
+  match split {
+    :before(first) => if bin < first { 1 } else { 0 }
+    :together(bins) => if bins.has(bin) { 1 } else { 0 }
+    :each_alone(bins) => if bins.has(bin) { bin } else { -1 }
   }
 }
 
-// A peeled bin is a part by itself, and the other bins share one.
-spec fn peeled_key(crosstab: Crosstab, tally: Size, axis: Size, peeled: Set<Size>) -> Size? {
-  bin = crosstab.number(tally, axis)
-  if peeled.has(bin) { some(bin) } else { none }
-}
-
-spec fn is_peeled_part(
-  crosstab: Crosstab,
-  cell: Tallies,
-  axis: Size,
-  peeled: Set<Size>,
-  part: Tallies,
-) -> Bool {
+// Whether these are all of a cell's tallies that have one key.
+spec fn is_part(crosstab: Crosstab, cell: Tallies, axis: Int, split: Split, part: Tallies) -> Bool {
   part.size > 0 and every tally: Size {
     part.has(tally)
       == (cell.has(tally)
-        and peeled_key(crosstab, tally, axis, peeled)
-          == peeled_key(crosstab, part[0], axis, peeled))
+        and split_key(split, crosstab.number(tally, axis))
+          == split_key(split, crosstab.number(part[0], axis)))
   }
 }
 
@@ -296,7 +278,7 @@ proof fn halves_are_supplied(
   needs: Needs,
 ) {
   require are_slabs(crosstab, cell, axis, slabs), cuts.can_cut(slabs, cut, needs)
-  require every part in parts { is_half(crosstab, cell, axis, slabs[cut].bin, part) }
+  require every part in parts { is_part(crosstab, cell, axis, :before(slabs[cut].bin), part) }
   claim if needs.pool > 0 {
     every part in parts { is_supplied(crosstab, part) }
   }
@@ -326,7 +308,7 @@ proof fn peeled_are_supplied(
     if peeled.has(slab.bin) { can_stand([slab], needs) }
   }
 
-  require every part in parts { is_peeled_part(crosstab, cell, axis, peeled, part) }
+  require every part in parts { is_part(crosstab, cell, axis, :each_alone(peeled), part) }
   claim if needs.pool > 0 {
     every part in parts { is_supplied(crosstab, part) }
   }
