@@ -3,8 +3,9 @@
 import random { Rng }
 import ./quota { Counts }
 
-// The records of a cell that are in one bin of the trait.
-pub data Slab { bin: Size, counts: Counts }
+// The records of a cell that are in one bin of a trait. `surplus` is how far above their share they
+// give to a sample, for dividing.stet, which cuts with one in mind.
+pub data Slab { bin: Size, counts: Counts, surplus: Int = 0 }
 
 // What a cell needs in order not to be sparse: so many records of each group, and enough in the
 // pool for its share of a sample of this size.

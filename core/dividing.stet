@@ -4,7 +4,7 @@
 // every grouping of a few bins. Shares are counted in parts, of which `matched` make one record.
 
 import ./crosstab { Crosstab, Tallies }
-import ./cuts { Needs, is_sparse }
+import ./cuts { Needs, Slab, is_sparse }
 import ./quota { Counts }
 
 pub data Divider {
@@ -22,11 +22,10 @@ pub data Divider {
   merge_size: Size,
 }
 
-// The tallies of a cell that are in one bin of a trait.
-data Strip { tallies: Tallies, sum: Sum }
-
 // Some tallies' records, and how many parts they give above their share.
 data Sum { counts: Counts = Counts { reference: 0, pool: 0 }, surplus: Int = 0 }
+
+fn sum_of(slab: Slab) -> Sum { Sum { counts: slab.counts, surplus: slab.surplus } }
 
 fn Sum.plus(self, other: Sum) -> Sum {
   Sum { counts: @counts.plus(other.counts), surplus: @surplus + other.surplus }
@@ -36,13 +35,13 @@ fn Sum.minus(self, part: Sum) -> Sum {
   Sum { counts: @counts.minus(part.counts), surplus: @surplus - part.surplus }
 }
 
-// The strips that a cut takes from the rest: those from a start to an end, or one for each bit.
+// The slabs that a cut takes from the rest: those from a start to an end, or one for each bit.
 type Side = run(Size, Size) | bits(Int)
 
-fn Side.has(self, strip: Size) -> Bool {
+fn Side.has(self, slab: Size) -> Bool {
   match self {
-    :run(start, end) => start <= strip < end
-    :bits(chosen) => ((chosen >> strip) & 1) == 1
+    :run(start, end) => start <= slab < end
+    :bits(chosen) => ((chosen >> slab) & 1) == 1
   }
 }
 
@@ -57,8 +56,10 @@ const most_divisions = 8
 // Returns some ways to divide a cell. A tighter trait's are first, and then those that fit best.
 pub fn Divider.divisions(self, cell: Tallies) -> List<List<Tallies>> {
   @finest_first.flat_map(axis => {
-    strips = @cutting_order(cell, axis)
-    @cuts(strips, axis).first_items(most_divisions).map(cut => @keep_fine(halves(strips, cut)))
+    slabs = @cutting_order(cell, axis)
+    @cuts(cell, axis, slabs)
+      .first_items(most_divisions)
+      .map(cut => @keep_fine(@halves(cell, axis, slabs, cut)))
   })
 }
 
@@ -74,11 +75,11 @@ pub fn Divider.divide_freely(self, take cells: List<Tallies>) -> List<Tallies> {
 
 fn Divider.free_division(self, cell: Tallies) -> List<Tallies>? {
   for axis in @finest_first {
-    strips = @cutting_order(cell, axis)
-    for cut in @cuts(strips, axis).first_items(most_divisions) {
+    slabs = @cutting_order(cell, axis)
+    for cut in @cuts(cell, axis, slabs).first_items(most_divisions) {
       if @misfit(cut) >= @matched { break }
 
-      parts = @keep_fine(halves(strips, cut))
+      parts = @keep_fine(@halves(cell, axis, slabs, cut))
       has_shares = parts.all(part => @sum(part).surplus.abs() < @matched)
       if has_shares and parts.sum(part => @drawn(part)) == @drawn(cell) { return parts }
     }
@@ -99,14 +100,15 @@ pub fn Divider.keep_fine_by(
   take cells: List<Tallies>,
   choose: fn(Int) -> Int,
 ) -> List<Tallies> {
+  tightest = @finest_first[0]
   var finished = List<Tallies>(), pending = cells
   while pending.pop() is some(cell) {
     if @crosstab.counts(cell).reference == 0 { continue }
 
-    strips = @cutting_order(cell, @finest_first[0])
-    cuts = @cuts(strips, @finest_first[0])
+    slabs = @cutting_order(cell, tightest)
+    cuts = @cuts(cell, tightest, slabs)
     if cuts.any(cut => @has_no_sparse_half(cut, cell[0], @merge_size)) {
-      pending.append(halves(strips, cuts[choose(cuts.size)]))
+      pending.append(@halves(cell, tightest, slabs, cuts[choose(cuts.size)]))
     } else {
       finished.push(cell)
     }
@@ -126,40 +128,43 @@ fn Divider.is_ordered(self, tally: Size, axis: Size) -> Bool {
   @crosstab.axes[axis].bins[@crosstab.bin(tally, axis)].is_ordered
 }
 
-// Returns a cell's strips in an order in which to cut them, or none of them if it has only one.
-fn Divider.cutting_order(self, cell: Tallies, axis: Size) -> List<Strip> {
+// Returns a cell's slabs in an order in which to cut them, or none of them if it has only one.
+fn Divider.cutting_order(self, cell: Tallies, axis: Size) -> List<Slab> {
   if cell.all(at => @crosstab.bin(at, axis) == @crosstab.bin(cell[0], axis)) { return [] }
 
-  strips = cell
+  slabs = cell
     .sorted_by(at => @crosstab.bin(at, axis))
     .chunks_by(at => @crosstab.bin(at, axis))
-    .map(tallies => Strip { tallies, sum: @sum(tallies) })
-  if @is_ordered(cell[0], axis) { strips } else { offsetting(strips) }
+    .map(tallies => {
+      Sum { counts, surplus } = @sum(tallies)
+      Slab { bin: @crosstab.bin(tallies[0], axis), counts, surplus }
+    })
+
+  if @is_ordered(cell[0], axis) { slabs } else { offsetting(slabs) }
 }
 
-// Follows each strip that's below its share with those that make up for it.
-fn offsetting(strips: [Strip]) -> List<Strip> {
-  largest_first = strips.sorted_by(strip => -strip.sum.surplus.abs())
-  var above = largest_first.filter(strip => strip.sum.surplus >= 0)
-  var below = largest_first.filter(strip => strip.sum.surplus < 0)
-  var ordered = List<Strip>(), surplus = 0
+// Follows each slab that's below its share with those that make up for it.
+fn offsetting(slabs: [Slab]) -> List<Slab> {
+  largest_first = slabs.sorted_by(slab => -slab.surplus.abs())
+  var above = largest_first.filter(slab => slab.surplus >= 0)
+  var below = largest_first.filter(slab => slab.surplus < 0)
+  var ordered = List<Slab>(), surplus = 0
   while (if surplus > 0 { below.pop() else above.pop() } else { above.pop() else below.pop() })
-      is some(strip) {
-    surplus += strip.sum.surplus
-    ordered.push(strip)
+      is some(slab) {
+    surplus += slab.surplus
+    ordered.push(slab)
   }
 
   ordered
 }
 
 // Returns the cuts that leave neither half sparse, beginning with those that fit the counts best.
-fn Divider.cuts(self, strips: [Strip], axis: Size) -> List<Cut> {
-  if strips.is_empty() { return [] }
+fn Divider.cuts(self, cell: Tallies, axis: Size, slabs: [Slab]) -> List<Cut> {
+  if slabs.is_empty() { return [] }
 
-  tally = strips[0].tallies[0]
-  var cuts = all_cuts(strips, @is_ordered(tally, axis))
-  cuts.retain(cut => @has_no_sparse_half(cut, tally, @size))
-  cuts.sorted_by(cut => (@misfit(cut) >= @matched, lopsidedness(cut, strips.size), @misfit(cut)))
+  var cuts = all_cuts(slabs, @is_ordered(cell[0], axis))
+  cuts.retain(cut => @has_no_sparse_half(cut, cell[0], @size))
+  cuts.sorted_by(cut => (@misfit(cut) >= @matched, lopsidedness(cut, slabs.size), @misfit(cut)))
 }
 
 // The tally is any that's in the cell.
@@ -174,39 +179,44 @@ fn Divider.misfit(self, cut: Cut) -> Int {
   max(cut.halves[0].surplus.abs(), cut.halves[1].surplus.abs())
 }
 
-// Many strips are cut near their middle, since taking a few at a time would be slow.
-fn lopsidedness(cut: Cut, strips: Size) -> Int {
+// Many slabs are cut near their middle, since taking a few at a time would be slow.
+fn lopsidedness(cut: Cut, slabs: Size) -> Int {
   :run(start, end) = cut.side else return 0
-  if strips <= few_bins { 0 } else { max((2 * (end - start) - strips).abs(), strips / 2) }
+  if slabs <= few_bins { 0 } else { max((2 * (end - start) - slabs).abs(), slabs / 2) }
 }
 
-fn all_cuts(strips: [Strip], is_ordered: Bool) -> List<Cut> {
+fn all_cuts(slabs: [Slab], is_ordered: Bool) -> List<Cut> {
   var sides = List<(Side, Sum)>(), total = Sum {}
-  for at, strip in strips {
+  for at, slab in slabs {
     if at > 0 { sides.push((:run(0, at), total)) }
-    total = total.plus(strip.sum)
+    total = total.plus(sum_of(slab))
   }
 
-  if not is_ordered and strips.size <= few_bins {
-    // The last strip always stays, so that no cut is listed twice.
+  if not is_ordered and slabs.size <= few_bins {
+    // The last slab always stays, so that no cut is listed twice.
     sides.clear()
-    for at, strip in strips[..strips.size - 1] {
-      sides.push((:bits(1 << at), strip.sum))
+    for at, slab in slabs[..slabs.size - 1] {
+      sides.push((:bits(1 << at), sum_of(slab)))
       for lower in 1..1 << at {
-        sides.push((:bits((1 << at) + lower), sides[lower - 1].1.plus(strip.sum)))
+        sides.push((:bits((1 << at) + lower), sides[lower - 1].1.plus(sum_of(slab))))
       }
     }
   } else if not is_ordered {
-    for at in 1..strips.size - 1 { sides.push((:run(at, at + 1), strips[at].sum)) }
+    for at in 1..slabs.size - 1 { sides.push((:run(at, at + 1), sum_of(slabs[at]))) }
   }
 
   sides.map(((side, sum)) => Cut { side, halves: [sum, total.minus(sum)] })
 }
 
-fn halves(strips: [Strip], cut: Cut) -> List<Tallies> {
+fn Divider.halves(self, cell: Tallies, axis: Size, slabs: [Slab], cut: Cut) -> List<Tallies> {
+  var taken_bins = Set<Size>()
+  for at, slab in slabs {
+    if cut.side.has(at) { taken_bins.add(slab.bin) }
+  }
+
   var taken = Tallies(), rest = Tallies()
-  for at, strip in strips {
-    if cut.side.has(at) { taken.extend(strip.tallies) } else { rest.extend(strip.tallies) }
+  for tally in cell {
+    if taken_bins.has(@crosstab.bin(tally, axis)) { taken.push(tally) } else { rest.push(tally) }
   }
 
   [taken.sorted(), rest.sorted()]
