@@ -264,6 +264,9 @@ pub fn draw<Record>(
   }
 
   minimum = Counts { reference: options.min_reference, pool: options.min_pool }
+  widest = cells.Widest.of(counted, minimum)
+    else fail :nothing_matches(sample.list_unmatched(counted, List.filled(reference.size, none)))
+
   gap_limits = traits.map(trait => trait.gap_limit)
   limits = gap_limits.map(limit => limit else 1.0)
   plan = if gap_limits.any(limit => limit is not none) {
@@ -276,14 +279,10 @@ pub fn draw<Record>(
   guide: cells.Guide = if plan is some(planned) {
     :planned(planned.cell_of)
   } else {
-    :finest(cells.Preferences(counted, search.finest_first(limits)))
+    :finest(size, cells.Preferences(counted, search.finest_first(limits)))
   }
 
-  blocks = cells.form(counted, minimum, size, guide)
-  if blocks.is_empty() {
-    fail :nothing_matches(sample.list_unmatched(counted, List.filled(reference.size, none)))
-  }
-
+  blocks = cells.form(counted, widest, guide)
   if plan is none and gap_limits.any(limit => limit is not none) {
     panic("there's a plan if any record matches")
   }

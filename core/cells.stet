@@ -1,8 +1,11 @@
 // Decides which tallies make up each final cell.
 //
-// It starts from the widest cells that the permitted merges allow, and divides them for as long as
-// no part would be sparse. Working downward keeps each cell a whole block of the table, with some
-// bins of each trait, and it merges bins only in the corner of the table that needs it.
+// It starts from the widest cells that the permitted merges allow, and divides them. Working
+// downward keeps each cell a whole block of the table, with some bins of each trait.
+//
+// Left to itself, it divides for as long as no part would be sparse, so bins merge only in the
+// corner of the table that needs it. A plan's cells are divided only as far as the plan says, and
+// may stay much wider in order to meet the limits.
 
 import graph { UnionFind }
 import random { Rng }
@@ -33,8 +36,12 @@ pub fn Preferences.new(crosstab: Crosstab, take finest_first: List<Size>) -> Pre
   }
 }
 
-// Cells are divided as far as they can be, or else as a plan says, by giving each tally's cell.
-pub type Guide = finest(Preferences) | planned(List<Size?>)
+// How far to divide the cells.
+pub type Guide =
+  // For as long as no part would be sparse in a sample of this size.
+  | finest(Size, Preferences)
+  // Into the cells that a plan chose. This has each tally's cell, if it's in one.
+  | planned(List<Size?>)
 
 // Whether a block's bins are a permitted merge, and cover its own tallies and no others.
 pub spec fn is_named_rightly(crosstab: Crosstab, tallies: Tallies, bins: [List<Text>]) -> Bool {
@@ -61,20 +68,18 @@ pub spec fn has_pool(crosstab: Crosstab, cell: Tallies) -> Bool {
 }
 
 // Returns the final cells, in the order of their bins. Each has records of both groups.
-pub fn form(crosstab: Crosstab, minimum: Counts, target_size: Size, guide: Guide) -> List<Block> {
+pub fn form(crosstab: Crosstab, widest: Widest, guide: Guide) -> List<Block> {
+  proved require are_widest(crosstab, widest.cells)
   claim every block in result { is_named_rightly(crosstab, block.tallies, block.bins) }
   claim are_apart(result)
-  claim if minimum.pool > 0 {
-    every block in result { has_pool(crosstab, block.tallies) }
-  }
-
+  claim every block in result { has_pool(crosstab, block.tallies) }
   claim every at, tally in crosstab.tallies {
     if tally.counts.reference > 0 {
       (any block in result { block.tallies.has(at) }) == crosstab.reaches_pool(at)
     }
   }
 
-  var finished = divide_widest(crosstab, minimum, target_size, guide)
+  var finished = divide_widest(crosstab, widest, guide)
   finished.sort_by(tallies => crosstab.tallies[tallies[0]].bins[..])
 
   var blocks = List<Block>()
@@ -86,54 +91,28 @@ pub fn form(crosstab: Crosstab, minimum: Counts, target_size: Size, guide: Guide
   blocks
 }
 
-// Divides each of the widest cells.
-pub fn divide_widest(
-  crosstab: Crosstab,
-  minimum: Counts,
-  target_size: Size,
-  guide: Guide,
-) -> List<Tallies> {
-  claim if minimum.pool > 0 {
-    every cell in result { has_pool(crosstab, cell) }
-  }
-
+// Divides each of the widest cells. The search also calls this, for cells to try.
+pub fn divide_widest(crosstab: Crosstab, widest: Widest, guide: Guide) -> List<Tallies> {
+  proved require are_widest(crosstab, widest.cells)
+  claim every cell in result { has_pool(crosstab, cell) }
   claim every cell in result { is_block(crosstab, cell) }
   claim every tally: Size {
     is_placed_rightly(crosstab, tally, placements(result, tally))
   }
-
-  widest = widest_cells(crosstab)
-  if widest.is_empty() { return [] }
-
-  // No cell is asked for more than merging could give it, or it would keep bins that don't help.
-  available = widest.map(cell => crosstab.counts(cell))
-  matched: Size = available.sum(counts => counts.reference)
-  sample_size = min(target_size, quota.largest_size(available, matched))
 
   // Ties are broken by lot. Going by the order of the bins would favor the same ones all over the
   // table, and fill the sample with them. The seed is fixed, so that every draw has the same cells.
   var ties = random.new(0)
 
   var finished = List<Tallies>()
-  for at, cell in widest {
-    invariant if minimum.pool > 0 {
-      every done in finished { has_pool(crosstab, done) }
-    }
-
+  for at, cell in widest.cells {
+    invariant every done in finished { has_pool(crosstab, done) }
     invariant every done in finished { is_block(crosstab, done) }
     invariant every tally: Size {
-      keeps(crosstab, tally, placements(widest[..at], tally), placements(finished, tally))
+      keeps(crosstab, tally, placements(widest.cells[..at], tally), placements(finished, tally))
     }
 
-    needs = Needs {
-      reference: min(minimum.reference, available[at].reference),
-      pool: min(minimum.pool, available[at].pool),
-      sample_size,
-      matched,
-    }
-
-    prove available[at].pool > 0
-    finished.append(divide_fully(crosstab, cell, needs, guide, edit ties))
+    finished.append(divide_fully(crosstab, cell, widest, guide, edit ties))
   }
 
   finished
@@ -142,41 +121,36 @@ pub fn divide_widest(
 // Divides a cell as the guide says, and returns the parts that have reference records.
 fn divide_fully(
   crosstab: Crosstab,
-  widest: Tallies,
-  needs: Needs,
+  whole: Tallies,
+  widest: Widest,
   guide: Guide,
   edit ties: Rng,
 ) -> List<Tallies> {
-  proved require is_block(crosstab, widest), has_pool(crosstab, widest)
-  claim if needs.pool > 0 {
-    every cell in result { has_pool(crosstab, cell) }
-  }
-
+  proved require is_block(crosstab, whole), has_pool(crosstab, whole)
+  claim every cell in result { has_pool(crosstab, cell) }
   claim every cell in result { is_block(crosstab, cell) }
   claim every tally: Size {
-    keeps(crosstab, tally, widest.count_of(tally), placements(result, tally))
+    keeps(crosstab, tally, whole.count_of(tally), placements(result, tally))
   }
 
-  var finished = List<Tallies>(), pending: List<Tallies> = [copy widest]
+  var finished = List<Tallies>(), pending: List<Tallies> = [copy whole]
   while pending.pop() is some(cell) {
-    invariant if needs.pool > 0 {
-      (every done in finished { has_pool(crosstab, done) })
-        and every waiting in pending { is_supplied(crosstab, waiting) }
-    }
-
+    invariant every done in finished { has_pool(crosstab, done) }
+    invariant every waiting in pending { is_supplied(crosstab, waiting) }
     invariant every waiting in pending { is_block(crosstab, waiting) }
     invariant every tally: Size {
       keeps(
         crosstab,
         tally,
-        widest.count_of(tally),
+        whole.count_of(tally),
         placements(finished, tally) + placements(pending, tally),
       )
     }
 
     if crosstab.counts(cell).reference == 0 { continue }
     divided = match guide {
-      :finest(preferences) => divide_as_preferred(crosstab, cell, needs, preferences, edit ties)
+      :finest(size, preferences) =>
+        divide_as_preferred(crosstab, cell, widest.needs(cell[0], size), preferences, edit ties)
       :planned(cell_of) => divide_as_planned(crosstab, cell, cell_of)
     }
 
@@ -194,9 +168,9 @@ fn divide_as_preferred(
   preferences: Preferences,
   edit ties: Rng,
 ) -> List<Tallies>? {
-  proved require is_block(crosstab, cell)
+  proved require is_block(crosstab, cell), needs.pool > 0
   claim if result is some(parts) { divides_into(crosstab, cell, parts) }
-  claim if result is some(parts) and needs.pool > 0 {
+  claim if result is some(parts) {
     every part in parts { is_supplied(crosstab, part) }
   }
 

@@ -3,16 +3,14 @@
 // cells.stet makes one choice for each cell, and cuts an any-of list only in its order. This tries
 // every grouping of a few bins. Shares are counted in parts, of which `matched` make one record.
 
+import ./cells { Widest }
 import ./crosstab { Crosstab, Tallies }
-import ./cuts { Needs, Slab, is_sparse }
+import ./cuts { Slab, is_sparse }
 import ./quota { Counts }
 
 pub data Divider {
   crosstab: read Crosstab,
-  // For each tally, the fewest records that a cell with it may have.
-  minimums: [Counts],
-  // How many reference records are in cells.
-  matched: Size,
+  widest: read Widest,
   // Each trait's position, beginning with the tightest.
   finest_first: [Size],
   // The sample's size, and how many records each tally gives to it.
@@ -77,10 +75,10 @@ fn Divider.free_division(self, cell: Tallies) -> List<Tallies>? {
   for axis in @finest_first {
     slabs = @cutting_order(cell, axis)
     for cut in @cuts(cell, axis, slabs).first_items(most_divisions) {
-      if @misfit(cut) >= @matched { break }
+      if @misfit(cut) >= @widest.matched { break }
 
       parts = @keep_fine(@halves(cell, axis, slabs, cut))
-      has_shares = parts.all(part => @sum(part).surplus.abs() < @matched)
+      has_shares = parts.all(part => @sum(part).surplus.abs() < @widest.matched)
       if has_shares and parts.sum(part => @drawn(part)) == @drawn(cell) { return parts }
     }
   }
@@ -121,7 +119,7 @@ fn Divider.drawn(self, tallies: Tallies) -> Int { tallies.sum(at => @given[at]) 
 
 fn Divider.sum(self, tallies: Tallies) -> Sum {
   counts = @crosstab.counts(tallies)
-  Sum { counts, surplus: @drawn(tallies) * @matched - @size * counts.reference }
+  Sum { counts, surplus: @drawn(tallies) * @widest.matched - @size * counts.reference }
 }
 
 fn Divider.is_ordered(self, tally: Size, axis: Size) -> Bool {
@@ -164,13 +162,14 @@ fn Divider.cuts(self, cell: Tallies, axis: Size, slabs: [Slab]) -> List<Cut> {
 
   var cuts = all_cuts(slabs, @is_ordered(cell[0], axis))
   cuts.retain(cut => @has_no_sparse_half(cut, cell[0], @size))
-  cuts.sorted_by(cut => (@misfit(cut) >= @matched, lopsidedness(cut, slabs.size), @misfit(cut)))
+  cuts.sorted_by(
+    cut => (@misfit(cut) >= @widest.matched, lopsidedness(cut, slabs.size), @misfit(cut))
+  )
 }
 
 // The tally is any that's in the cell.
 fn Divider.has_no_sparse_half(self, cut: Cut, tally: Size, sample_size: Size) -> Bool {
-  Counts { reference, pool } = @minimums[tally]
-  needs = Needs { reference, pool, sample_size, matched: @matched }
+  needs = @widest.needs(tally, sample_size)
   cut.halves.all(half => not is_sparse(half.counts, needs))
 }
 

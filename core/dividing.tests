@@ -12,12 +12,11 @@ fn parts(
   (reference, pool) = groups(table)
   traits = List.filled_by(merges.size, at => letter_trait(at, [merges[at]]))
   counted = crosstab.tabulate(reference, pool, traits)
-  minimums = List.filled(counted.tallies.size, Counts { reference: 1, pool: 1 })
+  widest = Widest.of(counted, Counts { reference: 1, pool: 1 }) else panic("some records match")
   finest_first = List<Size>.filled_by(merges.size, at => at)
   divider = Divider {
     crosstab: counted,
-    minimums,
-    matched: reference.size,
+    widest,
     finest_first,
     size: given.sum(),
     given: copy given,

@@ -10,7 +10,7 @@ import ./allotment { Allotment }
 import ./balance { gap_of }
 import ./balancing { Candidate }
 import ./bounds { Bounds }
-import ./cells { Preferences }
+import ./cells { Preferences, Widest, are_widest }
 import ./crosstab { Crosstab, Tallies }
 import ./dividing { Divider }
 import ./quota { Counts }
@@ -32,12 +32,7 @@ pub data Plan {
 
 type Search {
   crosstab: read Crosstab,
-  minimum: Counts,
-  // The same for each tally, but no more than every permitted merge could give its cell.
-  minimums: List<Counts>,
-  // The cells with every permitted merge, and how many reference records they have.
-  widest: List<Tallies>,
-  matched: Size,
+  widest: Widest,
   limits: List<F64>,
   finest_first: List<Size>,
   effort: Effort,
@@ -51,6 +46,7 @@ type Search {
   // The largest trial that's within the limits, or else the closest.
   best: Trial? = none,
 }
+  claim are_widest(@crosstab, @widest.cells)
   claim if @best is some(best) { best.size() <= @ceiling }
 
 // A tighter limit is kept finer, and equal limits go by the traits' order.
@@ -66,6 +62,7 @@ pub fn plan(
   limits: [F64],
   tight_cap: TightCap? = none,
 ) -> Plan? {
+  proved require minimum.pool > 0
   claim if result is some(planned) and tight_cap is some(tight) { planned.size <= tight.cap }
 
   (sorted, positions) = crosstab.sorted()
@@ -78,35 +75,18 @@ pub fn plan(
 }
 
 fn plan_sorted(crosstab: Crosstab, minimum: Counts, limits: [F64], tight_cap: TightCap?) -> Plan? {
+  proved require minimum.pool > 0
   claim if result is some(planned) and tight_cap is some(tight) { planned.size <= tight.cap }
 
-  widest = cells.widest_cells(crosstab)
-  if widest.is_empty() { return none }
-
-  available = widest.map(cell => crosstab.counts(cell))
-  var minimums = List.filled(crosstab.tallies.size, minimum)
-  for at, cell in widest {
-    for tally in cell {
-      minimums[tally] = Counts {
-        reference: min(minimum.reference, available[at].reference),
-        pool: min(minimum.pool, available[at].pool),
-      }
-    }
-  }
-
-  matched: Size = available.sum(counts => counts.reference)
-  supplied = quota.largest_size(available, matched)
+  widest = try Widest.of(crosstab, minimum)
   var search = Search {
     crosstab,
-    minimum,
-    minimums,
-    widest,
-    matched,
     limits: copy limits,
     finest_first: finest_first(limits),
     effort: Effort(crosstab),
-    bounds: Bounds.new(crosstab, widest),
-    ceiling: min(supplied, tight_cap?.cap else supplied),
+    bounds: Bounds.new(crosstab, widest.cells),
+    ceiling: min(widest.capacity, tight_cap?.cap else widest.capacity),
+    widest,
     uncapped_size: tight_cap?.uncapped_size else 0,
   }
 

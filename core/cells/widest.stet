@@ -2,12 +2,66 @@
 
 part of cells
 
-// Makes every permitted merge, and returns the cells that then have records of both groups.
-pub fn widest_cells(crosstab: Crosstab) -> List<Tallies> {
-  claim every cell in result { is_block(crosstab, cell) and is_usable(crosstab, cell) }
-  claim every tally: Size {
-    is_placed_rightly(crosstab, tally, placements(result, tally))
+// The table with every permitted merge made. No other cells can supply more than these.
+pub type Widest {
+  // The cells that then have records of both groups, and how many reference records are in them.
+  pub readonly cells: List<Tallies>,
+  pub readonly matched: Size,
+  // The size of the largest sample whose share they can all supply.
+  pub readonly capacity: Int,
+  // For each tally, the fewest records that a cell with it may have.
+  minimums: List<Counts>,
+}
+  claim not @cells.is_empty() and @capacity >= 0
+  claim every minimum in @minimums { minimum.pool > 0 }
+
+// Whether these are the widest cells of this table.
+pub spec fn are_widest(crosstab: Crosstab, cells: [Tallies]) -> Bool {
+  (every cell in cells { is_block(crosstab, cell) and is_usable(crosstab, cell) })
+    and every tally: Size { is_placed_rightly(crosstab, tally, placements(cells, tally)) }
+}
+
+// Returns none if no reference record has a counterpart.
+pub fn Widest.of(crosstab: Crosstab, minimum: Counts) -> Widest? {
+  proved require minimum.pool > 0
+  claim if result is some(widest) {
+    are_widest(crosstab, widest.cells)
+  } else {
+    every at, tally in crosstab.tallies {
+      if tally.counts.reference > 0 { not crosstab.reaches_pool(at) }
+    }
   }
+
+  cells = widest_cells(crosstab)
+  if cells.is_empty() { return none }
+
+  // No cell is asked for more than merging could give it, or it would keep bins that don't help.
+  available = cells.map(cell => crosstab.counts(cell))
+  var minimums = List.filled(crosstab.tallies.size, minimum)
+  for at, cell in cells {
+    prove available[at].pool > 0
+    lowered = Counts {
+      reference: min(minimum.reference, available[at].reference),
+      pool: min(minimum.pool, available[at].pool),
+    }
+
+    for tally in cell { minimums[tally] = lowered }
+  }
+
+  matched: Size = available.sum(counts => counts.reference)
+  Widest { cells, matched, capacity: quota.largest_size(available, matched), minimums }
+}
+
+// What a cell with this tally needs for a sample of this size, or of the largest that merges allow.
+pub fn Widest.needs(self, tally: Size, size: Size) -> Needs {
+  claim result.pool > 0
+
+  Counts { reference, pool } = @minimums[tally]
+  Needs { reference, pool, sample_size: min(size, @capacity), matched: @matched }
+}
+
+fn widest_cells(crosstab: Crosstab) -> List<Tallies> {
+  claim are_widest(crosstab, result)
 
   groups = group_related(crosstab)
   kept = groups.filter(cell => has_both_groups(crosstab, cell))

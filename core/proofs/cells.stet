@@ -279,17 +279,12 @@ proof fn halves_are_supplied(
 ) {
   require are_slabs(crosstab, cell, axis, slabs), cuts.can_cut(slabs, cut, needs)
   require every part in parts { is_part(crosstab, cell, axis, :before(slabs[cut].bin), part) }
-  claim if needs.pool > 0 {
-    every part in parts { is_supplied(crosstab, part) }
-  }
-
-  if needs.pool > 0 {
-    prove every part in parts { is_supplied(crosstab, part) } by {
-      if crosstab.number(part[0], axis) < slabs[cut].bin {
-        part_is_supplied(crosstab, cell, axis, slabs[..cut], part, needs)
-      } else {
-        part_is_supplied(crosstab, cell, axis, slabs[cut..], part, needs)
-      }
+  require needs.pool > 0
+  claim every part in parts { is_supplied(crosstab, part) } by {
+    if crosstab.number(part[0], axis) < slabs[cut].bin {
+      part_is_supplied(crosstab, cell, axis, slabs[..cut], part, needs)
+    } else {
+      part_is_supplied(crosstab, cell, axis, slabs[cut..], part, needs)
     }
   }
 }
@@ -309,18 +304,12 @@ proof fn peeled_are_supplied(
   }
 
   require every part in parts { is_part(crosstab, cell, axis, :each_alone(peeled), part) }
-  claim if needs.pool > 0 {
-    every part in parts { is_supplied(crosstab, part) }
-  }
-
-  if needs.pool > 0 {
-    prove every part in parts { is_supplied(crosstab, part) } by {
-      if not peeled.has(crosstab.number(part[0], axis)) {
-        part_is_supplied(crosstab, cell, axis, unpeeled(slabs, peeled), part, needs)
-      } else if slabs.first_where(slab => slab.bin == crosstab.number(part[0], axis))
-          is some(slab) {
-        part_is_supplied(crosstab, cell, axis, [slab], part, needs)
-      }
+  require needs.pool > 0
+  claim every part in parts { is_supplied(crosstab, part) } by {
+    if not peeled.has(crosstab.number(part[0], axis)) {
+      part_is_supplied(crosstab, cell, axis, unpeeled(slabs, peeled), part, needs)
+    } else if slabs.first_where(slab => slab.bin == crosstab.number(part[0], axis)) is some(slab) {
+      part_is_supplied(crosstab, cell, axis, [slab], part, needs)
     }
   }
 }

@@ -43,14 +43,14 @@ fn Search.try_wide(self, size: Size, limits: [F64]) -> Trial {
 
   if closest.is_within() or not has_choice or @effort.groupings == 0 { return closest }
 
-  undivided = @try_cells(@widest, size, limits, @given(closest.candidate))
-  if not undivided.is_near(@widest.size) { return closest }
+  undivided = @try_cells(@widest.cells, size, limits, @given(closest.candidate))
+  if not undivided.is_near(@widest.cells.size) { return closest }
 
   divider = @divider(size, @given(undivided.candidate))
   var seen = Set.of([closest.cells]), lot = random.new(size)
   for round in 0..@effort.groupings {
     // Each round strays further from the cuts that fit best.
-    formed = divider.keep_fine_by(@widest, cuts => lot.below(min(cuts, round + 1)))
+    formed = divider.keep_fine_by(@widest.cells, cuts => lot.below(min(cuts, round + 1)))
     if seen.has(formed) { continue }
 
     seen.add(formed)
@@ -94,7 +94,7 @@ fn Search.try_fine(self, size: Size, limits: [F64]) -> Trial {
 }
 
 fn Search.finest_cells(self, size: Size, take preferences: Preferences) -> List<Tallies> {
-  formed = cells.divide_widest(@crosstab, @minimum, size, :finest(preferences))
+  formed = cells.divide_widest(@crosstab, @widest, :finest(size, preferences))
   @divider(size, List.filled(@crosstab.tallies.size, 0)).keep_fine(formed)
 }
 
@@ -161,8 +161,7 @@ fn Search.given(self, candidate: Candidate) -> List<Int> {
 fn Search.divider(self, size: Size, take given: List<Int>) -> Divider {
   Divider {
     crosstab: @crosstab,
-    minimums: @minimums,
-    matched: @matched,
+    widest: @widest,
     finest_first: @finest_first,
     size,
     given,
