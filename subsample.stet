@@ -269,7 +269,7 @@ pub fn draw<Record>(
 
   gap_limits = traits.map(trait => trait.gap_limit)
   limits = gap_limits.map(limit => limit else 1.0)
-  plan = if gap_limits.any(limit => limit is not none) {
+  plan: search.Plan? = if gap_limits.any(limit => limit is not none) {
     search.plan(counted, minimum, limits, tight_cap)
   } else {
     none
@@ -283,10 +283,6 @@ pub fn draw<Record>(
   }
 
   blocks = cells.form(counted, widest, guide)
-  if plan is none and gap_limits.any(limit => limit is not none) {
-    panic("there's a plan if any record matches")
-  }
-
   drawn = sample.from_blocks(counted, blocks, gap_limits, plan, options.cap, seed)
   prove every position, record in reference {
     (drawn.reference_cells[position] is not none) == has_counterpart(record, pool, traits)

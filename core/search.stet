@@ -55,18 +55,20 @@ pub fn finest_first(limits: [F64]) -> List<Size> {
 }
 
 // Plans the largest sample that it finds within the limits, or else the closest. It tries no size
-// above the cap. Returns none if no reference record has a counterpart.
+// above the cap. Some reference record has to have a counterpart.
 pub fn plan(
   crosstab: Crosstab,
   minimum: Counts,
   limits: [F64],
   tight_cap: TightCap? = none,
-) -> Plan? {
+) -> Plan {
   proved require minimum.pool > 0
-  claim if result is some(planned) and tight_cap is some(tight) { planned.size <= tight.cap }
+  claim if tight_cap is some(tight) { result.size <= tight.cap }
 
   (sorted, positions) = crosstab.sorted()
-  planned = try plan_sorted(sorted, minimum, limits, tight_cap)
+  var search = Search.new(sorted, minimum, limits, tight_cap)
+  best = search.run()
+  planned = if best.is_within() { search.finished_plan(best) } else { search.closest_plan(best) }
   Plan {
     ..planned,
     cell_of: positions.map(at => planned.cell_of[at]),
@@ -74,44 +76,68 @@ pub fn plan(
   }
 }
 
-fn plan_sorted(crosstab: Crosstab, minimum: Counts, limits: [F64], tight_cap: TightCap?) -> Plan? {
+fn Search.new(crosstab: Crosstab, minimum: Counts, limits: [F64], tight_cap: TightCap?) -> Search {
   proved require minimum.pool > 0
-  claim if result is some(planned) and tight_cap is some(tight) { planned.size <= tight.cap }
+  claim if tight_cap is some(tight) { result.ceiling <= tight.cap }
 
-  widest = try Widest.of(crosstab, minimum)
-  var search = Search {
+  widest = Widest.of(crosstab, minimum) else panic("some reference record has a counterpart")
+  Search {
     crosstab,
     limits: copy limits,
     finest_first: finest_first(limits),
     effort: Effort(crosstab),
     bounds: Bounds.new(crosstab, widest.cells),
     ceiling: min(widest.capacity, tight_cap?.cap else widest.capacity),
-    widest,
     uncapped_size: tight_cap?.uncapped_size else 0,
+    widest,
   }
+}
 
-  budget = search.effort.swept_sizes
-  search.sweep(:within_limits, budget)
-  search.close_in(budget + search.effort.near_sizes)
-  if search.found() == 0 { search.sweep(:closer, search.tried.size + budget / 2) }
+// Tries sizes until the effort is spent, and returns the best trial.
+fn Search.run(edit self) -> Trial {
+  claim result.size() <= old @ceiling
 
-  best = search.best else panic("a size is tried even if the limits rule them all out")
-  size = best.size()
-  var formed = copy best.cells, given = search.given(best.candidate)
-  if best.is_within() {
-    finer = search.refine(best)
-    allowed = search.allowed(limits, size)
-    given = search.given(balancing.polish(crosstab, finer.candidate.allotment, allowed))
-    formed = search.divider(size, given).divide_freely(finer.cells)
+  budget = @effort.swept_sizes
+  @sweep(:within_limits, budget)
+  @close_in(budget + @effort.near_sizes)
+
+  // If the draw is going to fail, half as many sizes again are tried for a closer sample to report.
+  if @found() == 0 { @sweep(:closer, @tried.size + budget / 2) }
+
+  @best else panic("a size is tried even if the limits rule them all out")
+}
+
+// Makes a trial that's within the limits as good as its size allows. Its cells are divided, its
+// counts are evened out, and then its cells are divided wherever those counts happen to fit.
+fn Search.finished_plan(self, trial: Trial) -> Plan {
+  claim result.size == trial.size()
+
+  size = trial.size()
+  finer = @refine(trial)
+  given = @given(balancing.polish(@crosstab, finer.candidate.allotment, @allowed(@limits, size)))
+  finest = @divider(size, given).divide_freely(finer.cells)
+  Plan { size, cell_of: @cell_of(finest), given, stopped_by: @stopped_by() }
+}
+
+// A trial that's over the limits is left as it is, since only its gaps will be reported.
+fn Search.closest_plan(self, trial: Trial) -> Plan {
+  claim result.size == trial.size()
+
+  Plan {
+    size: trial.size(),
+    cell_of: @cell_of(trial.cells),
+    given: @given(trial.candidate),
+    stopped_by: @traits_over(trial.gaps),
   }
+}
 
-  var cell_of = List<Size?>.filled(crosstab.tallies.size, none)
+fn Search.cell_of(self, formed: [Tallies]) -> List<Size?> {
+  var cell_of = List<Size?>.filled(@crosstab.tallies.size, none)
   for at, cell in formed {
     for tally in cell { cell_of[tally] = at }
   }
 
-  stopped_by = if best.is_within() { search.stopped_by() } else { search.traits_over(best.gaps) }
-  Plan { size, cell_of, given, stopped_by }
+  cell_of
 }
 
 // The largest size that's known to have a sample within the limits, or 0.
