@@ -39,6 +39,12 @@ const shortest_round = 100
 // A round of this many steps is slow enough that it has to gain more to count as progress.
 const long_round = 100_000
 
+// A round is progress if it takes more than one part in so many off what's left. Repairing is done
+// for every trial, so it's quick to give up. Polishing is done once, and goes on for smaller gains.
+const repair_gain_one_in = 16
+const long_repair_gain_one_in = 5
+const polish_gain_one_in = 64
+
 // A search gives up after this many steps without real progress.
 const patience = 1_000
 
@@ -55,8 +61,9 @@ pub fn repair(crosstab: Crosstab, take allotment: Allotment, allowed: [Int]) -> 
     layout.run_round(edit current, :even_out, edit lot)
 
     (before, after) = (layout.excess(best), layout.excess(current))
-    progress = if layout.round_length() < long_round { before / 16 } else { before / 5 }
-    idle = if after < before - progress { 0 } else { idle + layout.round_length() }
+    is_long = layout.round_length() >= long_round
+    least_gain = before / (if is_long { long_repair_gain_one_in } else { repair_gain_one_in })
+    idle = if after < before - least_gain { 0 } else { idle + layout.round_length() }
     if after < before { best = current }
   }
 
@@ -72,7 +79,7 @@ pub fn polish(crosstab: Crosstab, take allotment: Allotment, allowed: [Int]) -> 
   while idle < patience and not layout.movable.is_empty() {
     before = current.distances.sum()
     layout.run_round(edit current, :even_out, edit lot)
-    is_progress = current.distances.sum() < before - before / 64
+    is_progress = current.distances.sum() < before - before / polish_gain_one_in
     idle = if is_progress { 0 } else { idle + layout.round_length() }
   }
 

@@ -1,4 +1,4 @@
-test "a cell can give all of its records or none, and a record in no cell is never picked" {
+test "an urn can give all of its records or none, and a record in no urn is never picked" {
   var rng = random.new(each(0..20))
   expect pick([0, 1, none, 0, 1, 0], [3, 0], edit rng) == [0, 3, 5]
 }

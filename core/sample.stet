@@ -154,8 +154,8 @@ pub fn from_blocks(
 
   reference_cells = place(crosstab.reference_tallies, crosstab, blocks)
   pool_cells = place(crosstab.pool_tallies, crosstab, blocks)
-  in_reference = lottery.count_by_cell(reference_cells, blocks.size)
-  in_pool = lottery.count_by_cell(pool_cells, blocks.size)
+  in_reference = lottery.count_by_urn(reference_cells, blocks.size)
+  in_pool = lottery.count_by_urn(pool_cells, blocks.size)
   counts =
     List.filled_by(blocks.size, at => Counts { reference: in_reference[at], pool: in_pool[at] })
   matched: Size = counts.sum(cell => cell.reference)
@@ -267,7 +267,7 @@ fn draw_by_combination(
 
   drawn = lottery.pick(crosstab.pool_tallies.map(tally => some(tally)), plan.given, edit rng)
   places = drawn.map(position => pool_cells[position])
-  quotas = lottery.count_by_cell(places, counts.size).map(count => Int(count))
+  quotas = lottery.count_by_urn(places, counts.size).map(count => Int(count))
   is_fair = places.all(place => place is not none) and every at, cell in counts {
     (quotas[at] * matched - plan.size * cell.reference).abs() < matched
       and plan.size * cell.reference <= cell.pool * matched

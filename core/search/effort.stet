@@ -1,9 +1,15 @@
 // How much a search tries. A larger table gets less, since each trial takes longer. The budget is
 // counted in tallies and bins, and not in time, so that every machine gives the same sample.
+//
+// The numbers here were tuned by timing large tables. Changing any of them changes some samples.
 
 part of search
 
+// A trial goes through every tally and bin, and a sweep can afford to go through about this many.
 const work_budget = 2_000_000
+
+// However large the table, a sweep tries this many sizes. It gives up rounds to afford them.
+const fewest_swept_sizes = 10
 
 data Effort {
   // How many sizes to sweep, and how many more to try between the nearest misses.
@@ -22,13 +28,20 @@ data Effort {
 
 fn Effort.new(crosstab: Crosstab) -> Effort {
   trials = work_budget / (crosstab.tallies.size + crosstab.axes.sum(axis => axis.bins.size))
-  rounds = (trials / 10).clamp(1, 4)
+  rounds = (trials / fewest_swept_sizes).clamp(1, 4)
+
+  // The sweep gets all of the trials. Each of the other phases is an extra, sized by a share.
+  (fifth, tenth, twentieth) = (trials / 5, trials / 10, trials / 20)
   Effort {
-    swept_sizes: (trials / rounds).clamp(10, 100),
-    near_sizes: min(trials / 10, 100),
-    groupings: min((trials / 20).isqrt(), 16),
+    swept_sizes: (trials / rounds).clamp(fewest_swept_sizes, 100),
+    near_sizes: min(tenth, 100),
+    // These are paid for at every size, so they grow slowly. Past 100,000 tallies and bins, there
+    // are fewer than 20 trials, which leaves none of these and no rounding.
+    groupings: min(twentieth.isqrt(), 16),
     rounds,
-    rounding: min(trials / 20, crosstab.tallies.size),
-    refinements: min(trials / 5, 400),
+    // The larger the table, the nearer a miss has to be for fine cells to be worth their time.
+    rounding: min(twentieth, crosstab.tallies.size),
+    // These are paid for only once, so they get the largest share.
+    refinements: min(fifth, 400),
   }
 }

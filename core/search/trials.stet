@@ -93,11 +93,17 @@ fn Search.try_fine(self, size: Size, limits: [F64]) -> Trial {
   closest else panic("there's at least one round")
 }
 
+// Divides the widest cells for as long as no part would be sparse at this size.
 fn Search.finest_cells(self, size: Size, take preferences: Preferences) -> List<Tallies> {
   formed = cells.divide_widest(@crosstab, @widest, :finest(size, preferences))
+
+  // That cuts an any-of list only in its order, so the tightest trait may have cuts left. No counts
+  // have been chosen yet to rank those by. With counts of zero, each half is short by its whole
+  // share, so the cut that fits best is the one that divides the reference records most evenly.
   @divider(size, List.filled(@crosstab.tallies.size, 0)).keep_fine(formed)
 }
 
+// Looks for counts that meet the limits in these cells, starting near any `earlier` ones.
 fn Search.try_cells(
   self,
   take formed: List<Tallies>,
