@@ -12,21 +12,20 @@ import ./core/rules {
   are_placed, bins_of, gives_share, has_counterpart, has_limits, has_valid_limit, is_permitted,
   lists_unmatched, times_listed,
 }
-import ./core/sample { matched_in }
-import ./core/search
+import ./core/sample as samples { draw_within_limits, draw_without_limits, matched_in }
 import ./core/spelling { spell }
 
 pub type Trait<Record> = crosstab.Trait<Record>
 pub type Merge = axis.Merge
 pub type Bands = bands.Bands
-pub type Sample = sample.Sample
-pub type Cell = sample.Cell
+pub type Sample = samples.Sample
+pub type Cell = samples.Cell
 pub type Balance = balance.Balance
 pub type BinCounts = balance.BinCounts
 pub type OverLimit = balance.OverLimit
-pub type TightCap = search.TightCap
-pub type Shortage = sample.Shortage
-pub type Unmatched = sample.Unmatched
+pub type TightCap = quota.TightCap
+pub type Shortage = samples.Shortage
+pub type Unmatched = samples.Unmatched
 
 pub type Minimum = Size where it >= 1
 
@@ -249,7 +248,7 @@ pub fn draw<Record>(
     tight_cap = TightCap { cap, uncapped_size: uncapped.drawn.size }
   }
 
-  // From here on, a cap is one that holds the sample back.
+  // From here on, the only cap is `tight_cap`, which holds the sample back.
   counted = crosstab.tabulate(reference, pool, traits) catch repeated {
     fail :repeated_bin(repeated.trait_name, repeated.bin)
   }
@@ -265,35 +264,25 @@ pub fn draw<Record>(
 
   minimum = Counts { reference: options.min_reference, pool: options.min_pool }
   widest = cells.Widest.of(counted, minimum)
-    else fail :nothing_matches(sample.list_unmatched(counted, List.filled(reference.size, none)))
+    else fail :nothing_matches(samples.list_unmatched(counted, List.filled(reference.size, none)))
 
   gap_limits = traits.map(trait => trait.gap_limit)
-  limits = gap_limits.map(limit => limit else 1.0)
-  plan: search.Plan? = if gap_limits.any(limit => limit is not none) {
-    search.plan(counted, minimum, limits, tight_cap)
+  sample = if gap_limits.any(limit => limit is not none) {
+    draw_within_limits(counted, widest, gap_limits, tight_cap, seed)
   } else {
-    none
-  }
-
-  size = min(options.target_size, options.cap else options.target_size)
-  guide: cells.Guide = if plan is some(planned) {
-    :planned(planned.cell_of)
-  } else {
-    :finest(size, cells.Preferences(counted, search.finest_first(limits)))
-  }
-
-  blocks = cells.form(counted, widest, guide)
-  drawn = sample.from_blocks(counted, blocks, gap_limits, plan, options.cap, seed)
-  prove every position, record in reference {
-    (drawn.reference_cells[position] is not none) == has_counterpart(record, pool, traits)
+    draw_without_limits(counted, widest, options.target_size, tight_cap, seed)
   }
 
   prove every position, record in reference {
-    if plan is not none and drawn.reference_cells[position] is not none {
+    (sample.reference_cells[position] is not none) == has_counterpart(record, pool, traits)
+  }
+
+  prove every position, record in reference {
+    if has_limits(traits) and sample.reference_cells[position] is not none {
       gives_share(
         bins_of(record, traits),
-        drawn.drawn,
-        matched_in(drawn.cells),
+        sample.drawn,
+        matched_in(sample.cells),
         reference,
         pool,
         traits,
@@ -301,17 +290,15 @@ pub fn draw<Record>(
     }
   } by {
     tally = counted.reference_tallies[position]
-    crosstab.tally_counts_its_names(counted, tally, drawn.drawn, reference, pool, traits)
+    crosstab.tally_counts_its_names(counted, tally, sample.drawn, reference, pool, traits)
   }
 
-  if not drawn.unmatched.is_empty() and not options.leave_out_unmatched {
-    // The first cell has a reference record, so not all of them are unmatched.
-    prove drawn.cells[0].reference > 0
-    fail :unmatched(drawn.unmatched)
+  if not sample.unmatched.is_empty() and not options.leave_out_unmatched {
+    fail :unmatched(sample.unmatched)
   }
 
   // The search only proposes. It's the gaps of the records that were drawn that decide.
-  over = balance.over_limits(drawn.balance)
+  over = balance.over_limits(sample.balance)
   if not over.is_empty() { fail :over_limits(over, tight_cap) }
-  drawn
+  sample
 }

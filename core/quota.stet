@@ -13,6 +13,11 @@ pub fn Counts.minus(self, part: Counts) -> Counts {
   Counts { reference: @reference - part.reference, pool: @pool - part.pool }
 }
 
+// A cap that holds a sample back, and how many records the study draws without it.
+pub data TightCap { cap: Int, uncapped_size: Size }
+
+pub fn up_to_cap(size: Int, tight_cap: TightCap?) -> Int { min(size, tight_cap?.cap else size) }
+
 // Whether a cell's pool holds its exact share of a sample of this size.
 pub spec fn can_supply(cell: Counts, size: Int, matched: Int) -> Bool {
   size * cell.reference <= cell.pool * matched

@@ -1,13 +1,19 @@
 // Draws a sample from the final cells. The claims on Sample are the package's main promises.
+//
+// There are two kinds of draw, in sample/without_limits.stet and sample/within_limits.stet. Each
+// forms its cells, picks its records, and has `assemble` make the Sample.
 
-import random { Rng }
+import random
 import ./balance as balances { Balance }
-import ./cells { Block, are_apart, has_pool }
+import ./cells { Block, Guide, Preferences, Widest, are_apart, are_widest, is_named_rightly }
 import ./crosstab { Crosstab }
 import ./lottery
-import ./quota { Counts, can_supply, is_proportional }
+import ./quota { Counts, TightCap, can_supply, is_proportional }
 import ./report
+import ./rules { covers, is_permitted }
 import ./search { Plan }
+
+part sample/final_cells, sample/without_limits, sample/within_limits
 
 // A final cell, and how many records of each group are in it.
 pub data Cell {
@@ -86,91 +92,84 @@ pub spec fn matched_in(cells: [Cell]) -> Int { cells.sum(cell => cell.reference)
 
 fn Cell.counts(self) -> Counts { Counts { reference: @reference, pool: @pool } }
 
-// Whether each record's place is the block that has its tally, or none if no block has.
-pub spec fn are_in_blocks(record_tallies: [Size], places: [Size?], blocks: [Block]) -> Bool {
+// Whether a sample's cells are permitted merges of this table's bins, with just the records that
+// they cover, and it lists the reference records that no merge could have placed.
+pub spec fn is_sample_of(crosstab: Crosstab, sample: Sample) -> Bool {
+  not sample.drawn.is_empty()
+    and (any place in sample.reference_cells { place is not none })
+    and (every cell in sample.cells {
+      cell.reference > 0
+        and cell.pool > 0
+        and cell.bins.size == crosstab.axes.size
+        and every at, axis in crosstab.axes { is_permitted(cell.bins[at], axis.merges) }
+    })
+    and are_covered(crosstab, crosstab.reference_tallies, sample.reference_cells, sample.cells)
+    and are_covered(crosstab, crosstab.pool_tallies, sample.pool_cells, sample.cells)
+    and (every position, tally in crosstab.reference_tallies {
+      (sample.reference_cells[position] is not none) == crosstab.reaches_pool(tally)
+    })
+    and lists_unplaced(crosstab, sample.reference_cells, sample.unmatched)
+}
+
+// Whether each record's place is the cell that covers its tally, or none if no cell does.
+pub spec fn are_covered(
+  crosstab: Crosstab,
+  record_tallies: [Size],
+  places: [Size?],
+  cells: [Cell],
+) -> Bool {
   places.size == record_tallies.size
     and (every place in places {
-      if place is some(at) { at < blocks.size }
+      if place is some(at) { at < cells.size }
     })
     and every position, tally in record_tallies {
-      (every at, block in blocks { (places[position] == at) == block.tallies.has(tally) })
-        and (places[position] is not none) == any block in blocks { block.tallies.has(tally) }
-    }
-}
-
-// Whether a tally gave its own share of the sample, rounded down, or all of its pool records.
-pub spec fn gives_own_share(crosstab: Crosstab, tally: Size, drawn: [Size], matched: Int) -> Bool {
-  given = crosstab.drawn_from(tally, drawn)
-  tally < crosstab.tallies.size
-    and (given == crosstab.tallies[tally].counts.pool
-      or (given + 1) * matched > drawn.size * crosstab.tallies[tally].counts.reference)
-}
-
-// Draws from these final cells. There's a plan if any trait has a limit, and a cap if that holds
-// the sample back.
-pub fn from_blocks(
-  crosstab: Crosstab,
-  blocks: [Block],
-  gap_limits: [F64?],
-  plan: Plan?,
-  capped_at: Int?,
-  seed: Int,
-) -> Sample {
-  require not blocks.is_empty()
-  proved require are_apart(blocks)
-  proved require if capped_at is some(cap) { cap > 0 }
-  claim result.cells.size == blocks.size
-    and every at, block in blocks { result.cells[at].bins == block.bins }
-  claim are_in_blocks(crosstab.reference_tallies, result.reference_cells, blocks)
-  claim are_in_blocks(crosstab.pool_tallies, result.pool_cells, blocks)
-  claim result.capped_at == capped_at
-  claim if plan is some(planned) {
-    result.drawn.size == planned.size
-  } else {
-    (if capped_at is some(cap) { result.drawn.size <= cap })
-      and (capped_at == result.drawn.size
-        or any cell in result.cells { result.drawn.size == cell.capacity })
-  }
-
-  claim lists_unplaced(crosstab, result.reference_cells, result.unmatched)
-  claim if every block in blocks { has_pool(crosstab, block.tallies) } {
-    not result.drawn.is_empty()
-      and every cell in result.cells { cell.reference > 0 and cell.pool > 0 }
-  }
-
-  claim result.balance.size == crosstab.axes.size and every axis, balance in result.balance {
-    axis < gap_limits.size
-      and identical(balance.gap_limit, gap_limits[axis])
-      and balance.name == crosstab.axes[axis].name
-  }
-
-  claim if plan is not none {
-    every block in blocks {
-      every tally in block.tallies {
-        gives_own_share(crosstab, tally, result.drawn, matched_in(result.cells))
+      tally < crosstab.tallies.size and every at, cell in cells {
+        (places[position] == at) == covers(cell.bins, crosstab.names(tally))
       }
     }
-  }
+}
 
-  reference_cells = place(crosstab.reference_tallies, crosstab, blocks)
-  pool_cells = place(crosstab.pool_tallies, crosstab, blocks)
-  in_reference = lottery.count_by_urn(reference_cells, blocks.size)
-  in_pool = lottery.count_by_urn(pool_cells, blocks.size)
-  counts =
-    List.filled_by(blocks.size, at => Counts { reference: in_reference[at], pool: in_pool[at] })
-  matched: Size = counts.sum(cell => cell.reference)
-
-  var rng = random.new(seed)
-  (drawn, quotas) = if plan is some(planned) {
-    if not keeps_own_shares(crosstab, blocks, planned, matched) {
-      panic("a plan keeps each combination's share")
+// Whether these records are each drawn once, and give each cell its quota, which is its share.
+spec fn fills_cells(drawn: [Size], quotas: [Int], final: FinalCells) -> Bool {
+  (every later in 0..drawn.size {
+    every earlier in 0..later { drawn[earlier] < drawn[later] }
+  })
+    and (every position in drawn {
+      position < final.pool_cells.size and final.pool_cells[position] is not none
+    })
+    and quotas.size == final.counts.size
+    and every at, cell in final.counts {
+      quotas[at] == drawn.count(position => final.pool_cells.get(position) == some(some(at)))
+        and is_proportional(quotas[at], cell.reference, drawn.size, final.matched)
+        and can_supply(cell, drawn.size, final.matched)
     }
+}
 
-    draw_by_combination(crosstab, planned, pool_cells, counts, matched, edit rng)
-  } else {
-    draw_by_cell(pool_cells, counts, matched, capped_at, edit rng)
+// Makes the sample of the records that were drawn. `quotas` has how many each cell gave.
+fn assemble(
+  crosstab: Crosstab,
+  take final: FinalCells,
+  take drawn: List<Size>,
+  quotas: [Int],
+  take balance: List<Balance>,
+  take shortages: List<Shortage>,
+  capped_at: Int?,
+) -> Sample {
+  proved require are_final(crosstab, final), fills_cells(drawn, quotas, final), drawn.size > 0
+  proved require capped_at is not none
+    or (any one in balance { one.stopped_sample and one.gap_limit is not none })
+    or any cell in final.counts { not can_supply(cell, drawn.size + 1, final.matched) }
+  claim is_sample_of(crosstab, result)
+  claim result.drawn == drawn
+    and identical(result.balance, balance)
+    and result.capped_at == capped_at
+  claim result.reference_cells == final.reference_cells
+    and matched_in(result.cells) == final.matched
+  claim if any cell in final.counts { not can_supply(cell, drawn.size + 1, final.matched) } {
+    any cell in result.cells { drawn.size == cell.capacity }
   }
 
+  FinalCells { blocks, counts, matched, reference_cells, pool_cells } = take final
   cells = List.filled_by(blocks.size, at => Cell {
     bins: blocks[at].bins,
     reference: counts[at].reference,
@@ -179,135 +178,10 @@ pub fn from_blocks(
     capacity: quota.capacity(counts[at], matched),
   })
 
+  // The first cell has a reference record, so not all of them are unmatched.
+  prove cells.size > 0 and cells[0].reference > 0
   unmatched = list_unmatched(crosstab, reference_cells)
-  balance = List.filled_by(
-    crosstab.axes.size,
-    axis => balances.measure(
-      crosstab,
-      axis,
-      drawn,
-      gap_limits[axis],
-      plan?.stopped_by.has(axis) else false,
-    ),
-  )
-  var shortages = List<Shortage>()
-  if plan is not none {
-    shortages = list_shortages(crosstab, blocks, drawn.size, matched)
-    is_explained = capped_at is not none
-      or balance.any(one => one.stopped_sample and one.gap_limit is not none)
-      or cells.any(cell => cell.capacity == drawn.size)
-    if not is_explained { panic("the cap, a limit or a cell stopped the sample") }
-  }
-
   Sample { drawn, cells, balance, unmatched, shortages, capped_at, reference_cells, pool_cells }
-}
-
-// Whether these records are each drawn once, and give each cell its quota, which is its share.
-spec fn fills_cells(
-  drawn: [Size],
-  quotas: [Int],
-  pool_cells: [Size?],
-  counts: [Counts],
-  matched: Int,
-) -> Bool {
-  (every later in 0..drawn.size {
-    every earlier in 0..later { drawn[earlier] < drawn[later] }
-  })
-    and (every position in drawn {
-      position < pool_cells.size and pool_cells[position] is not none
-    })
-    and quotas.size == counts.size
-    and every at, cell in counts {
-      quotas[at] == drawn.count(position => pool_cells.get(position) == some(some(at)))
-        and is_proportional(quotas[at], cell.reference, drawn.size, matched)
-        and can_supply(cell, drawn.size, matched)
-    }
-}
-
-// Draws as many records as the cells can supply, up to the cap. Returns them, and how many each
-// cell gave.
-fn draw_by_cell(
-  pool_cells: [Size?],
-  counts: [Counts],
-  matched: Size,
-  cap: Int?,
-  edit rng: Rng,
-) -> (List<Size>, List<Int>) {
-  proved require every at, cell in counts { cell.pool == pool_cells.count(place => place == at) }
-  claim fills_cells(result.0, result.1, pool_cells, counts, matched)
-  claim if cap is some(most) { result.0.size <= most }
-  claim if cap != 0 and every cell in counts { cell.pool > 0 } { not result.0.is_empty() }
-  claim cap == result.0.size
-    or any cell in counts { not can_supply(cell, result.0.size + 1, matched) }
-
-  supplied = quota.largest_size(counts, matched)
-  size = min(supplied, cap else supplied)
-  quotas = quota.apportion(counts, size, matched, count => rng.below(count))
-  (lottery.pick(pool_cells, quotas, edit rng), quotas)
-}
-
-// Draws what the plan says from each combination. Returns the records, and how many each cell gave.
-// The search that made the plan isn't proved, so its answer is checked here.
-fn draw_by_combination(
-  crosstab: Crosstab,
-  plan: Plan,
-  pool_cells: [Size?],
-  counts: [Counts],
-  matched: Size,
-  edit rng: Rng,
-) -> (List<Size>, List<Int>) {
-  claim fills_cells(result.0, result.1, pool_cells, counts, matched)
-  claim result.0.size == plan.size > 0 and plan.given.size == crosstab.tallies.size
-  claim every at, count in plan.given { count == crosstab.drawn_from(at, result.0) }
-
-  can_be_drawn = plan.given.sum() == plan.size > 0
-    and plan.given.size == crosstab.tallies.size
-    and every at, tally in crosstab.tallies { 0 <= plan.given[at] <= tally.counts.pool }
-  if not can_be_drawn { panic("a plan asks for records that the pool has") }
-
-  drawn = lottery.pick(crosstab.pool_tallies.map(tally => some(tally)), plan.given, edit rng)
-  places = drawn.map(position => pool_cells[position])
-  quotas = lottery.count_by_urn(places, counts.size).map(count => Int(count))
-  is_fair = places.all(place => place is not none) and every at, cell in counts {
-    (quotas[at] * matched - plan.size * cell.reference).abs() < matched
-      and plan.size * cell.reference <= cell.pool * matched
-  }
-
-  if not is_fair { panic("a plan gives each cell its share") }
-  (drawn, quotas)
-}
-
-// Whether the plan has each combination in a cell give its own share, rounded down, or all it has.
-fn keeps_own_shares(crosstab: Crosstab, blocks: [Block], plan: Plan, matched: Size) -> Bool {
-  blocks.all(block => {
-    block.tallies.all(at => {
-      counts = crosstab.tallies[at].counts
-      plan.given[at] == counts.pool or (plan.given[at] + 1) * matched > plan.size * counts.reference
-    })
-  })
-}
-
-// Returns the cell of each record, given its tally.
-fn place(record_tallies: [Size], crosstab: Crosstab, blocks: [Block]) -> List<Size?> {
-  proved require are_apart(blocks)
-  claim are_in_blocks(record_tallies, result, blocks)
-  claim every cell in result {
-    if cell is some(at) { at < blocks.size }
-  }
-
-  var cell_of_tally = List<Size?>.filled(crosstab.tallies.size, none)
-  for at, block in blocks {
-    spec before = cell_of_tally
-    for done, member in block.tallies {
-      invariant cell_of_tally.size == before.size and every tally, cell in cell_of_tally {
-        if block.tallies[..done].has(tally) { cell == at } else { cell == before[tally] }
-      }
-
-      cell_of_tally[member] = at
-    }
-  }
-
-  record_tallies.map(tally => cell_of_tally[tally])
 }
 
 // Whether a list has just the reference records that are in no cell, in order and with their names.
@@ -339,33 +213,6 @@ pub fn list_unmatched(crosstab: Crosstab, reference_cells: [Size?]) -> List<Unma
   }
 
   unmatched
-}
-
-fn list_shortages(
-  crosstab: Crosstab,
-  blocks: [Block],
-  size: Size,
-  matched: Size,
-) -> List<Shortage> {
-  // A shortfall is counted in whole parts of a record, so that equal ones tie exactly.
-  var short = List<(Int, Size)>()
-  for block in blocks {
-    for tally in block.tallies {
-      counts = crosstab.tallies[tally].counts
-      shortfall = size * counts.reference - counts.pool * matched
-      if shortfall > 0 { short.push((shortfall, tally)) }
-    }
-  }
-
-  short.sort_by(((shortfall, tally)) => (-shortfall, crosstab.tallies[tally].bins[..]))
-  short.map(((_, tally)) => {
-    counts = crosstab.tallies[tally].counts
-    Shortage {
-      bins: crosstab.labels(tally),
-      share: F64(size * counts.reference) / F64(matched),
-      pool: counts.pool,
-    }
-  })
 }
 
 // Returns the names of the traits whose limits kept the sample from being larger. If there are

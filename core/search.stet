@@ -13,12 +13,9 @@ import ./bounds { Bounds }
 import ./cells { Preferences, Widest, are_widest }
 import ./crosstab { Crosstab, Tallies }
 import ./dividing { Divider }
-import ./quota { Counts }
+import ./quota { Counts, TightCap }
 
 part search/effort, search/trials
-
-// A cap that holds a sample back, and how many records the study draws without it.
-pub data TightCap { cap: Int, uncapped_size: Size }
 
 pub data Plan {
   size: Size,
@@ -50,7 +47,7 @@ type Search {
   claim if @best is some(best) { best.size() <= @ceiling }
 
 // A tighter limit is kept finer, and equal limits go by the traits' order.
-pub fn finest_first(limits: [F64]) -> List<Size> {
+fn finest_first(limits: [F64]) -> List<Size> {
   List<Size>.filled_by(limits.size, at => at).sorted_by(at => limits[at])
 }
 
@@ -87,7 +84,7 @@ fn Search.new(crosstab: Crosstab, minimum: Counts, limits: [F64], tight_cap: Tig
     finest_first: finest_first(limits),
     effort: Effort(crosstab),
     bounds: Bounds.new(crosstab, widest.cells),
-    ceiling: min(widest.capacity, tight_cap?.cap else widest.capacity),
+    ceiling: quota.up_to_cap(widest.capacity, tight_cap),
     uncapped_size: tight_cap?.uncapped_size else 0,
     widest,
   }

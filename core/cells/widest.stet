@@ -9,11 +9,12 @@ pub type Widest {
   pub readonly matched: Size,
   // The size of the largest sample whose share they can all supply.
   pub readonly capacity: Int,
-  // For each tally, the fewest records that a cell with it may have.
-  minimums: List<Counts>,
+  // The caller's minimum, and for each tally, what it's lowered to for a cell with that tally.
+  pub readonly minimum: Counts,
+  lowered: List<Counts>,
 }
   claim not @cells.is_empty() and @capacity >= 0
-  claim every minimum in @minimums { minimum.pool > 0 }
+  claim @minimum.pool > 0 and every counts in @lowered { counts.pool > 0 }
 
 // Whether these are the widest cells of this table.
 pub spec fn are_widest(crosstab: Crosstab, cells: [Tallies]) -> Bool {
@@ -37,26 +38,26 @@ pub fn Widest.of(crosstab: Crosstab, minimum: Counts) -> Widest? {
 
   // No cell is asked for more than merging could give it, or it would keep bins that don't help.
   available = cells.map(cell => crosstab.counts(cell))
-  var minimums = List.filled(crosstab.tallies.size, minimum)
+  var lowered = List.filled(crosstab.tallies.size, minimum)
   for at, cell in cells {
     prove available[at].pool > 0
-    lowered = Counts {
+    least = Counts {
       reference: min(minimum.reference, available[at].reference),
       pool: min(minimum.pool, available[at].pool),
     }
 
-    for tally in cell { minimums[tally] = lowered }
+    for tally in cell { lowered[tally] = least }
   }
 
   matched: Size = available.sum(counts => counts.reference)
-  Widest { cells, matched, capacity: quota.largest_size(available, matched), minimums }
+  Widest { cells, matched, capacity: quota.largest_size(available, matched), minimum, lowered }
 }
 
 // What a cell with this tally needs for a sample of this size, or of the largest that merges allow.
 pub fn Widest.needs(self, tally: Size, size: Size) -> Needs {
   claim result.pool > 0
 
-  Counts { reference, pool } = @minimums[tally]
+  Counts { reference, pool } = @lowered[tally]
   Needs { reference, pool, sample_size: min(size, @capacity), matched: @matched }
 }
 
