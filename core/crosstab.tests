@@ -1,11 +1,7 @@
-fn letter(record: Text, at: Size) -> Text { record[at..at + 1] }
+import ../tests/helpers { letter_trait }
 
 test "both groups are counted under the same combinations" {
-  traits = [
-    Trait<Text> { name: "first", bin_of: letter(_, 0) },
-    Trait<Text> { name: "second", bin_of: letter(_, 1) },
-  ]
-
+  traits = [letter_trait(0), letter_trait(1)]
   crosstab = tabulate<Text>(["bx", "ay", "bx"], ["ax", "bx"], traits)
   expect crosstab.axes.map(axis => axis.bins.map(bin => bin.label)) == [["a", "b"], ["x", "y"]]
   expect crosstab.reference_tallies == [0, 1, 0] and crosstab.pool_tallies == [2, 0]
@@ -18,7 +14,7 @@ test "both groups are counted under the same combinations" {
 }
 
 test "a sorted table has the same tallies, in the order of their bins" {
-  traits = [Trait<Text> { name: "first", bin_of: letter(_, 0) }]
+  traits = [letter_trait(0)]
   crosstab = tabulate<Text>(["c", "a", "c"], ["b", "c"], traits)
   (sorted, positions) = crosstab.sorted()
   expect positions == [2, 0, 1]

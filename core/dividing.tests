@@ -1,17 +1,17 @@
-import ../tests/helpers { any_of, groups, letter_trait, neighbors }
+import ../tests/helpers { any_of, group, letter_trait, neighbors }
 import ./axis { Merge }
 
 // Has one cell of the whole table divided, and names the parts. The first trait is the tighter, and
-// `given` is in the table's order.
+// `given` is in the reference group's order.
 fn parts(
-  table: Str,
+  reference: Str,
+  pool: Str,
   merges: [Merge],
   given: [Int],
   divide: fn(Divider, List<Tallies>) -> List<Tallies>,
 ) -> List<Text> {
-  (reference, pool) = groups(table)
   traits = List.filled_by(merges.size, at => letter_trait(at, [merges[at]]))
-  counted = crosstab.tabulate(reference, pool, traits)
+  counted = crosstab.tabulate(group(reference), group(pool), traits)
   widest = Widest.of(counted, Counts { reference: 1, pool: 1 }) else panic("some records match")
   finest_first = List<Size>.filled_by(merges.size, at => at)
   divider = Divider {
@@ -32,22 +32,38 @@ test "bins in no order are paired, though no bin could leave alone and no run co
   (merge, expected) =
     each<(Merge, List<Text>)>((any_of("abcd"), ["a d", "b c"]), (neighbors("abcd"), ["a b c d"]))
 
-  table = "a 1/0, b 1/5, c 1/15, d 1/20"
-  expect parts(table, [merge], [0, 5, 15, 20], (divider, cells) => divider.keep_fine(cells))
-    == expected
+  (reference, pool) = ("a b c d", "b*5 c*15 d*20")
+  expect parts(
+    reference,
+    pool,
+    [merge],
+    [0, 5, 15, 20],
+    (divider, cells) => divider.keep_fine(cells),
+  ) == expected
 }
 
 test "a short bin stays with the one that makes up for it in the counts" {
   (given, expected) =
     each<([Int; 3], List<Text>)>(([4, 16, 10], ["a b", "c"]), ([4, 10, 16], ["a c", "b"]))
 
-  table = "a 1/4, b 1/50, c 1/50"
-  expect parts(table, [any_of("abc")], given, (divider, cells) => divider.keep_fine(cells))
-    == expected
+  (reference, pool) = ("a b c", "a*4 b*50 c*50")
+  expect parts(
+    reference,
+    pool,
+    [any_of("abc")],
+    given,
+    (divider, cells) => divider.keep_fine(cells),
+  ) == expected
 }
 
 test "a looser trait is divided freely only where the parts already have their shares" {
-  (table, merges) = ("ax 1/50, ay 1/50, bx 1/50, by 1/50", [any_of("ab"), any_of("xy")])
-  expect parts(table, merges, [10, 10, 15, 5], (divider, cells) => divider.divide_freely(cells))
-    == ["ax", "ay", "bx by"]
+  (reference, pool) = ("ax ay bx by", "ax*50 ay*50 bx*50 by*50")
+  merges = [any_of("ab"), any_of("xy")]
+  expect parts(
+    reference,
+    pool,
+    merges,
+    [10, 10, 15, 5],
+    (divider, cells) => divider.divide_freely(cells),
+  ) == ["ax", "ay", "bx by"]
 }

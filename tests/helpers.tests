@@ -1,6 +1,6 @@
 // A record in these tests is a text with one letter for each trait, such as "ax".
 
-import subsample { Merge, Sample, Trait }
+import subsample { Merge, Options, Sample, Trait, draw }
 
 fn letter(record: Text, at: Size) -> Text { record[at..at + 1] }
 
@@ -12,21 +12,29 @@ pub fn letter_trait(
   Trait<Text> { name: "letter {at + 1}", bin_of: letter(_, at), merges, gap_limit }
 }
 
+// These name the bin of a record that's a whole name, or a number.
+pub fn itself(record: Text) -> Text { record }
+pub fn digits(number: Int) -> Text { "{number}" }
+
 pub fn letters(word: Str) -> List<Text> { word.char_list().map(c => "{c}") }
 
 pub fn neighbors(word: Str) -> Merge { :neighbors(letters(word)) }
+pub fn any_of(word: Str) -> Merge { :any_of(letters(word)) }
 
-// Makes a group from a description such as "ax*3 by". A count is at most 255.
+// Makes a group from a description such as "ax*3 by". A count is at most 65,535, so that a damaged
+// one can't fill memory.
 pub fn group(description: Str) -> List<Text> {
   var records = List<Text>()
   for word in description.words() {
     (record, times) = word.cut('*')
     count = (times else "1").to_int() else panic("a count follows each *")
-    records.grow_by(u8(count), record)
+    records.grow_by(u16(count), record)
   }
 
   records
 }
+
+pub fn drawn_from(sample: Sample, pool: [Text]) -> List<Text> { sample.drawn.map(at => pool[at]) }
 
 // Describes each cell as in "ab,x 3/8": its bins for each trait, and its reference and pool counts.
 pub fn outline(sample: Sample) -> List<Text> {
@@ -35,18 +43,17 @@ pub fn outline(sample: Sample) -> List<Text> {
   })
 }
 
-pub fn any_of(word: Str) -> Merge { :any_of(letters(word)) }
+pub const scarce_a = group("a*20 b*200 c*200")
 
-// Makes a reference group and a pool from a table such as "ax 40/5, ay 20/200".
-// A count is at most 65,535.
-pub fn groups(table: Str) -> (List<Text>, List<Text>) {
-  var reference = List<Text>(), pool = List<Text>()
-  for entry in table.split(',') {
-    [record, counts] = entry.words().list() else panic("an entry is a record and its counts")
-    sizes = counts.split('/').map(count => count.to_int() else panic("a count is a number"))
-    reference.grow_by(u16(sizes[0]), record)
-    pool.grow_by(u16(sizes[1]), record)
-  }
-
-  (reference, pool)
+// Matches a reference group that's half "a". With the defaults, this draws 40.
+pub fn three_bins(
+  limit: F64? = none,
+  cap: Int? = none,
+  target_size: Size = 0,
+  seed: Int = 1,
+  pool: [Text] = scarce_a,
+  take merges: List<Merge> = [neighbors("abc")],
+) -> Sample {
+  traits = [letter_trait(0, merges, limit)]
+  draw(group("a*50 b*30 c*20"), pool, traits, seed, Options { target_size, cap })
 }

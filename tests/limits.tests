@@ -1,43 +1,28 @@
 // Draws with limits on the gaps.
 
 import subsample { Merge, Options, OverLimit, Problem, Sample, Trait, Unmatched, draw }
-import ./helpers { any_of, group, letter_trait, neighbors, outline }
-
-fn drawn_from(sample: Sample, pool: [Text]) -> List<Text> { sample.drawn.map(at => pool[at]) }
+import ./helpers {
+  any_of, digits, drawn_from, group, letter_trait, neighbors, outline, scarce_a, three_bins,
+}
 
 test "a looser limit lets more records stand in for a scarce bin" {
-  (limit, expected) =
-    each((0.0, "a*4"), (0.2, "a*4 b"), (0.5, "a*4 b*4"), (1.0, "a*4 b*250 b*250 b*250 b*250"))
-  pool = group("a*4 b*250 b*250 b*250 b*250")
+  (limit, expected) = each((0.0, "a*4"), (0.2, "a*4 b"), (0.5, "a*4 b*4"), (1.0, "a*4 b*1000"))
+  pool = group("a*4 b*1000")
   sample = draw(group("a*100"), pool, [letter_trait(0, [any_of("ab")], limit)], each(0..3))
   expect drawn_from(sample, pool) == group(expected)
 }
 
-fn three_bins(
-  pool: [Text],
-  take merges: List<Merge>,
-  limit: F64,
-  seed: Int,
-  target_size: Size = 0,
-) -> Sample {
-  draw(group("a*50 b*30 c*20"), pool, [letter_trait(0, merges, limit)], seed, Options {
-    target_size,
-  })
-}
-
 test "bins merge only as the size that's drawn needs, whatever the target size" {
-  pool = group("a*20 b*200 c*200")
-  sample = three_bins(pool, [neighbors("abc")], 0.1, 1, each<Size>(0, 400))
-  expect drawn_from(sample, pool) == group("a*20 b*20 c*10")
+  sample = three_bins(limit: 0.1, target_size: each<Size>(0, 400))
+  expect drawn_from(sample, scarce_a) == group("a*20 b*20 c*10")
   expect outline(sample) == ["ab 80/220", "c 20/200"]
   expect sample.balance[0].gap_after == 0.1
 }
 
 test "the records of one combination have the same chance" {
-  pool = group("a*20 b*200 c*200")
-  var times = List<Int>.filled(pool.size, 0)
+  var times = List<Int>.filled(scarce_a.size, 0)
   for seed in 0..1_000 {
-    for at in three_bins(pool, [neighbors("abc")], 0.1, seed).drawn { times[at] += 1 }
+    for at in three_bins(limit: 0.1, seed: seed).drawn { times[at] += 1 }
   }
 
   // The standard deviations are 9.5 and 6.9.
@@ -47,13 +32,12 @@ test "the records of one combination have the same chance" {
 }
 
 test "with no merges, a limit doesn't take the sample past its scarcest cell" {
-  pool = group("a*20 b*200 c*200")
-  expect drawn_from(three_bins(pool, [], 0.1, 1), pool) == group("a*20 b*12 c*8")
+  expect drawn_from(three_bins(limit: 0.1, merges: []), scarce_a) == group("a*20 b*12 c*8")
 }
 
 test "a limit of 0 draws the largest size with whole shares" {
   pool = group("a*23 b*200 c*200")
-  expect drawn_from(three_bins(pool, [neighbors("abc")], 0.0, 1), pool) == group("a*20 b*12 c*8")
+  expect drawn_from(three_bins(limit: 0.0, pool: pool), pool) == group("a*20 b*12 c*8")
 }
 
 test "shares are rounded to fit the limit, and not by the seed" {
@@ -175,8 +159,6 @@ test "a limit of 0 fails with a gap of 1 if the groups share no bin" {
     over, none,
   )
 }
-
-fn digits(number: Int) -> Text { "{number}" }
 
 fn half_of_the_bins(gap_limit: F64) -> Sample {
   reference = List.filled_by(2_000, number => number)

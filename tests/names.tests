@@ -1,6 +1,7 @@
 // Bin names are compared exactly, in records and in merges.
 
 import subsample { Merge, Options, Trait, Unmatched, draw }
+import ./helpers { itself }
 
 // Different names that trimming, folding, parsing or shortening would confuse.
 fn lookalikes() -> List<Text> {
@@ -8,8 +9,6 @@ fn lookalikes() -> List<Text> {
   ["north", "North", " north", "north ", "north\n", "north\u{a0}", "north\u{0}", "", " "]
     + ["caf\u{e9}", "cafe\u{301}", "cafe", "1", "01", "1.0", long + "a", long + "b"]
 }
-
-fn itself(record: Text) -> Text { record }
 
 fn by_name(take merges: List<Merge> = []) -> List<Trait<Text>> {
   [Trait<Text> { name: "name", bin_of: itself, merges }]

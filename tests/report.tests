@@ -1,5 +1,5 @@
 import subsample { Merge, Options, OverLimit, Problem, TightCap, Trait, Unmatched, draw }
-import ./helpers { any_of, group, letter_trait }
+import ./helpers { any_of, digits, group, itself, letter_trait }
 
 test "the report shows the bottlenecks, the balance and who was left out" {
   traits = [letter_trait(0, [any_of("ab")]), letter_trait(1)]
@@ -101,8 +101,6 @@ test "the report has a row for each of hundreds of cells, and marks every bottle
   expect report.count("bottleneck") == 300 and report.count("0.3%") == 900
 }
 
-fn digits(number: Int) -> Text { "{number}" }
-
 test "a cell of a thousand merged bins doesn't make the report megabytes long" {
   // The pool has only the first thousand numbers, so the others merge into one cell.
   reference = List.filled_by(2_000, number => number)
@@ -114,8 +112,6 @@ test "a cell of a thousand merged bins doesn't make the report megabytes long" {
 
 // Anything in the report that the caller's data can make as long as it likes.
 type Long = trait_name | bin_name | unmatched_name | merged_bins | unmatched_positions
-
-fn itself(record: Text) -> Text { record }
 
 // Reports on 100 cells and 100 unmatched bins, with one thing that's this long.
 fn report_with(long: Long, length: Size) -> Text {

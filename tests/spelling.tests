@@ -2,6 +2,7 @@
 
 import subsample { Options, Trait, draw }
 import unicode
+import ./helpers { itself }
 
 // Names are made of these, so that they often look like the report's own punctuation.
 const pieces: List<Text> = ["a", "é", " ", "+", " + ", "\"", "\\", `\u{a}`, "(gap)", "\n", "\t"]
@@ -10,8 +11,6 @@ const pieces: List<Text> = ["a", "é", " ", "+", " + ", "\"", "\\", `\u{a}`, "(g
 type Name = List<u8> where it.size <= 3
 
 fn spell_out(name: Name) -> Text { name.map(at => pieces[Int(at) % pieces.size]).join("") }
-
-fn itself(record: Text) -> Text { record }
 
 // Reads a name from the start of a row, and returns it with the rest of the row.
 fn read_name(row: Str) -> (Text, Str) {

@@ -1,35 +1,33 @@
 // With limits, a sample says what kept it from being larger, and whom to recruit.
 
 import subsample { Merge, Options, Sample, Shortage, draw }
-import ./helpers { any_of, group, letter_trait, neighbors, outline }
+import ./helpers { any_of, group, letter_trait, neighbors, outline, three_bins }
 
 fn one_trait(reference: Str, pool: Str, take merges: List<Merge>, limit: F64?) -> Sample {
   draw(group(reference), group(pool), [letter_trait(0, merges, limit)], 1)
 }
 
-const scarce_a = "a*4 b*250 b*250 b*250 b*250"
-
 test "a limit can stop the sample with no bottleneck" {
-  sample = one_trait("a*100", scarce_a, [any_of("ab")], 0.5)
+  sample = one_trait("a*100", "a*4 b*1000", [any_of("ab")], 0.5)
   expect sample.stopped_by() == ["letter 1"] and sample.bottlenecks().is_empty()
   expect sample.shortages == [Shortage { bins: ["a"], share: 8.0, pool: 4 }]
 }
 
 test "a limit that the whole pool is within stops nothing" {
-  sample = one_trait("a*100", scarce_a, [any_of("ab")], 1.0)
+  sample = one_trait("a*100", "a*4 b*1000", [any_of("ab")], 1.0)
   expect sample.stopped_by().is_empty()
   expect sample.cells.size == 1 and sample.bottlenecks() == sample.cells
 }
 
 test "with no limits, no trait is named and nothing is listed as short" {
-  sample = one_trait("a*100", scarce_a, [any_of("ab")], none)
+  sample = one_trait("a*100", "a*4 b*1000", [any_of("ab")], none)
   expect sample.drawn.size == 1_004
     and sample.stopped_by().is_empty()
     and sample.shortages.is_empty()
 }
 
 test "a bin that can't merge is a bottleneck, and isn't short" {
-  sample = one_trait("a*50 b*30 c*20", "a*20 b*200 c*200", [], 0.1)
+  sample = three_bins(limit: 0.1, merges: [])
   expect sample.bottlenecks().map(cell => cell.bins) == [[["a"]]]
   expect sample.stopped_by().is_empty() and sample.shortages.is_empty()
 }
@@ -44,7 +42,7 @@ test "a list with every merge made is the bottleneck, and another list's bins st
 }
 
 test "a limit of 0 can stop the sample by rounding alone" {
-  sample = one_trait("a*50 b*30 c*20", "a*23 b*200 c*200", [neighbors("abc")], 0.0)
+  sample = three_bins(limit: 0.0, pool: group("a*23 b*200 c*200"))
   expect sample.stopped_by() == ["letter 1"] and sample.bottlenecks().is_empty()
 }
 

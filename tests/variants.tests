@@ -3,25 +3,35 @@
 
 import random
 import subsample { Merge, Options, Sample, draw }
-import ./helpers { any_of, groups, letter_trait, letters, neighbors }
+import ./helpers { any_of, letter_trait, letters, neighbors }
 
 // The first trait has the tighter limit, and keeps it in every variant.
-data Study { table: Text, bins: [Text; 2], are_ordered: [Bool; 2], limits: [F64; 2] }
+data Study {
+  reference: List<Text>,
+  pool: List<Text>,
+  bins: [Text; 2],
+  are_ordered: [Bool; 2],
+  limits: [F64; 2],
+}
 
 // Many combinations lack one group or the other, so that large samples are hard to find.
 fn random_study(seed: Int) -> Study {
-  var rng = random.new(seed), entries = List<Text>()
+  var rng = random.new(seed), reference = List<Text>(), pool = List<Text>()
   bins: [Text; 2] = ["abcd"[..rng.between(2, 4)], "wxyz"[..rng.between(2, 4)]]
   for first in letters(bins[0]) {
     for second in letters(bins[1]) {
-      reference = if entries.is_empty() or rng.chance(0.7) { rng.between(1, 20) } else { 0 }
-      entries.push("{first}{second} {reference}/{rng.below([1, 20, 400, 400][rng.below(4)])}")
+      if reference.is_empty() or rng.chance(0.7) {
+        reference.grow_by(rng.between(1, 20), first + second)
+      }
+
+      pool.grow_by(rng.below([1, 20, 400, 400][rng.below(4)]), first + second)
     }
   }
 
   tighter = [0.01, 0.02, 0.05, 0.1][rng.below(4)]
   Study {
-    table: entries.join(", "),
+    reference,
+    pool,
     bins,
     are_ordered: [rng.chance(0.5), rng.chance(0.5)],
     limits: [tighter, tighter + [0.0, 0.03, 0.1][rng.below(3)]],
@@ -29,13 +39,12 @@ fn random_study(seed: Int) -> Study {
 }
 
 fn Study.run(self, cap: Int? = none) -> Sample? {
-  (reference, pool) = groups(@table)
   traits = List.filled_by(2, at => {
     merge: Merge = if @are_ordered[at] { neighbors(@bins[at]) } else { any_of(@bins[at]) }
     letter_trait(at, [merge], @limits[at])
   })
 
-  draw(reference, pool, traits, 1, Options { cap }) catch _ { none }
+  draw(@reference, @pool, traits, 1, Options { cap }) catch _ { none }
 }
 
 fn Study.size(self, cap: Int? = none) -> Size { @run(cap)?.drawn.size else 0 }
