@@ -1,56 +1,26 @@
 // Checks the size that's drawn within limits, against a search of every size, every way to merge
 // the tightest trait, and every way to fill the cells.
 
-import random
-import subsample { Merge, Options, Sample, draw }
-import ./helpers { any_of, letter_trait, letters, neighbors }
-
-// The limits are in rising order, so a draw with none has the same cells at each size.
-data Study {
-  reference: List<Text>,
-  pool: List<Text>,
-  merges: List<List<Merge>>,
-  limits: List<F64>,
-  min_pool: Int,
-}
-
-fn random_study(seed: Int) -> Study {
-  var rng = random.new(seed)
-  bins = [["abcde"], ["abc", "abc"], ["ab", "abcd"], ["ab", "ab", "ab"]][rng.below(4)]
-  choices = [0.0, 0.02, 0.05, 0.1, 0.15, 0.2, 0.3, 1.0]
-  Study {
-    reference: random_group(edit rng, bins, rng.between(2, 20)),
-    pool: random_group(edit rng, bins, rng.between(10, 36)),
-    merges: bins.map(word => match rng.below(5) {
-      0 => []
-      1 | 2 => [any_of(word)]
-      else => [neighbors(word)]
-    }),
-    limits: bins.map(_ => choices[rng.below(choices.size)]).sorted_by(limit => limit),
-    min_pool: rng.between(1, 5),
-  }
-}
-
-fn random_group(edit rng: random.Rng, bins: [Str], size: Int) -> List<Text> {
-  List.filled_by(size, _ => bins.map(word => letters(word)[rng.below(word.size)]).join(""))
-}
+import subsample { Options, Sample }
+import ./studies { Study, small_study }
 
 // A combination that's in a cell, and the counts that the rules allow it.
 data Choice { record: Text, cell: Size, least: Int, most: Int }
 
-// A cell is the combinations in it, and a layout is all of a sample's cells.
-type Cell = List<Text>
-type Layout = List<Cell>
+// Here a cell is just the combinations in it, and a layout is all of a sample's cells.
+type Combinations = List<Text>
+type Layout = List<Combinations>
 
 fn Study.combinations(self) -> List<Text> { Set.of(@reference + @pool).keys() }
 
-fn count_in(cell: Cell, records: [Text]) -> Int { records.count(record => cell.has(record)) }
+fn count_in(cell: Combinations, records: [Text]) -> Int {
+  records.count(record => cell.has(record))
+}
 
 // The cells that a target size gives, if they can supply it.
 fn Study.target_layout(self, size: Size) -> Layout? {
-  traits = List.filled_by(@merges.size, at => letter_trait(at, @merges[at]))
-  options = Options { min_pool: @min_pool, target_size: size, leave_out_unmatched: true }
-  plain = draw(@reference, @pool, traits, 1, options) catch _ { return none }
+  unlimited = Study { ..self, limits: [], options: Options { ..@options, target_size: size } }
+  plain = unlimited.run() catch _ { return none }
   if plain.drawn.size < size { return none }
 
   @layout(plain)
@@ -79,7 +49,7 @@ fn Study.wide_layouts(self, size: Size, merge_size: Size) -> List<Layout> {
 
   var layouts: List<Layout> = [[]]
   for cell in widest {
-    needs = Needs { pool: min(@min_pool, count_in(cell, @pool)), matched, size, merge_size }
+    needs = Needs { pool: min(@options.min_pool, count_in(cell, @pool)), matched, size, merge_size }
     layouts = pairs(layouts, @divisions(cell, needs))
   }
 
@@ -90,12 +60,12 @@ fn pairs(firsts: [Layout], seconds: [Layout]) -> List<Layout> {
   firsts.flat_map(first => seconds.map(second => (first + second).sorted()))
 }
 
-fn Study.stands(self, cell: Cell, needs: Needs, size: Int) -> Bool {
+fn Study.stands(self, cell: Combinations, needs: Needs, size: Int) -> Bool {
   (reference, pool) = (count_in(cell, @reference), count_in(cell, @pool))
   reference == 0 or (pool >= needs.pool and pool * needs.matched >= size * reference)
 }
 
-fn Study.divisions(self, cell: Cell, needs: Needs) -> List<Layout> {
+fn Study.divisions(self, cell: Combinations, needs: Needs) -> List<Layout> {
   if count_in(cell, @reference) == 0 { return [[]] }
   if not @stands(cell, needs, needs.size) { return [] }
 
@@ -190,7 +160,7 @@ fn Study.keeps_rules(
       max(drawn * @reference.size - size * @reference.count(record => record[at] == bin), 0)
     })
 
-    if F64(surplus) / F64(size * @reference.size) > limit { return false }
+    if F64(surplus) / F64(size * @reference.size) > (limit else 1.0) { return false }
   }
 
   true
@@ -204,34 +174,26 @@ fn Study.largest(self, most: Size, uncapped_size: Size = 0) -> Int {
   0
 }
 
-fn Study.run(self, cap: Int? = none) -> Sample? {
-  traits = List.filled_by(@merges.size, at => letter_trait(at, @merges[at], @limits[at]))
-  options = Options { min_pool: @min_pool, leave_out_unmatched: true, cap }
-  draw(@reference, @pool, traits, 1, options) catch _ { none }
-}
-
-fn Study.drawn(self, cap: Int? = none) -> Int { @run(cap)?.drawn.size else 0 }
-
 // A draw can do better, with cells that are between the two kinds. rules.tests checks those.
 test "small studies get at least the largest sample that wide cells or a target size's allow" {
-  study = random_study(each(0..400))
-  expect study.drawn() >= study.largest(study.pool.size)
+  study = small_study(each(0..400))
+  expect study.size() >= study.largest(study.pool.size)
 }
 
 test "under any cap, small studies get at least the largest such sample that's within it" {
-  study = random_study(each(0..150))
-  uncapped_size = study.drawn()
+  study = small_study(each(0..150))
+  uncapped_size = study.size()
   for cap in 1..uncapped_size {
-    expect study.largest(cap, uncapped_size) <= study.drawn(cap) <= cap
+    expect study.largest(cap, uncapped_size) <= study.with_cap(cap).size() <= cap
   }
 }
 
 test "a looser trait stays merged only if no counts would meet the limits with it divided" {
-  study = random_study(each(0..400))
-  sample = study.run() else return
+  study = small_study(each(0..400))
+  sample = study.run() catch _ { return }
   (cells, size) = (study.layout(sample), sample.drawn.size)
   matched = sample.cells.sum(cell => cell.reference)
-  needs = Needs { pool: study.min_pool, matched, size, merge_size: size }
+  needs = Needs { pool: study.options.min_pool, matched, size, merge_size: size }
   for at, cell in cells {
     for axis in 1..study.merges.size {
       for last in sample.cells[at].bins[axis] {

@@ -1,68 +1,9 @@
 // Checks draws from random studies against the rules, by plain searches of the records themselves.
 
 import random
-import subsample { Cell, Merge, Options, Problem, Sample, Shortage, TightCap, Unmatched, draw }
-import ./helpers { letter_trait, letters }
-
-data Study {
-  reference: List<Text>,
-  pool: List<Text>,
-  merges: List<List<Merge>>,
-  options: Options,
-  limits: List<F64?> = [],
-}
-
-// The most traits that a study has, the bins of each, and how many lists those are dealt into.
-table Shape   | traits: Int | bins: Str                    | lists: Int {
-  ordinary    | 3           | "abcde"                      | 2
-  many_traits | 7           | "ab"                         | 1
-  many_bins   | 2           | "abcdefghijklmnopqrstuvwxyz" | 5
-}
-
-fn random_study(seed: Int, shape: Shape = :ordinary) -> Study {
-  var rng = random.new(seed), merges = List<List<Merge>>()
-  for _ in 0..rng.between(1, shape.traits) { merges.push(random_merges(edit rng, shape)) }
-  Study {
-    reference: random_group(edit rng, shape, rng.between(1, 30), merges.size),
-    pool: random_group(edit rng, shape, rng.between(0, 90), merges.size),
-    merges,
-    options: Options {
-      min_pool: rng.between(1, 6),
-      min_reference: rng.between(1, 3),
-      target_size: if rng.chance(0.5) { 0 } else { rng.between(1, 60) },
-      leave_out_unmatched: true,
-    },
-  }
-}
-
-// Deals the bins into some lists and a rest that's in none, any of which may be empty.
-fn random_merges(edit rng: random.Rng, shape: Shape) -> List<Merge> {
-  var bins = letters(shape.bins), merges = List<Merge>()
-  rng.shuffle(edit bins)
-  for _ in 0..shape.lists {
-    listed = bins.split_off(rng.between(0, bins.size))
-    merges.push(if rng.chance(0.5) { :neighbors(listed) } else { :any_of(listed) })
-  }
-
-  merges
-}
-
-// Early letters are commoner, so that full, sparse and empty cells all come up.
-fn random_group(edit rng: random.Rng, shape: Shape, size: Int, trait_count: Size) -> List<Text> {
-  bins = letters(shape.bins)
-  List.filled_by(size, _ => {
-    List.filled_by(trait_count, _ => bins[min(rng.below(bins.size), rng.below(bins.size))]).join("")
-  })
-}
-
-fn Study.limit(self, at: Size) -> F64? {
-  if @limits.is_empty() { none } else { @limits[at] }
-}
-
-fn Study.run(self, seed: Int = 7) -> Sample {
-  traits = List.filled_by(@merges.size, at => letter_trait(at, @merges[at], @limit(at)))
-  draw(@reference, @pool, traits, seed, @options)
-}
+import subsample { Cell, Merge, Options, Problem, Sample, Shortage, TightCap, Unmatched }
+import ./helpers { drawn_from, letters }
+import ./studies { Shape, Study, limited_study, random_study }
 
 fn is_permitted(bins: [Text], merges: [Merge]) -> Bool {
   bins.size == 1 or merges.any(merge => match merge {
@@ -159,7 +100,7 @@ fn Study.check_counts(self, sample: Sample) {
 }
 
 fn Study.check_balance(self, sample: Sample) {
-  drawn = sample.drawn.map(at => @pool[at])
+  drawn = drawn_from(sample, @pool)
   expect sample.balance.size == @merges.size
   for at, balance in sample.balance {
     seen = Set.of((@reference + @pool).map(record => letters(record)[at]))
@@ -203,7 +144,7 @@ fn Study.check_report(self, sample: Sample) {
 
   if not @limits.is_empty() { rows.append(@limit_rows(sample, names)) }
 
-  groups = [@reference, @pool, sample.drawn.map(at => @pool[at])]
+  groups = [@reference, @pool, drawn_from(sample, @pool)]
   for at, balance in sample.balance {
     rows.append(["", "{names[at]} reference pool sample"])
     for counts in balance.bins {
@@ -228,7 +169,7 @@ fn Study.check_report(self, sample: Sample) {
 fn Study.limit_rows(self, sample: Sample, names: [Text]) -> List<Text> {
   var rows: List<Text> = ["", "Limits on the gaps:", "trait limit gap"]
   for at, name in names {
-    limit = @limit(at).map(given => percent(given)) else "none"
+    limit = @limit(at).map(fraction => percent(fraction)) else "none"
     mark = if sample.stopped_by().has(name) { " kept the sample from being larger" } else { "" }
     rows.push("{name} {limit} {percent(sample.balance[at].gap_after)}{mark}")
   }
@@ -316,16 +257,6 @@ test "the cells don't depend on the order of the records" (seed: Int, shape: Sha
   rng.shuffle(edit study.reference)
   rng.shuffle(edit study.pool)
   expect study.run().cells == cells
-}
-
-// It always has a record that matches, and at least one limit.
-fn limited_study(seed: Int, shape: Shape = :ordinary) -> Study {
-  var study = random_study(seed, shape), rng = random.stream(seed, 1)
-  study.pool.extend(study.reference.first_items(rng.between(1, 30)))
-  choices = [0.0, 0.02, 0.05, 0.1, 0.2, 0.3, 0.5, 1.0]
-  study.limits = study.merges.map(_ => if rng.chance(0.3) { none } else { rng.choice(choices) })
-  study.limits[rng.below(study.limits.size)] = rng.choice(choices)
-  study
 }
 
 fn Study.check_combinations(self, sample: Sample) {
@@ -417,8 +348,7 @@ fn Study.check_fineness(self, cell: Cell, goal: Goal) {
 // The cap, if the study draws more without it.
 fn Study.tight_cap(self) -> TightCap? {
   cap = try @options.cap
-  uncapped = Study { ..self, options: Options { ..@options, cap: none } }
-  uncapped_size = uncapped.run().drawn.size catch _ { return none }
+  uncapped_size = @with_cap(none).size()
   if uncapped_size > cap { TightCap { cap, uncapped_size } } else { none }
 }
 
@@ -442,7 +372,7 @@ fn Study.check_limited(self) -> Sample? {
     return none
   }
 
-  drawn = sample.drawn.map(at => @pool[at])
+  drawn = drawn_from(sample, @pool)
   matched = @reference.size - sample.unmatched.size
   for at, limit in @limits {
     expect excess(drawn, @reference, at) < (limit else 1.0) + 1e-12
@@ -491,7 +421,7 @@ test "studies with limits and every kind of outcome keep the rules" {
 // All that a draw says, apart from which of a combination's records it took.
 fn Study.outcome(self, seed: Int) -> (List<Text>, List<Cell>, List<Shortage>, List<Text>) {
   sample = @run(seed) catch problem { return (["{problem}"], [], [], []) }
-  (sample.drawn.map(at => @pool[at]).sorted(), sample.cells, sample.shortages, sample.stopped_by())
+  (drawn_from(sample, @pool).sorted(), sample.cells, sample.shortages, sample.stopped_by())
 }
 
 test "with limits, neither the seed nor the order of the records changes any count" (
