@@ -1,5 +1,6 @@
+import ../test/support/numbered { numbered_trait }
 import ../tests/helpers { group, letter_trait }
-import ./crosstab { Tallies, Trait }
+import ./crosstab { Tallies }
 
 // One cell has everything. There's no "ax" in the pool, and the others each owe 10 of a sample
 // of 40.
@@ -34,11 +35,9 @@ test "polishing evens out the traits, as far as their limits allow" {
   expect polish(counted, repaired, [8, 320]).counts() == [0, 19, 11, 10]
 }
 
-fn bin(record: [Int; 2], at: Size) -> Text { "{record[at]}" }
-
 test "half shares in hundreds of towns are rounded so that every bin comes out exact" {
   couples = List<[Int; 2]>.filled_by(800, at => [at / 2, at % 2])
-  traits = [Size(0), 1].map(at => Trait<[Int; 2]> { name: "{at}", bin_of: bin(_, at) })
+  traits = [numbered_trait<2>(0), numbered_trait<2>(1)]
   counted = crosstab.tabulate(couples, couples, traits)
   var lot = random.new(each(0..10))
   start = Allotment.new(counted, List<Tallies>.filled_by(800, at => [at]), 400, edit lot)

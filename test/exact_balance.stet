@@ -4,28 +4,18 @@
 import arrays
 import random
 import subsample { Trait }
+import ./support/numbered { numbered_bins, numbered_trait }
+import ./support/running { Wrong, timed_draw }
 
 type Record = [Int; 2]
 
-data Wrong { shape: Text }
-
-fn bin(record: Record, at: Size) -> Text { "{record[at]}" }
-
 fn any_of_trait(at: Size, bins: Size, gap_limit: F64) -> Trait<Record> {
-  Trait<Record> {
-    name: "trait {at}",
-    bin_of: bin(_, at),
-    merges: [:any_of(List.filled_by(bins, number => "{number}"))],
-    gap_limit,
-  }
+  numbered_trait<2>(at, [:any_of(numbered_bins(bins))], gap_limit)
 }
 
 fn check(shape: Str, reference: [Record], pool: [Record], traits: [Trait<Record>], least: Size) {
-  start = Clock.monotonic()
-  size = subsample.draw(reference, pool, traits, 1).drawn.size
-  time = Clock.monotonic() - start
-  Console.print("{shape}: drew {size} in {time}")
-  if size < least or time > 10s { fail Wrong { shape } }
+  (sample, time) = timed_draw(shape, reference, pool, traits)
+  if sample.drawn.size < least or time > 10s { fail Wrong { shape } }
 }
 
 fn check_counties() {

@@ -2,15 +2,11 @@
 // the size of its report.
 
 import random
-import subsample { Merge, Options, Trait }
+import subsample { Merge, Options }
+import ./support/numbered { numbered_bins, numbered_trait }
+import ./support/running { Wrong, timed_draw }
 
 type Record = [Int; 4]
-
-data Wrong { shape: Text }
-
-fn bin(record: Record, at: Size) -> Text { "{record[at]}" }
-
-fn labels(count: Size) -> List<Text> { List.filled_by(count, number => "{number}") }
 
 // The pool is in random order, so each tenth of it should give a tenth of the sample. In a million
 // records, the standard deviation is at most 150.
@@ -29,20 +25,14 @@ fn check(shape: Str, bin_counts: [Size], merge: fn(List<Text>) -> Merge, cap: In
     if made < 200_000 { reference.push(record) } else { pool.push(record) }
   }
 
-  traits = List.filled_by(bin_counts.size, at => Trait<Record> {
-    name: "trait {at}",
-    bin_of: bin(_, at),
-    merges: [merge(labels(bin_counts[at]))],
+  traits = List.filled_by(bin_counts.size, at => {
+    numbered_trait<4>(at, [merge(numbered_bins(bin_counts[at]))])
   })
 
   for target_size in [Size(0), 500_000] {
-    start = Clock.monotonic()
-    sample = subsample.draw(reference, pool, traits, 1, Options { min_pool: 20, target_size, cap })
+    options = Options { min_pool: 20, target_size, cap }
+    (sample, _) = timed_draw(shape, reference, pool, traits, options)
     size = sample.drawn.size
-    Console.print(
-      "{shape}: drew {size} from {sample.cells.size} cells in {Clock.monotonic() - start}"
-    )
-
     is_right = (if cap is none { size >= target_size } else { cap == size })
       and sample.capped_at == cap
       and Set.of(sample.drawn).size == size

@@ -2,13 +2,11 @@
 // gaps and each combination's count against the records themselves.
 
 import random
-import subsample { Merge, Options, Trait }
+import subsample { Merge, Options }
+import ./support/numbered { numbered_bins, numbered_trait }
+import ./support/running { Wrong, timed_draw }
 
 type Record = [Int; 4]
-
-data Wrong { shape: Text }
-
-fn bin(record: Record, at: Size) -> Text { "{record[at]}" }
 
 fn count_each<K: Key + Copy>(records: [Record], key: fn(Record) -> K) -> Map<K, Int> {
   var counts = Map<K, Int>()
@@ -53,17 +51,12 @@ fn check(
     if made < 200_000 { reference.push(record) } else { pool.push(record) }
   }
 
-  traits = List.filled_by(limits.size, at => Trait<Record> {
-    name: "trait {at}",
-    bin_of: bin(_, at),
-    merges: [merge(List.filled_by(limits[at].0, number => "{number}"))],
-    gap_limit: limits[at].1,
+  traits = List.filled_by(limits.size, at => {
+    (count, limit) = limits[at]
+    numbered_trait<4>(at, [merge(numbered_bins(count))], limit)
   })
 
-  start = Clock.monotonic()
-  sample = subsample.draw(reference, pool, traits, 1, Options { cap })
-  Console.print("{shape}: drew {sample.drawn.size} in {Clock.monotonic() - start}")
-
+  (sample, _) = timed_draw(shape, reference, pool, traits, Options { cap })
   drawn = sample.drawn.map(at => pool[at])
   is_right = drawn.size >= least
     and sample.capped_at == cap

@@ -3,17 +3,13 @@
 
 import random
 import subsample { Merge, Options, Trait, draw }
+import ../test/support/numbered { numbered_bins, numbered_trait }
 
 // A record is its town and its kind.
 type Record = [Int; 2]
 
-fn bin(record: Record, at: Size) -> Text { "{record[at]}" }
-
 fn traits(take merges: List<Merge> = []) -> List<Trait<Record>> {
-  [
-    Trait<Record> { name: "town", bin_of: bin(_, 0) },
-    Trait<Record> { name: "kind", bin_of: bin(_, 1), merges },
-  ]
+  [numbered_trait<2>(0), numbered_trait<2>(1, merges)]
 }
 
 // A group in which each of these towns has so many records of each kind.
@@ -64,7 +60,7 @@ test "groups with one mix of jobs don't give a sample of the jobs that were list
   var rng = random.new(1)
   reference = List<Record>.filled_by(400, _ => [rng.below(200), rng.below(60)])
   pool = List<Record>.filled_by(10_000, _ => [rng.below(200), rng.below(60)])
-  sample = draw(reference, pool, traits([:any_of(List.filled_by(60, job => "{job}"))]), 1)
+  sample = draw(reference, pool, traits([:any_of(numbered_bins(60))]), 1)
   last_fifth = sample.drawn.count(at => pool[at][1] >= 48)
   expect last_fifth * 100 / sample.drawn.size < 30
 }
@@ -76,7 +72,7 @@ test "if every town reads the same from both ends of the list, so does the sampl
   half = rng.between(1, 4)
   in_reference = mirrored(List.filled_by(half, _ => Size(rng.chance(0.3))), 1)
   in_pool = mirrored(List.filled_by(half, _ => rng.between(1, 4)), rng.below(2))
-  listed = List.filled_by(in_pool.size, kind => "{kind}")
+  listed = numbered_bins(in_pool.size)
   merge = each<Merge>(:any_of(listed), :neighbors(listed))
   options = Options { min_pool: rng.between(2, 5), target_size: 256 * rng.below(8) }
   sample = draw(towns(0, 256, in_reference), towns(0, 256, in_pool), traits([merge]), 1, options)
