@@ -1,12 +1,23 @@
 # subsample
-Draws the largest random subset of a pool that has a reference group's mix of traits. It
-cross-tabulates both groups, merges sparse cells in the ways that you permit, and reports which cells
-limit the size, and how well the groups were balanced before and after. Give it
-[limits](#limits) on the imbalance, and it draws the largest sample that it finds within them. Give it
-a [cap](#a-cap), and it draws no more than you can afford.
+This is a Stet package for making two groups fair to compare. Say that you want to compare new customers
+with old ones, but the groups differ in age and region. You give it a *reference group* (the new ones), a
+larger *pool* (the old ones) and the *traits* to match on. It draws the largest random sample of the pool
+that has the reference group's mix of those traits.
 
-Add it to a Stet program with `stet add FOLDER research/subsample`.
+Each trait sorts the records into *bins*, such as age bands, and the bins of all the traits make a table
+of *cells*. The package merges cells that have too few records, in the ways that you permit. It then
+reports which cells limit the size, and how well the groups were balanced before and after. If you set
+[limits](#limits) on the imbalance, it draws the largest sample that it finds within them. If you set a
+[cap](#a-cap), it draws no more than you can afford.
 
+## A first draw
+Make a program, and add this package to it. FOLDER is where you keep the package.
+```sh
+stet new study tool empty
+cd study
+stet add FOLDER research/subsample
+```
+Put this in src/main.stet:
 ```stet
 import research/subsample { Bands, Options, Trait }
 
@@ -37,6 +48,7 @@ fn main() {
   Console.print("{matched.size} customers to compare")
 }
 ```
+Then `stet run` prints:
 ```text
 Drew 20 of 94 pool records, to match 10 of 10 reference records.
 
@@ -58,8 +70,12 @@ north       60.0%  12.8%   60.0%
 
 20 customers to compare
 ```
-demo/main.stet is a fuller study. A pool of a million records took from 0.2 to 3 seconds, by how sparse
-its table was.
+The young northerners are the *bottleneck*: the pool has only 12, and they must be 60% of the sample, so it
+stops at 20. The pool has too few westerners, so they were merged with the south. A trait's *gap* is the
+share of the pool or the sample that would have to change bins to have the reference group's mix.
+
+For a fuller study, run `stet run demo/main.stet` in the package's folder. With no limits, a pool of a
+million records took from 0.2 to 3 seconds, depending on how sparse its table was.
 
 ## Traits
 A trait's `bin_of` names the bin that a record is in. `Bands` does that for numbers. Its `merges` say
@@ -70,14 +86,16 @@ which bins may merge, and a bin that isn't listed never does. List each bin at m
 | `:neighbors(bins)` | Any unbroken run of these bins. Give two lists for a line that mustn't be crossed. |
 | `:any_of(bins)` | Any of these bins with any of the others. |
 
-Bins merge only where the table is sparse, so the west may join the south in one age band and stay
-apart in the rest. **Put the most important trait first,** since earlier traits are kept finer. In a
-very sparse table, a later trait can come out less balanced than it was in the pool, so read the gaps,
-or set limits on them.
+With no limits, bins merge only where the table is sparse, so the west may join the south in one age band
+and stay apart in the rest. [With limits](#limits), bins may also stay merged in order to meet them.
+**Put the most important trait first,** since earlier traits are kept finer, unless a later one has a
+tighter limit. In a very sparse table, a later trait can come out less balanced than it was in the pool,
+so read the gaps, or set limits on them.
 
 A cell lists every bin of its run, even the empty ones. Put a number with thousands of values in
 `Bands` before you cross it with other traits, or those lists can take more memory than the records.
 
+## Options
 | Option | Default | Meaning |
 |-|-|-|
 | `min_pool` | 5 | A cell with fewer pool records is sparse. |
@@ -89,7 +107,7 @@ A cell lists every bin of its run, even the empty ones. Put a number with thousa
 A reference record has no counterpart if no permitted merge puts it in a cell with a pool record.
 `draw` then fails with `:unmatched`, which lists those records. With `leave_out_unmatched`, it matches
 the others, and the sample has the list. It also fails with `:nothing_matches` (and the same list),
-`:empty_reference` or `:repeated_bin`, or for a cap or a limit, as below.
+`:empty_reference` or `:repeated_bin`, or for a cap or a limit, as described below.
 
 ## A cap
 If your budget covers only 10 people, change the first example's draw to:
@@ -187,18 +205,18 @@ With limits, the draw differs in these ways. A *combination* is one unmerged bin
   drawn. They may also stay merged though no cell is short, where that's what meets the limits. Above, old
   northerners make up for young ones. Where finer cells are found that meet the limits at the same size,
   those are used. The size comes first, so **cells are often much wider than with no limits.**
-- **The tightest trait,** which is the first among equals, merges only for a cell that's short. If a cap
-  holds the sample back, it may also merge for the size that's drawn with no cap. So a looser limit can stop
-  the draw while the tightest still has room, as it does above. **Loosening one limit can therefore give
-  a smaller sample,** if it changes which trait is the tightest. In one study, limits of 0.2 and 0.2 give
-  144 records, and 0.21 and 0.2 give 44.
+- **The tightest trait** is the one with the smallest limit, or the first among equals. It merges only for
+  a cell that's short. If a cap holds the sample back, it may also merge for the size that's drawn with no
+  cap. So a looser limit can stop the draw while the tightest still has room, as it does above.
+  **Loosening one limit can therefore give a smaller sample,** if it changes which trait is the tightest.
+  In one study, limits of 0.2 and 0.2 give 144 records, and 0.21 and 0.2 give 44.
 - **Filling a cell.** Each combination gives at least its own share, rounded down, or all of its pool
   records if it has fewer. Only the remainder comes from the cell's other records.
 - **Chance.** The size, the cells, each combination's count and the gaps are the same for every seed,
   every order of the records and every order of an `:any_of` list. The seed picks only which of a
   combination's records are drawn, and they all have the same chance. Records in different combinations
-  of one cell needn't, and shares are rounded to keep the gaps small, so a rare combination may be left
-  out for every seed.
+  of one cell needn't, and shares are rounded to keep the gaps small, so **a rare combination may be left
+  out for every seed.**
 - **Failure.** If no sample is found within the limits, `draw` fails with `:over_limits`. That has each
   trait that was over in the closest sample found, with its limit and its gap, and then the cap, if
   [that was the cause](#a-cap). Any other failure comes first.
@@ -217,11 +235,16 @@ exist, and so may one where `:over_limits` says that none was found. What's prom
 - The tightest trait's merges and the counts are found by trial, and not by trying them all. With over
   100,000 combinations and bins, only one way to merge that trait is tried with the others merged.
 
-9,900 random studies of up to 60 combinations were compared with a separate search, of every size and
-every way to merge the tightest trait. Five drew fewer, and the worst by 10%. A pool of a million records
-took up to about 5 seconds with up to 30,000 combinations, and up to 20 with hundreds of thousands.
+The sizes of 9,900 random studies, of up to 60 combinations, were once compared with a search of every size
+and every way to merge the tightest trait. Five drew fewer, and the worst by 10%. That search isn't part of
+this project, so the tests don't repeat the comparison.
+
+With limits, a pool of a million records took up to about 5 seconds with up to 30,000 combinations, and up
+to 20 with hundreds of thousands.
 
 ## The sample
+`draw` returns a `Sample`, which has these fields and methods.
+
 | Name | What it holds |
 |-|-|
 | `drawn` | The drawn records' positions in the pool, counted from 0, in rising order. |
@@ -230,7 +253,7 @@ took up to about 5 seconds with up to 30,000 combinations, and up to 20 with hun
 | `stopped_by()` | The names of the traits whose limits kept the sample from being larger. There's always one of these, or a bottleneck, unless the cap held the sample back. |
 | `capped_at` | The cap, if it held the sample back, which is when the study would have drawn more without it. Otherwise none. |
 | `shortages` | With limits, whom to recruit: each combination in a cell whose pool is less than its exact share, with its `bins`, `share` and `pool`. The largest shortfall is first, and ties are in the order of their bins. |
-| `balance` | For each trait, the counts in its bins as they were before merging, `gap_before` and `gap_after`, its `gap_limit`, and whether that `stopped_sample`. A gap is the share of the pool or the sample that would have to change bins to match the whole reference group. |
+| `balance` | For each trait, the counts in its bins as they were before merging, `gap_before` and `gap_after`, its `gap_limit`, and whether that `stopped_sample`. Gaps are measured against the whole reference group. |
 | `unmatched` | The reference records that were left out, with their positions and bins. |
 | `reference_cells`, `pool_cells` | Each record's cell, for an analysis by strata. |
 | `report()` | Any cap that held the sample back, and the cells, bottlenecks, limits, shortages, balance and unmatched records as plain text. |
@@ -286,24 +309,28 @@ Where the proofs stop:
   for your type, put a claim on your call of `draw`.
 
 ## What's only tested
-| What | How |
-|-|-|
-| Merging only for sparse cells, the minimums and the target size | Random studies, against plain searches of their records |
-| Which bins a sparse one joins, and that earlier traits are kept finer | Examples, and a lone bin's run against a search of every run |
-| That rounding and ties between merges don't lean one way across the table | Repeating and symmetric patterns in hundreds of towns |
-| That the cells don't depend on the order of the records | Random studies, shuffled |
-| With no limits, equal chances, and rounding that's right on average | How often `draw` gives each possible sample over thousands of seeds, and how evenly it draws from a million records |
-| That a seed repeats its sample, and that all of its bits count | Examples, and four recorded samples |
-| The balance, and that the report prints every cell, bin and unmatched record | Random studies, row by row, and a list of thousands |
-| That the report spells each name exactly, and that a long one doesn't pad other rows | Generated names, read back, and each thing that can be long |
-| With limits, the size, and that a sample is found | Examples, small studies against a search of every size, every merge of the tightest trait and every count, and a million records |
-| That a changed limit, more merges or a higher cap doesn't lose a sample | Random tables of thousands of records, each drawn in two ways |
-| That cells are as fine as the limits allow | Small studies against a search of every count, with each cell cut in two |
-| That a failure's message gives the cap | An example |
-| That a limit of 0 takes seconds | A million records, with each trait exact in turn, in either order |
-| With limits, the merges, that the tightest trait is kept finest, the gaps, the shortages, and when a trait is named | Random studies, against plain searches of their records |
-| Which traits are named, and which sample is the closest | Examples |
-| With limits, that no seed, order of the records or order of an `:any_of` list changes a count, and equal chances in a combination | Random studies, shuffled, and each record's draws over a thousand seeds |
-| Under a cap, that the size is the cap itself if there are no limits, that a target above it counts as the cap, and the report's line | Examples, random studies against plain searches of their records, and a million records |
-| Under a cap, equal chances, and the size within limits | Each record's draws over a thousand seeds, and small studies at every cap against a search of every size and count |
-| `Bands` | Examples, and generated edges against a plain count |
+Most of these are tested on examples, and on random studies whose answers are worked out again by plain
+searches of the records. The scripts in test/ also draw from a million records, with and without limits
+and a cap.
+- **Which merges are made.** The tests check that sparse cells merge, for the minimums and the target size,
+  and that with no limits no others do. They check which bins a sparse one joins, and that earlier traits,
+  or the tightest, are kept finer. With limits, small studies are searched for a finer cell that would do.
+- **How large the sample is.** With limits, small studies are compared at every cap with a search of every
+  size, every merge of the tightest trait and every count. Larger ones are drawn in two ways, to see that
+  a changed limit, more merges or a higher cap doesn't lose the sample. With no limits, the tests check that
+  a cap that holds the sample back is reached exactly, and that a target above it counts as the cap.
+- **That the draw is fair.** Thousands of seeds show that the records of a cell, or with limits of a
+  combination, have equal chances, with or without a cap. They also show that with no limits, rounding is
+  right on average. Tables of hundreds of towns show that neither rounding nor ties between merges lean
+  one way.
+- **That a draw can be repeated.** Four samples are recorded, and every bit of the seed counts. Shuffling
+  the records changes no cell. With limits, no seed, order of the records or order of an `:any_of` list
+  changes a count.
+- **What a sample or a failure says.** That's the gaps, the shortages, which traits are named as stopping
+  the sample, and which sample was the closest.
+- **What's printed.** The report has a row for every cell, bin and unmatched record, its names can be read
+  back exactly, and a long one doesn't pad the other rows. Each failure's message has an example.
+- **That `Bands` puts a number in the right band.**
+- **That a limit of 0 takes only seconds** on a million records, whichever trait has it.
+
+To check all of this yourself, run `stet prove --thorough` and then `stet test --thorough --scripts`.
