@@ -179,6 +179,9 @@ fn Search.close_in(edit self, budget: Int) {
   var closed = Set<Size>()
   while @tried.size < budget and @likeliest_stretch(closed) is some((low, high)) {
     middle = (low + high) / 2
+
+    // Stating this keeps the proof that no size is above the ceiling quick.
+    prove middle <= high <= @ceiling
     open = @bounds.largest_open(@limits, low + 1, middle)
       else @bounds.largest_open(@limits, middle + 1, high - 1)
     if open is some(size) {
@@ -193,7 +196,7 @@ fn Search.close_in(edit self, budget: Int) {
 // more than a record or two, except where the merges change. That can happen anywhere, so it's the
 // smaller of their two misses that counts.
 fn Search.likeliest_stretch(self, closed: Set<Size>) -> (Size, Size)? {
-  claim if result is some((_, high)) { high <= @ceiling }
+  claim if result is some((low, high)) { low < high <= @ceiling }
 
   var likeliest: (Size, Size)? = none, least_slope = 2.0
   var low = @found(), low_miss = F64.infinity()
