@@ -273,6 +273,7 @@ pub fn draw<Record>(
     draw_without_limits(counted, widest, options.target_size, tight_cap, seed)
   }
 
+  // The draw spoke of tallies. These two steps say the same of the caller's records.
   prove every position, record in reference {
     (sample.reference_cells[position] is not none) == has_counterpart(record, pool, traits)
   }

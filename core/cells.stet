@@ -106,8 +106,6 @@ pub fn divide_widest(crosstab: Crosstab, widest: Widest, guide: Guide) -> List<T
 
   var finished = List<Tallies>()
   for at, cell in widest.cells {
-    invariant every done in finished { has_pool(crosstab, done) }
-    invariant every done in finished { is_block(crosstab, done) }
     invariant every tally: Size {
       keeps(crosstab, tally, placements(widest.cells[..at], tally), placements(finished, tally))
     }

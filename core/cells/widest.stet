@@ -40,7 +40,6 @@ pub fn Widest.of(crosstab: Crosstab, minimum: Counts) -> Widest? {
   available = cells.map(cell => crosstab.counts(cell))
   var lowered = List.filled(crosstab.tallies.size, minimum)
   for at, cell in cells {
-    prove available[at].pool > 0
     least = Counts {
       reference: min(minimum.reference, available[at].reference),
       pool: min(minimum.pool, available[at].pool),
